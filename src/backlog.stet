@@ -1,0 +1,10 @@
+// The terms that the old backlog and the new one share.
+
+// Cards are numbered from 0, in the order in which they were added.
+pub type CardId = Size
+
+// A squad sees the cards that have every required label and no excluded one.
+pub data Filter { required: List<Text> = [], excluded: List<Text> = [] }
+
+// Where a card is dropped, on the board of the squad that drags it.
+pub type Place = top | bottom | before(CardId) | after(CardId)

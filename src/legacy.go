@@ -1,0 +1,33 @@
+// The Go side of legacy.stet, which only converts between its types and the legacy package's.
+package main
+
+import (
+	"fmt"
+
+	"cards/legacy"
+)
+
+type OldBacklog struct{ backlog legacy.Backlog }
+
+func NewOldBacklog() *OldBacklog { return &OldBacklog{} }
+
+func (o *OldBacklog) Add(labels []string) Int { return o.backlog.Add(labels) }
+
+func (o *OldBacklog) Drag(filter Filter, card Int, place Place) error {
+	board := legacy.Filter(filter)
+	switch place := place.(type) {
+	case PlaceTop:
+		return o.backlog.DragToTop(board, card)
+	case PlaceBottom:
+		return o.backlog.DragToBottom(board, card)
+	case PlaceBefore:
+		return o.backlog.Drag(board, card, legacy.Before, place.Value)
+	case PlaceAfter:
+		return o.backlog.Drag(board, card, legacy.After, place.Value)
+	}
+	panic(fmt.Sprintf("unknown place %T", place))
+}
+
+func (o *OldBacklog) View(filter Filter) []Int { return o.backlog.View(legacy.Filter(filter)) }
+
+func (o *OldBacklog) Writes() Writes { return Writes(o.backlog.Writes()) }
