@@ -1,0 +1,71 @@
+// Text keys that put cards in order. A key reads as a fraction in base 26, where "a" is 0 and "z"
+// is 25, so plain text comparison sorts them.
+
+// A key never ends in "a", because nothing would fit between "n" and "na", or before "a".
+pub type OrderKey = Text where is_key(it)
+
+fn is_key(letters: [u8]) -> Bool {
+  letters.last() is some('b'..='z') and letters.all(letter => letter is 'a'..='z')
+}
+
+const past_z: u8 = 'z' + 1
+
+// Returns a short key about halfway between two others. A missing one stands for the list's end.
+pub fn between(low: OrderKey?, high: OrderKey?) -> OrderKey {
+  require if low is some(above) and high is some(below) { above < below }
+
+  claim if low is some(above) { above < result }
+  claim if high is some(below) { result < below }
+
+  midpoint(low else "", high else "")
+}
+
+// An empty bound is no bound.
+fn midpoint(low: Str, high: Str) -> OrderKey {
+  proved require low.is_empty() or is_key(low)
+  proved require high.is_empty() or (is_key(high) and low < high)
+
+  claim low < result
+  claim high.is_empty() or result < high
+
+  // There is always room.
+  claim never panics
+  claim terminates
+
+  var key = "", is_below_high = high.is_empty()
+  spec var fork = 0  // The last place at which the key was compared with `high`.
+  loop {
+    invariant every letter in key.bytes { letter is 'a'..='z' }
+    invariant every at in 0..min(key.size, low.size) { key[at] == low[at] }
+    invariant if not is_below_high { key.size < high.size and key.bytes == high.bytes[..key.size] }
+    invariant if is_below_high and not high.is_empty() {
+      0 <= fork < min(key.size, high.size)
+        and key[fork] < high[fork]
+        and key.bytes[..fork] == high.bytes[..fork]
+    }
+
+    decreases max(low.size, high.size) - key.size
+
+    floor = low.get(key.size) else 'a'
+    ceiling = if is_below_high { past_z } else { high[key.size] }
+    spec fork = if is_below_high { fork } else { key.size }
+    prove if not is_below_high and key.size < low.size { floor <= ceiling } by {
+      less_past(low, high, key.size)
+    }
+
+    prove if not is_below_high and key.size < low.size and floor == ceiling {
+      key.size + 1 < high.size
+    } by {
+      less_past(low, high, key.size + 1)
+    }
+
+    if ceiling - floor > 1 {
+      key.push(floor + (ceiling - floor) / 2)
+      prove if not high.is_empty() { key < high } by { less_past(key, high, fork) }
+      return key
+    }
+
+    key.push(floor)
+    is_below_high = floor < ceiling
+  }
+}
