@@ -8,3 +8,12 @@ pub data Filter { required: List<Text> = [], excluded: List<Text> = [] }
 
 // Where a card is dropped, on the board of the squad that drags it.
 pub type Place = top | bottom | before(CardId) | after(CardId)
+
+pub fn Filter.shows(self, labels: [Text]) -> Bool {
+  @required.all(label => labels.has(label)) and not @excluded.any(label => labels.has(label))
+}
+
+expect Filter {}.shows([])
+expect Filter { required: ["web"], excluded: ["done"] }.shows(["bug", "web"])
+expect not Filter { required: ["web"], excluded: ["done"] }.shows(["done", "web"])
+expect not Filter { required: ["web", "bug"] }.shows(["web"])

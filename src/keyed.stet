@@ -1,0 +1,85 @@
+// The new backlog, which orders its cards by text keys.
+import ./backlog { CardId, Place }
+import ./order_keys { OrderKey }
+
+pub data Row { card: CardId, key: OrderKey }
+
+pub type KeyedBacklog { pub readonly rows: List<Row> }
+  // No two cards share a key, and sorting by key gives the order of the rows.
+  claim every i in 0..@rows.size {
+    every j in i + 1..@rows.size { @rows[i].key < @rows[j].key }
+  }
+
+pub fn KeyedBacklog.new(take rows: List<Row>) -> KeyedBacklog {
+  require every at in 1..rows.size { rows[at - 1].key < rows[at].key }
+
+  claim result.rows == old rows
+
+  KeyedBacklog { rows }
+}
+
+// Every card, from the top down.
+pub spec fn KeyedBacklog.order(self) -> [CardId] { @rows.map(row => row.card) }
+
+// The board of a squad that sees these cards.
+pub fn KeyedBacklog.view(self, shown: Set<CardId>) -> List<CardId> {
+  claim result == @order().filter(card => shown.has(card))
+
+  @rows.map(row => row.card).filter(card => shown.has(card))
+}
+
+// Drags a card on the board of a squad that sees `shown`, and returns its new key. A card that's
+// dropped where it already appears stays put, so that it doesn't pass any hidden cards.
+pub fn KeyedBacklog.drag(edit self, shown: Set<CardId>, card: CardId, place: Place) -> OrderKey? {
+  require shown.has(card)
+  require if place is :before(anchor) | :after(anchor) { shown.has(anchor) }
+
+  // All other cards keep their order and their keys, whether they're shown or not.
+  claim @rows.filter(row => row.card != card) == (old @rows).filter(row => row.card != card)
+
+  // The dragged card is neither lost nor doubled.
+  claim @rows.size == old @rows.size
+  claim if result is some(key) { @rows.has(Row { card, key }) } else { @rows == old @rows }
+
+  from = @index_of(card)
+  slot = @slot_for(shown, place)
+  passed = if slot <= from { @rows[slot..from] } else { @rows[from + 1..slot] }
+  if not passed.any(row => shown.has(row.card)) { return none }
+
+  key = order_keys.between(@rows.get(slot - 1)?.key, @rows.get(slot)?.key)
+  spec before = @rows
+  @rows.insert(slot, Row { card, key })
+  proof others_stay(@rows, slot, card)
+  prove @rows[..slot] + @rows[slot + 1..] == before
+  stale = if slot <= from { from + 1 } else { from }
+  proof others_stay(@rows, stale, card)
+  _ = @rows.remove(stale)
+  key
+}
+
+proof fn others_stay(rows: [Row], at: Int, card: CardId) {
+  require 0 <= at < rows.size and rows[at].card == card
+
+  claim (rows[..at] + rows[at + 1..]).filter(row => row.card != card)
+    == rows.filter(row => row.card != card)
+
+  prove rows == rows[..at] + [rows[at]] + rows[at + 1..]
+}
+
+fn KeyedBacklog.index_of(self, card: CardId) -> Size {
+  @rows.find_where(row => row.card == card) else panic("card {card} isn't in the backlog")
+}
+
+// Slot n is the space just above row n.
+fn KeyedBacklog.slot_for(self, shown: Set<CardId>, place: Place) -> Int {
+  match place {
+    :top => @rows.find_where(row => shown.has(row.card)) else empty_board()
+    :bottom => (@rows.find_last_where(row => shown.has(row.card)) else empty_board()) + 1
+    :before(anchor) => @index_of(anchor)
+    :after(anchor) => @index_of(anchor) + 1
+  }
+}
+
+fn empty_board() -> never {
+  panic("a board shows at least the card that's dragged on it")
+}

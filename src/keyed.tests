@@ -1,0 +1,61 @@
+fn six_cards() -> KeyedBacklog {
+  keys: List<OrderKey> = ["b", "c", "g", "gb", "t", "z"]
+  KeyedBacklog(List.filled_by(6, card => Row { card, key: keys[card] }))
+}
+
+fn all_cards(backlog: KeyedBacklog) -> List<CardId> { backlog.rows.map(row => row.card) }
+
+const web = Set.of<CardId>([1, 3, 4])
+
+fn after_drag(card: CardId, place: Place) -> List<CardId> {
+  var backlog = six_cards()
+  _ = backlog.drag(web, card, place)
+  all_cards(backlog)
+}
+
+test "a card lands right beside the one that it's dropped on" {
+  expect after_drag(4, :top) == [0, 4, 1, 2, 3, 5]
+  expect after_drag(1, :bottom) == [0, 2, 3, 4, 1, 5]
+  expect after_drag(4, :before(3)) == [0, 1, 2, 4, 3, 5]
+  expect after_drag(4, :after(1)) == [0, 1, 4, 2, 3, 5]
+}
+
+test "a hidden card's key isn't reused, though it's halfway between the visible ones" {
+  keys: List<OrderKey> = ["c", "e", "g", "x"]
+  var backlog = KeyedBacklog(List.filled_by(4, card => Row { card, key: keys[card] }))
+  expect backlog.drag(Set.of<CardId>([0, 2, 3]), 3, :after(0)) == "d"
+}
+
+// What the person who drags expects to see on their own board.
+fn expected_board(board: [CardId], card: CardId, place: Place) -> List<CardId> {
+  if place == :before(card) or place == :after(card) { return board }
+
+  var expected = List<CardId>()
+  if place == :top { expected.push(card) }
+  for other in board {
+    if place == :before(other) { expected.push(card) }
+    if other != card { expected.push(other) }
+    if place == :after(other) { expected.push(card) }
+  }
+
+  if place == :bottom { expected.push(card) }
+  expected
+}
+
+test "every drag on every view of six cards lands where it was dropped" {
+  mask = each(1..64)
+  board = all_cards(six_cards()).filter(card => ((mask >> card) & 1) == 1)
+  shown = Set.of(board)
+  var places: List<Place> = [:top, :bottom]
+  for anchor in board { places.extend([:before(anchor), :after(anchor)]) }
+
+  for card in board {
+    for place in places {
+      var backlog = six_cards()
+      key = backlog.drag(shown, card, place)
+      expected = expected_board(board, card, place)
+      expect backlog.view(shown) == expected
+      expect (key is none) == (expected == board)
+    }
+  }
+}
