@@ -1,6 +1,7 @@
 // The new backlog, which orders its cards by text keys.
 import ./backlog { CardId, Place }
 import ./order_keys { OrderKey }
+import ./spans { Span }
 
 pub data Row { card: CardId, key: OrderKey }
 
@@ -16,6 +17,19 @@ pub fn KeyedBacklog.new(take rows: List<Row>) -> KeyedBacklog {
   claim result.rows == old rows
 
   KeyedBacklog { rows }
+}
+
+// Gives evenly spaced keys to cards that are listed from the top down.
+pub fn KeyedBacklog.from_order(cards: [CardId]) -> KeyedBacklog {
+  claim result.order() == cards
+
+  all_keys = Span.under("")
+  rows = List.filled_by(cards.size, at => Row {
+    card: cards[at],
+    key: all_keys.even_key(at, cards.size),
+  })
+
+  KeyedBacklog(rows)
 }
 
 // Every card, from the top down.

@@ -59,3 +59,9 @@ test "every drag on every view of six cards lands where it was dropped" {
     }
   }
 }
+
+test "cards get their first keys in the order that they're listed" {
+  expect KeyedBacklog.from_order([]).rows == []
+  expect KeyedBacklog.from_order([7, 2]).rows
+    == [Row { card: 7, key: "j" }, Row { card: 2, key: "r" }]
+}
