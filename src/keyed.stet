@@ -80,6 +80,33 @@ proof fn others_stay(rows: [Row], at: Int, card: CardId) {
   prove rows == rows[..at] + [rows[at]] + rows[at + 1..]
 }
 
+// Gives a row another key, unless that would tie with or pass a neighbor's. Returns whether it did.
+pub fn KeyedBacklog.rekey(edit self, at: Size, key: OrderKey) -> Bool {
+  require at < @rows.size
+
+  claim @order() == old @order()
+  claim @rows[at].key == if result { key } else { old @rows[at].key }
+  claim every other in 0..@rows.size { other == at or @rows[other] == (old @rows)[other] }
+
+  if @rows.get(at - 1) is some(above) and key <= above.key { return false }
+  if @rows.get(at + 1) is some(below) and below.key <= key { return false }
+  @rows[at].key = key
+  true
+}
+
+// This is empty if there are no cards.
+pub fn KeyedBacklog.longest_key(self) -> Str {
+  longest = @rows.max_by(row => row.key.size) else return ""
+  longest.key
+}
+
+// Returns the index of the first row whose key is in the span, and the number of such rows.
+pub fn KeyedBacklog.rows_in(self, span: Span) -> (Size, Size) {
+  (start, end) = (span.start(), span.end())
+  first = @rows.partition_point(row => row.key <= start)
+  (first, @rows[first..].partition_point(row => row.key < end))
+}
+
 fn KeyedBacklog.index_of(self, card: CardId) -> Size {
   @rows.find_where(row => row.card == card) else panic("card {card} isn't in the backlog")
 }

@@ -1,0 +1,139 @@
+// Gradual renumbering. When a key grows long, the cards around it are spread out, one at a time.
+//
+// The unfinished work is kept as ranges of keys, and not as a list of planned writes. So a drag
+// can't make it stale: a card that's dropped into a range just becomes one of that range's cards.
+import ./backlog { CardId }
+import ./keyed { KeyedBacklog, Row }
+import ./spans { Span }
+
+pub type Spreader {
+  pending: List<Span>,  // The last span is the next to be worked on.
+  longest_left: Size,   // The size of the longest key when the last turn ended.
+}
+
+pub fn Spreader.new() -> Spreader { Spreader { pending: [], longest_left: 0 } }
+
+// Keys are left alone until one has more letters than this.
+pub fn short_size(card_count: Size) -> Int { letters_for(card_count) + 2 }
+
+// A letter could tell 26 cards apart. Counting on only 3 leaves room for later drops.
+fn letters_for(card_count: Size) -> Int {
+  var letters = 0, capacity = 1
+  while capacity < card_count {
+    capacity *= 3
+    letters += 1
+  }
+
+  letters
+}
+
+// Takes one turn, and returns how many keys it rewrote. If that's fewer than the allowance, there's
+// nothing left to do.
+pub fn Spreader.spread(edit self, edit backlog: KeyedBacklog, allowance: Size) -> Size {
+  // These hold for any pending work and any backlog, so also after any drags since the last turn.
+  claim backlog.order() == old backlog.order()
+  claim every shown: Set<CardId> { backlog.view(shown) == (old backlog).view(shown) }
+  claim changed_rows(old backlog.rows, backlog.rows) <= result <= allowance
+
+  // A turn only stops early once every key is short.
+  claim if result < allowance {
+    every row in backlog.rows { row.key.size <= short_size(backlog.rows.size) }
+  }
+
+  if @urgent_span(backlog) is some(urgent) { @pending.push(urgent) }
+
+  var rewritten: Size = 0
+  while rewritten < allowance {
+    invariant changed_rows(old backlog.rows, backlog.rows) <= rewritten
+
+    spec before = backlog.rows
+    span = @pending.pop() else crowded_span(backlog) else break
+    if @place_one(edit backlog, span) { rewritten += 1 }
+    proof changes_add_up(old backlog.rows, before, backlog.rows)
+  }
+
+  @longest_left = backlog.longest_key().size
+  rewritten
+}
+
+spec fn changed_rows(before: [Row], after: [Row]) -> Int {
+  range_list(0, before.size).count(at => before.get(at) != after.get(at))
+}
+
+proof fn changes_add_up(first: [Row], second: [Row], third: [Row]) {
+  require first.size == second.size
+
+  claim changed_rows(first, third) <= changed_rows(first, second) + changed_rows(second, third)
+}
+
+// Returns a span that would make the longest key short, or none if it's short already.
+fn crowded_span(backlog: KeyedBacklog) -> Span? {
+  key = backlog.longest_key()
+  goal = short_size(backlog.rows.size)
+  if key.size <= goal { return none }
+  span_around(backlog, key, goal)
+}
+
+// A wide span takes many turns, and meanwhile the keys at a busy spot may keep growing. If they
+// have, this looks for a span that would halve the longest key's excess. It may have only a quarter
+// as many cards as the work that it interrupts, or the same cards would be spread over and over.
+fn Spreader.urgent_span(self, backlog: KeyedBacklog) -> Span? {
+  current = try @pending.last()
+  key = backlog.longest_key()
+  short = short_size(backlog.rows.size)
+  if key.size <= max(short, @longest_left) { return none }
+  span = span_around(backlog, key, (short + key.size) / 2)
+  (_, count) = backlog.rows_in(span)
+  (_, interrupted_count) = backlog.rows_in(Span.under(current.prefix))
+  if 4 * count <= interrupted_count { span } else { none }
+}
+
+// Returns the narrowest span around a long key whose cards would fit easily in `goal` letters.
+fn span_around(backlog: KeyedBacklog, key: Str, goal: Int) -> Span {
+  for prefix_size in reverse 1..goal {
+    span = Span.under(key[..prefix_size])
+    (_, count) = backlog.rows_in(span)
+    if prefix_size + letters_for(count) <= goal { return span }
+  }
+
+  Span.under("")
+}
+
+// Gives one of a span's cards its evenly spaced key, and leaves the cards on either side of it for
+// later. Returns whether a key was rewritten.
+fn Spreader.place_one(edit self, edit backlog: KeyedBacklog, span: Span) -> Bool {
+  claim backlog.order() == old backlog.order()
+  claim changed_rows(old backlog.rows, backlog.rows) == if result { 1 } else { 0 }
+
+  (first, count) = backlog.rows_in(span)
+
+  // Drags may have emptied or overfilled the span. Any long keys in it will get a new one.
+  if count == 0 or not span.has_room_for(count) { return false }
+
+  rank = free_rank(backlog.rows[first..first + count], span)
+  (above, below) = span.split(rank, count)
+  if rank < count - 1 { @pending.push(below) }
+  if rank > 0 { @pending.push(above) }
+
+  key = span.even_key(rank, count)
+  if key == backlog.rows[first + rank].key { return false }
+  if not backlog.rekey(first + rank, key) { panic("the chosen card should be free to move") }
+  true
+}
+
+// Finds a row that can take its even key without passing a neighbor. There always is one: the row
+// at `low` is never blocked from above, nor the one at `high` from below, and two neighbors can't
+// block each other.
+fn free_rank(rows: [Row], span: Span) -> Size {
+  var low: Size = 0, high: Size = rows.size - 1
+  while low < high {
+    middle = (low + high) / 2
+    if span.even_key(middle, rows.size) < rows[middle + 1].key {
+      high = middle
+    } else {
+      low = middle + 1
+    }
+  }
+
+  low
+}

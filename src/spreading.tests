@@ -1,0 +1,142 @@
+import random
+
+// A backlog, with a plain list of the same cards that knows nothing of keys.
+type Trial {
+  backlog: KeyedBacklog,
+  spreader: Spreader,
+  everything: Set<CardId>,
+  model: List<CardId>,
+}
+
+fn Trial.new(card_count: Size) -> Trial {
+  model = List.filled_by(card_count, card => CardId(card))
+  Trial {
+    backlog: KeyedBacklog.from_order(model),
+    spreader: Spreader(),
+    everything: Set.of(model),
+    model,
+  }
+}
+
+fn Trial.move(edit self, from: Int, to: Int) {
+  card = @model.remove(from)
+  _ = @backlog.drag(@everything, card, if to == 0 { :top } else { :after(@model[to - 1]) })
+  @model.insert(to, card)
+  expect @backlog.view(@everything) == @model
+}
+
+fn Trial.pile_up(edit self, to: Int, drops: Int) {
+  for _ in 0..drops { @move(@model.size - 1, to) }
+}
+
+fn Trial.spread(edit self, allowance: Size) -> Size {
+  rewritten = @spreader.spread(edit @backlog, allowance)
+  expect @backlog.view(@everything) == @model
+  rewritten
+}
+
+fn Trial.longest(self) -> Int { @backlog.rows.map(row => row.key.size).max() else 0 }
+
+// Renumbering has to come to an end by itself, even at one key in each turn.
+fn Trial.settle(edit self) {
+  var turns = 0
+  while @spread(1) == 1 {
+    turns += 1
+    expect turns <= 4 * @model.size
+  }
+
+  expect @longest() <= short_size(@model.size)
+}
+
+expect [1, 3, 4, 200, 10_000].map(cards => short_size(cards)) == [2, 3, 4, 7, 11]
+
+test "short keys are left alone" {
+  var trial = Trial(each(0, 1, 2, 500))
+  expect trial.spread(100) == 0
+}
+
+test "one crowded spot is mended without touching the rest of the list" {
+  var trial = Trial(1000)
+  trial.pile_up(400, 40)
+  before = trial.backlog.rows
+  expect trial.longest() > 9
+
+  expect trial.spread(1000) > 0
+  expect trial.longest() <= 9
+  expect trial.backlog.rows[..400] == before[..400] and trial.backlog.rows[440..] == before[440..]
+}
+
+test "any drag can interrupt renumbering after any write" {
+  var trial = Trial(8)
+  trial.pile_up(each(0, 4), 60)
+  _ = trial.spread(each(0..8))
+  for from in 0..8 {
+    for to in 0..8 {
+      var interrupted = copy trial
+      interrupted.move(from, to)
+      interrupted.settle()
+    }
+  }
+}
+
+test "a span that has no room for its cards gives way to a new one" {
+  var trial = Trial(8), span = Span.under("")
+  trial.pile_up(0, 100)
+  while span.has_room_for(8) { span = span.split(0, 8).0 }
+  expect trial.backlog.rows_in(span) == (0, 8)
+
+  trial.spreader.pending.push(span)
+  trial.settle()
+}
+
+type Index = Int where 0 <= it < 12
+type Few = Int where 0 <= it <= 5
+type Step = move(Index, Index) | pile_up(Index) | spread(Few)
+
+test "drags and turns in any order agree with a plain list" (steps: List<Step>) {
+  var trial = Trial(12)
+  for step in steps {
+    match step {
+      :move(from, to) => trial.move(from, to)
+      :pile_up(to) => trial.pile_up(to, 25)
+      :spread(allowance) => _ = trial.spread(allowance)
+    }
+  }
+
+  trial.settle()
+}
+
+test "keys stay near their short size while every drag lands on one spot" {
+  var trial = Trial(500), rng = random.new(1)
+  spot = each(0, 250)
+  for _ in 0..2000 {
+    trial.move(rng.below(500), spot)
+    expect trial.longest() <= short_size(500) + 5
+    _ = trial.spread(8)
+  }
+}
+
+test "once the drags stop, a long key isn't shortened by halves" {
+  var trial = Trial(12)
+  trial.pile_up(0, 25)
+  _ = trial.spread(1)
+  trial.move(0, 10)
+  trial.move(0, 9)
+  for _ in 0..2 {
+    _ = trial.spread(0)
+    trial.pile_up(0, 25)
+  }
+
+  trial.settle()
+}
+
+test "interruptions don't queue the same cards again and again" {
+  var trial = Trial(12)
+  for allowance in [1, 0, 0, 0] {
+    trial.pile_up(0, 25)
+    _ = trial.spread(allowance)
+  }
+
+  trial.pile_up(0, 25)
+  trial.settle()
+}
