@@ -1,0 +1,130 @@
+// Reads a script, which has a backlog's cards, its squads and what they do. README.md has the
+// format.
+import ./backlog { CardId, Filter, Place }
+
+pub data Card { name: Text, labels: List<Text> }
+pub data Squad { name: Text, filter: Filter }
+
+// A squad is given by its index in `Script.squads`.
+pub type Action = drag(squad: Size, card: CardId, place: Place) | spread(allowance: Size)
+pub data Step { line_number: Size, action: Action }
+
+// Only `parse` makes one, so each drag names cards that its squad can see.
+pub type Script {
+  pub readonly cards: List<Card> = [],
+  pub readonly squads: List<Squad> = [],
+  pub readonly steps: List<Step> = [],
+}
+
+pub data BadLine { line_number: Size, message: Text }
+
+pub fn parse(input: [u8]) -> Script {
+  var parser = Parser {}
+  for line in (input.strip_prefix("\u{feff}") else input).split('\n') { parser.read_line(line) }
+  parser.script
+}
+
+type Parser {
+  script: Script = Script {},
+  card_ids: Map<Text, CardId> = Map(),
+  squad_indexes: Map<Text, Size> = Map(),
+  line_number: Size = 0,
+}
+
+fn Parser.error(self, message: Str) -> BadLine { BadLine { line_number: @line_number, message } }
+
+fn Parser.read_line(edit self, line: [u8]) {
+  @line_number += 1
+  words = @words_of(line)
+  match words {
+    [] => {}
+    ["card", name, ..] => @add_card(name, words[2..])
+    ["squad", name, ..] => @add_squad(name, words[2..])
+    ["drag", squad, card, ..] => @add_step(@drag(squad, card, words[3..]))
+    ["spread", count] => @add_step(@spread(count))
+    else => fail @error("expected card NAME, squad NAME, drag SQUAD CARD PLACE or spread COUNT")
+  }
+}
+
+// A comment is a line that begins with #, or the rest of a line after a # that stands alone. So a
+// card can be called #12.
+fn Parser.words_of(self, line: [u8]) -> List<Text> {
+  text = line.utf8() else fail @error("this isn't UTF-8")
+  var words = List<Text>()
+  for word in text.words() {
+    if word == "#" or (words.is_empty() and word.starts_with("#")) { break }
+    if word.char_list().any(char => char.is_unsafe_to_print()) {
+      fail @error("this has a control character")
+    }
+
+    words.push(word)
+  }
+
+  words
+}
+
+fn Parser.add_card(edit self, name: Str, labels: [Text]) {
+  if not @script.steps.is_empty() { fail @error("cards have to come before any drag or spread") }
+  if @card_ids.has(name) { fail @error("there's already a card called {name}") }
+  @card_ids[name] = @script.cards.size
+  @script.cards.push(Card { name, labels: labels.map(label => @label(label)) })
+}
+
+fn Parser.add_squad(edit self, name: Str, terms: [Text]) {
+  if @squad_indexes.has(name) { fail @error("there's already a squad called {name}") }
+  var filter = Filter {}
+  for term in terms {
+    if term.strip_prefix("-") is some(excluded) {
+      filter.excluded.push(@label(excluded))
+    } else {
+      filter.required.push(@label(term))
+    }
+  }
+
+  @squad_indexes[name] = @script.squads.size
+  @script.squads.push(Squad { name, filter })
+}
+
+fn Parser.label(self, word: Str) -> Text {
+  if word.is_empty() or word.starts_with("-") {
+    fail @error("a label can't be empty or begin with -")
+  }
+
+  word
+}
+
+fn Parser.add_step(edit self, action: Action) {
+  @script.steps.push(Step { line_number: @line_number, action })
+}
+
+fn Parser.drag(self, squad_name: Str, card_name: Str, place_words: [Text]) -> Action {
+  index = @squad_indexes.get(squad_name) else fail @error("there's no squad called {squad_name}")
+  squad = @script.squads[index]
+  card = @card_seen_by(squad, card_name)
+  place: Place = match place_words {
+    ["top"] => :top
+    ["bottom"] => :bottom
+    ["before", anchor] => :before(@card_seen_by(squad, anchor))
+    ["after", anchor] => :after(@card_seen_by(squad, anchor))
+    else => fail @error("expected top, bottom, before CARD or after CARD")
+  }
+
+  :drag(index, card, place)
+}
+
+fn Parser.card_seen_by(self, squad: Squad, name: Str) -> CardId {
+  card = @card_ids.get(name) else fail @error("there's no card called {name}")
+  if not squad.filter.shows(@script.cards[card].labels) {
+    fail @error("squad {squad.name} can't see {name}")
+  }
+
+  card
+}
+
+fn Parser.spread(self, count: Str) -> Action {
+  if count.to_int() is some(number) and Size.of(number) is some(allowance) {
+    return :spread(allowance)
+  }
+
+  fail @error("{count} isn't a count of keys")
+}

@@ -1,0 +1,67 @@
+test "every kind of line is read" {
+  script = parse("""
+    #A comment
+    card #12 web bug # Another
+    card search web
+
+    squad front web -done
+    drag front #12 after search
+    drag front #12 before search
+    spread 3
+    squad everyone
+    drag everyone search top
+    drag everyone search bottom
+    """)
+  expect script.cards
+    == [Card { name: "#12", labels: ["web", "bug"] }, Card { name: "search", labels: ["web"] }]
+  expect script.squads == [
+    Squad { name: "front", filter: Filter { required: ["web"], excluded: ["done"] } },
+    Squad { name: "everyone", filter: Filter {} },
+  ]
+  expect script.steps == [
+    Step { line_number: 6, action: :drag(0, 0, :after(1)) },
+    Step { line_number: 7, action: :drag(0, 0, :before(1)) },
+    Step { line_number: 8, action: :spread(3) },
+    Step { line_number: 10, action: :drag(1, 1, :top) },
+    Step { line_number: 11, action: :drag(1, 1, :bottom) },
+  ]
+}
+
+expect parse("") == Script {}
+expect parse("\u{feff}card café\tweb\r\n").cards == [Card { name: "café", labels: ["web"] }]
+
+const unknown_line = "expected card NAME, squad NAME, drag SQUAD CARD PLACE or spread COUNT"
+const unknown_place = "expected top, bottom, before CARD or after CARD"
+
+test "a mistake is reported with its line" {
+  (line, message) = each(
+    ("card", unknown_line),
+    ("move front a top", unknown_line),
+    ("spread 1 2", unknown_line),
+    ("card a", "there's already a card called a"),
+    ("squad front", "there's already a squad called front"),
+    ("card c -web", "a label can't be empty or begin with -"),
+    ("squad back - web", "a label can't be empty or begin with -"),
+    ("card \x1b[2J", "this has a control character"),
+    ("drag back a top", "there's no squad called back"),
+    ("drag front c top", "there's no card called c"),
+    ("drag front b top", "squad front can't see b"),
+    ("drag front a after b", "squad front can't see b"),
+    ("drag front a before b", "squad front can't see b"),
+    ("drag front a", unknown_place),
+    ("drag front a top a", unknown_place),
+    ("spread -1", "-1 isn't a count of keys"),
+    ("spread 99999999999999999999", "99999999999999999999 isn't a count of keys"),
+  )
+  expect parse("card a web\ncard b\nsquad front web\n{line}") fails BadLine {
+    line_number: 4,
+    message,
+  }
+}
+
+expect parse([0xff]) fails BadLine { line_number: 1, message: "this isn't UTF-8" }
+
+expect parse("spread 1\ncard late") fails BadLine {
+  line_number: 2,
+  message: "cards have to come before any drag or spread",
+}
