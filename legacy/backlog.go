@@ -38,10 +38,11 @@ const (
 	After
 )
 
-// Writes is what the drags have cost. Records includes those that renumbering rewrote.
+// Writes is what the drags have cost.
 type Writes struct {
-	Records      int
-	Renumberings int
+	Dragged      int // Records rewritten because their card moved.
+	Renumbered   int // Records rewritten by renumbering.
+	Renumberings int // Times that the whole list was renumbered.
 }
 
 // A Backlog is the one list that all squads share. Its zero value is an empty list.
@@ -150,13 +151,13 @@ func (b *Backlog) move(index, slot int) {
 		next = len(b.cards)
 	}
 	b.cards = slices.Insert(b.cards, next, moved)
-	b.writes.Records++
+	b.writes.Dragged++
 }
 
 func (b *Backlog) renumber() {
 	for i := range b.cards {
 		b.cards[i].position = int64(i+1) * gap
 	}
-	b.writes.Records += len(b.cards)
+	b.writes.Renumbered += len(b.cards)
 	b.writes.Renumberings++
 }

@@ -4,8 +4,8 @@ import ./backlog { CardId, Filter, Place }
 
 pub foreign type OldBacklog
 
-// What the drags have cost so far. `records` includes those that renumbering rewrote.
-pub data Writes { records: Size, renumberings: Size }
+// The records rewritten so far for each reason, and how often the whole list was renumbered.
+pub data Writes { dragged: Size, renumbered: Size, renumberings: Size }
 
 pub port Legacy {
   OldBacklog.new() -> OldBacklog

@@ -50,9 +50,9 @@ test "a squad can't drag a hidden card, or drop on one" {
 test "the eleventh drop into one gap renumbers the whole list" {
   var backlog = six_cards()
   for drag in 0..10 { backlog.drag(everything, 4 + drag % 2, :after(0)) }
-  expect backlog.writes() == Writes { records: 10, renumberings: 0 }
+  expect backlog.writes() == Writes { dragged: 10, renumbered: 0, renumberings: 0 }
 
   backlog.drag(everything, 4, :after(0))
-  expect backlog.writes() == Writes { records: 11 + 6, renumberings: 1 }
+  expect backlog.writes() == Writes { dragged: 11, renumbered: 6, renumberings: 1 }
   expect backlog.view(everything) == [0, 4, 5, 1, 2, 3]
 }
