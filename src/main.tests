@@ -1,0 +1,82 @@
+// These tests run the real main, which calls the real Go code.
+import server/scenarios { CommandResult, run_command }
+import ./legacy { Legacy }
+
+const sprint: Str = embed "../examples/sprint.cards"
+
+fn with_tool(scene: fn()) {
+  scenarios.run(main, autostart: false, files: [("sprint.cards", sprint)], scene)
+}
+
+const sprint_boards = """
+  Squad front
+    c  search
+    e  login
+
+  Squad back
+    c  search
+    g  export
+    j  billing
+
+  Squad leads
+    c  search
+    d  banner
+    e  login
+    g  export
+    j  billing
+
+
+  """
+
+const sprint_summary = """
+  5 cards, 3 squads, 3 drags
+  Boards compared: 12
+  Mismatches: 0
+
+  Records rewritten           Positions  Keys
+    to give the first keys            0     5
+    by drags                          3     3
+    by renumbering                    0     0
+    in all                            3     8
+    most in one drag or turn          1     1
+
+  Whole-list renumberings in Go: 0
+  Letters in the longest key: 1 at most, 1 at the end
+
+  """
+
+test "a script is replayed from a file or from standard input" with scenarios {
+  with_tool(() => {
+    expect run_command("replay sprint.cards --boards")
+      == CommandResult { stdout: sprint_boards + sprint_summary }
+    expect run_command("replay", input: sprint) == CommandResult { stdout: sprint_summary }
+    expect run_command("replay -", input: sprint) == CommandResult { stdout: sprint_summary }
+    expect run_command("replay", input: "").stdout.starts_with("0 cards, 0 squads, 0 drags\n")
+  })
+}
+
+test "a script that's missing or wrong exits with 2" with scenarios {
+  with_tool(() => {
+    expect run_command("replay x")
+      == CommandResult { exit_code: 2, stderr: "cards: \"x\": no such file or folder\n" }
+    expect run_command("replay", input: "card a\nsquad web web\ndrag web a top")
+      == CommandResult { exit_code: 2, stderr: "cards: line 3: squad web can't see a\n" }
+  })
+}
+
+test "each mismatch is reported, and the exit code is 1" with scenarios {
+  boards: List<List<Size>> = [[0, 1], [0], [0, 1], [1, 0, 9]]
+  for board in boards { Legacy.view.answer_next(board) }
+  with_tool(() => {
+    ended = run_command("replay", input: "card a\ncard b\nsquad all\ndrag all b top\nspread 1")
+    expect ended.exit_code == 1
+    expect ended.stdout.starts_with("""
+      Mismatch after the first keys were given: squad all, row 2 has no card by position and b by key
+      Mismatch after the drag on line 4: squad all, row 1 has a by position and b by key
+      Mismatch after the renumbering at line 5: squad all, row 3 has unknown card 9 by position and no card by key
+      2 cards, 1 squad, 1 drag
+      Boards compared: 3
+      Mismatches: 3
+      """)
+  })
+}
