@@ -5,10 +5,12 @@ import system
 import ./comparison
 import ./report
 import ./scripts
+import ./workload { Workload }
 
 // Checks that text keys keep a backlog's cards in the same order as its old integer positions.
 type Command =
-  | replay(Replay)  // play a script on both backlogs, and compare every squad's board
+  | replay(Replay)      // play a script on both backlogs, and compare every squad's board
+  | generate(Workload)  // print a script of random drags
 
 data Replay {
   script: cli.FileOrDash?,  // standard input, if it's left out
@@ -30,9 +32,15 @@ fn replay(options: Replay) -> u8 {
   if outcome.mismatches.is_empty() { 0 } else { found_mismatch }
 }
 
+fn generate(settings: Workload) -> u8 {
+  io.with_stdout(add => settings.write(line => add(line)))
+  0
+}
+
 fn run(command: Command) -> u8 {
   match command {
     :replay(options) => replay(options)
+    :generate(settings) => generate(settings)
   }
 }
 

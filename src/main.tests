@@ -80,3 +80,24 @@ test "each mismatch is reported, and the exit code is 1" with scenarios {
       """)
   })
 }
+
+test "a generated script can be replayed" with scenarios {
+  with_tool(() => {
+    script = run_command("generate --cards 9 --squads 2 --drags 30").stdout
+    ended = run_command("replay", input: script)
+    expect ended.exit_code == 0 and ended.stdout.starts_with("9 cards, 2 squads, 30 drags\n")
+  })
+}
+
+test "a number that's out of range exits with 2" with scenarios {
+  with_tool(() => {
+    for arguments in [
+      "generate --cards 0",
+      "generate --squads 0",
+      "generate --crowding 101",
+      "replay --pace -1",
+    ] {
+      expect run_command(arguments).exit_code == 2
+    }
+  })
+}

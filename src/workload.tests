@@ -1,0 +1,41 @@
+import ./comparison
+import ./scripts
+
+fn Workload.script(self) -> Text {
+  var text = ""
+  @write(line => text.add(line))
+  text
+}
+
+test "the seed decides the script" {
+  small = Workload { cards: 10, drags: 10 }
+  expect small.script() == small.script()
+  expect small.script() != Workload { ..small, seed: 2 }.script()
+}
+
+type FewCards = Int where 1 <= it <= 30
+type FewSquads = Int where 1 <= it <= 4
+type Pace = Int where 0 <= it <= 3
+
+test "Go and the keys agree on any made-up script" (
+  cards: FewCards,
+  squads: FewSquads,
+  crowding: Percent,
+  seed: Int,
+  pace: Pace,
+) {
+  script = scripts.parse(Workload { cards, squads, drags: 80, crowding, seed }.script())
+  expect (script.cards.size, script.squads.size, script.steps.size) == (cards, squads, 80)
+
+  outcome = comparison.replay(script, pace)
+  expect outcome.mismatches == []
+  expect outcome.key_cost.by_drags == outcome.position_cost.by_drags
+  expect outcome.key_cost.most_at_once <= max(pace, 1)
+}
+
+test "they agree while both renumber often, and the keys cost fewer writes" {
+  script = scripts.parse(Workload { cards: 150, drags: 1500, crowding: 90 }.script())
+  outcome = comparison.replay(script, each(1, 8))
+  expect outcome.mismatches == []
+  expect 500 < outcome.key_cost.by_renumbering < outcome.position_cost.by_renumbering / 2
+}
