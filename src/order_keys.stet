@@ -17,6 +17,10 @@ pub fn between(low: OrderKey?, high: OrderKey?) -> OrderKey {
   claim if low is some(above) { above < result }
   claim if high is some(below) { result < below }
 
+  // There is always room.
+  claim never panics
+  claim terminates
+
   midpoint(low else "", high else "")
 }
 
@@ -27,8 +31,6 @@ fn midpoint(low: Str, high: Str) -> OrderKey {
 
   claim low < result
   claim high.is_empty() or result < high
-
-  // There is always room.
   claim never panics
   claim terminates
 
