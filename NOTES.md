@@ -15,3 +15,13 @@
 6. If any squad's two boards differ after any operation, I'm told.
 
 ## Other rules
+- A card that's dropped on itself, or where it already appears on the squad's board, stays put. It passes no hidden card, and no record is rewritten.
+- A script is refused whole, with the line of its first mistake. Dragging a card that the squad can't see, or dropping on one, is a mistake.
+- Labels and filters don't change during a script, and a squad is compared from the start even if it's declared later.
+- Names and labels are single words, and case matters. No two cards, and no two squads, share a name. A label can't begin with `-`.
+- After a line's first word, only a `#` that stands alone begins a comment, so a card can be called `#12`.
+- Go numbers its cards 1,024 apart, and gives a dragged card the position halfway between its neighbors. Its renumbering counts as a write of every card.
+- A key is short if it has at most 2 + log₃(cards) letters, rounded up: 8 for 500 cards, and 11 for 10,000. Renumbering only starts when a key is longer.
+- The boards are compared once the first keys are given, after each `drag` and `spread` line, and after each turn that follows a drag and rewrites a key.
+- A replay goes on after a mismatch, and reports it again at each comparison for as long as it lasts.
+- Renumbering that's unfinished when the script ends stays so. A last `spread` with a large count finishes it.
