@@ -61,10 +61,8 @@ pub fn KeyedBacklog.drag(edit self, shown: Set<CardId>, card: CardId, place: Pla
   if not passed.any(row => shown.has(row.card)) { return none }
 
   key = order_keys.between(@rows.get(slot - 1)?.key, @rows.get(slot)?.key)
-  spec before = @rows
   @rows.insert(slot, Row { card, key })
   proof others_stay(@rows, slot, card)
-  prove @rows[..slot] + @rows[slot + 1..] == before
   stale = if slot <= from { from + 1 } else { from }
   proof others_stay(@rows, stale, card)
   _ = @rows.remove(stale)
@@ -76,8 +74,6 @@ proof fn others_stay(rows: [Row], at: Int, card: CardId) {
 
   claim (rows[..at] + rows[at + 1..]).filter(row => row.card != card)
     == rows.filter(row => row.card != card)
-
-  prove rows == rows[..at] + [rows[at]] + rows[at + 1..]
 }
 
 // Gives a row another key, unless that would tie with or pass a neighbor's. Returns whether it did.

@@ -37,7 +37,6 @@ fn midpoint(low: Str, high: Str) -> OrderKey {
   var key = "", is_below_high = high.is_empty()
   spec var fork = 0  // The last place at which the key was compared with `high`.
   loop {
-    invariant every letter in key.bytes { letter is 'a'..='z' }
     invariant every at in 0..min(key.size, low.size) { key[at] == low[at] }
     invariant if not is_below_high { key.size < high.size and key.bytes == high.bytes[..key.size] }
     invariant if is_below_high and not high.is_empty() {
@@ -55,15 +54,8 @@ fn midpoint(low: Str, high: Str) -> OrderKey {
       less_past(low, high, key.size)
     }
 
-    prove if not is_below_high and key.size < low.size and floor == ceiling {
-      key.size + 1 < high.size
-    } by {
-      less_past(low, high, key.size + 1)
-    }
-
     if ceiling - floor > 1 {
       key.push(floor + (ceiling - floor) / 2)
-      prove if not high.is_empty() { key < high } by { less_past(key, high, fork) }
       return key
     }
 

@@ -44,6 +44,7 @@ pub fn Spreader.spread(edit self, edit backlog: KeyedBacklog, allowance: Size) -
 
   var rewritten: Size = 0
   while rewritten < allowance {
+    // Each pass changes at most one row, and counts it.
     invariant changed_rows(old backlog.rows, backlog.rows) <= rewritten
 
     spec before = backlog.rows
