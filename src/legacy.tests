@@ -1,4 +1,5 @@
 // These tests call the real Go code.
+import random
 
 const everything = Filter {}
 const web = Filter { required: ["web"] }
@@ -55,4 +56,119 @@ test "the eleventh drop into one gap renumbers the whole list" {
   backlog.drag(everything, 4, :after(0))
   expect backlog.writes() == Writes { dragged: 11, renumbered: 6, renumberings: 1 }
   expect backlog.view(everything) == [0, 4, 5, 1, 2, 3]
+}
+
+test "the gap at the very top runs out too, and again ten drops later" {
+  var backlog = six_cards()
+  is_dropped_on_card = each(false, true)
+  for drops in 1..=21 {
+    board = backlog.view(everything)
+    backlog.drag(everything, board[5], if is_dropped_on_card { :before(board[0]) } else { :top })
+    expect backlog.view(everything) == board[5..] + board[..5]
+
+    // The drop that causes a renumbering takes half of the new gap.
+    renumberings: Size = if drops < 11 { 0 } else if drops < 21 { 1 } else { 2 }
+    expect backlog.writes() == Writes { dragged: drops, renumbered: 6 * renumberings, renumberings }
+  }
+}
+
+test "the gap at the very bottom never runs out" {
+  var backlog = six_cards()
+  for drag in 0..100 { backlog.drag(everything, drag % 6, :bottom) }
+  expect backlog.view(everything) == [4, 5, 0, 1, 2, 3]
+  expect backlog.writes() == Writes { dragged: 100, renumbered: 0, renumberings: 0 }
+}
+
+// The rules in NOTES.md, on a table that's indexed by card and sorted whenever it's read.
+type Table {
+  labels: List<List<Text>> = [],
+  positions: List<Int> = [],
+  writes: Writes = Writes { dragged: 0, renumbered: 0, renumberings: 0 },
+}
+
+fn Table.add(edit self, labels: [Text]) -> CardId {
+  @labels.push(labels)
+  @positions.push(1024 * @labels.size)
+  @labels.size - 1
+}
+
+fn Table.view(self, filter: Filter) -> List<CardId> {
+  List
+    .filled_by(@labels.size, card => CardId(card))
+    .filter(card => filter.shows(@labels[card]))
+    .sorted_by(card => @positions[card])
+}
+
+// Returns false if the drag is refused.
+fn Table.drag(edit self, filter: Filter, card: CardId, place: Place) -> Bool {
+  board = @view(filter)
+  row = board.find(card) else return false
+  (anchor, is_above) = match place {
+    :top => (board[0], true)
+    :bottom => (board[board.size - 1], false)
+    :before(other) => (other, true)
+    :after(other) => (other, false)
+  }
+
+  if not board.has(anchor) { return false }
+  if anchor == card or board.get(if is_above { row + 1 } else { row - 1 }) == anchor { return true }
+
+  if @position_beside(anchor, is_above) is none { @renumber() }
+  @positions[card] = @position_beside(anchor, is_above) else panic("renumbering leaves gaps")
+  @writes.dragged += 1
+  true
+}
+
+fn Table.position_beside(self, anchor: CardId, is_above: Bool) -> Int? {
+  here = @positions[anchor]
+  neighbor = if is_above {
+    @positions.filter(position => position < here).max() else 0
+  } else {
+    @positions.filter(position => position > here).min() else return here + 1024
+  }
+
+  if (here - neighbor).abs() > 1 { (here + neighbor) / 2 } else { none }
+}
+
+fn Table.renumber(edit self) {
+  for row, card in @view(everything) {
+    @positions[card] = 1024 * (row + 1)
+    @writes.renumbered += 1
+  }
+
+  @writes.renumberings += 1
+}
+
+const filters: List<Filter> = [everything, web, Filter { required: ["web"], excluded: ["done"] }]
+const label_sets: List<List<Text>> = [["web"], ["done", "web"], []]
+
+type CardCount = Int where 1 <= it <= 12
+
+test "Go's order, refusals and counts agree with a plain table" (cards: CardCount, seed: Int) {
+  var backlog = OldBacklog.new(), model = Table {}, rng = random.new(seed)
+  for _ in 0..cards {
+    labels = label_sets[rng.below(label_sets.size)]
+    expect backlog.add(labels) == model.add(labels)
+  }
+
+  // The last of these anchors isn't in the backlog.
+  var places: List<Place> = [:top, :bottom]
+  for anchor in 0..=cards { places.extend([:before(anchor), :after(anchor)]) }
+
+  // Drags come in runs on one spot, so that gaps run out.
+  for _ in 0..8 {
+    (filter, place) = (filters[rng.below(filters.size)], places[rng.below(places.size)])
+    for _ in 0..rng.below(30) {
+      card = CardId(rng.below(cards + 1))
+      if model.drag(filter, card, place) {
+        backlog.drag(filter, card, place)
+      } else {
+        expect backlog.drag(filter, card, place) fails glue.LibraryError { .. }
+      }
+
+      expect backlog.view(everything) == model.view(everything)
+      expect backlog.view(filter) == model.view(filter)
+      expect backlog.writes() == model.writes
+    }
+  }
 }
