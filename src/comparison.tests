@@ -53,5 +53,58 @@ test "a wrong board is caught, whichever squad's it is and whenever it comes" {
     == [Mismatch { after, squad, difference }]
 }
 
+// Has Go give the two squads' right boards, with an extra card on each that's to be wrong.
+fn answer_boards(front: [CardId], back: [CardId], wrong_squads: [Size] = []) {
+  boards: List<List<CardId>> = [front, back]
+  for squad, board in boards {
+    Legacy.view.answer_next(if wrong_squads.has(squad) { board + [4] } else { board })
+  }
+}
+
+fn extra_cards(after: Operation, squads: [Size]) -> List<Mismatch> {
+  squads.map(squad => Mismatch {
+    after,
+    squad,
+    difference: Difference { row: if squad == 0 { 3 } else { 2 }, by_position: 4, by_key: none },
+  })
+}
+
+test "wrong boards are caught in any squads at once, after a drag and after its turn" {
+  choices: List<List<Size>> = [[], [0], [1], [0, 1]]
+  (after_drag, after_turn) = (choices[each(0..4)], choices[each(0..4)])
+
+  // Only the last of these drags, on line 22, makes a key long enough to be renumbered.
+  Legacy.view.answer_next([0, 1, 2, 3, 4])
+  for drags in 0..15 {
+    front: List<CardId> = if drags % 2 == 0 { [0, 2, 3] } else { [0, 3, 2] }
+    answer_boards(front, if drags < 2 { [1, 2] } else { [2, 1] })
+  }
+
+  answer_boards([0, 3, 2], [2, 1], after_drag)
+  answer_boards([0, 3, 2], [2, 1], after_turn)
+
+  outcome = replay_lines(forty_drops.lines()[..15].join("\n"), each(1, 8))
+  expect outcome.boards_compared == 2 * 17
+  expect outcome.mismatches
+    == extra_cards(:drag(22), after_drag) + extra_cards(:spread(22), after_turn)
+}
+
+test "a card that's misplaced by key is reported for the squads that can tell" {
+  script = scripts.parse(setup)
+  var run = Run.start(script)
+  _ = run.outcome.backlog.drag(run.outcome.shown[1], 2, :top)
+  run.compare(:drag(8))
+  _ = run.outcome.backlog.drag(run.outcome.shown[0], 2, :top)
+  run.compare(:spread(8))
+
+  front = Difference { row: 0, by_position: 0, by_key: 2 }
+  back = Difference { row: 0, by_position: 1, by_key: 2 }
+  expect run.outcome.mismatches == [
+    Mismatch { after: :drag(8), squad: 1, difference: back },
+    Mismatch { after: :spread(8), squad: 0, difference: front },
+    Mismatch { after: :spread(8), squad: 1, difference: back },
+  ]
+}
+
 expect first_difference([4, 5], [4]) == Difference { row: 1, by_position: 5, by_key: none }
 expect first_difference([], [4]) == Difference { row: 0, by_position: none, by_key: 4 }
