@@ -1,4 +1,6 @@
 // The new backlog, which orders its cards by text keys.
+part proofs/keyed
+
 import ./backlog { CardId, Place }
 import ./order_keys { OrderKey }
 import ./spans { Span }
@@ -10,9 +12,12 @@ pub type KeyedBacklog { pub readonly rows: List<Row> }
   claim every i in 0..@rows.size {
     every j in i + 1..@rows.size { @rows[i].key < @rows[j].key }
   }
+  // No card has two rows.
+  claim @rows.all_distinct(row => row.card)
 
 pub fn KeyedBacklog.new(take rows: List<Row>) -> KeyedBacklog {
   require every at in 1..rows.size { rows[at - 1].key < rows[at].key }
+  require Set.of(rows.map(row => row.card)).size == rows.size
 
   claim result.rows == old rows
 
@@ -42,11 +47,34 @@ pub fn KeyedBacklog.view(self, shown: Set<CardId>) -> List<CardId> {
   @rows.map(row => row.card).filter(card => shown.has(card))
 }
 
+fn KeyedBacklog.has(self, card: CardId) -> Bool { @rows.any(row => row.card == card) }
+
+// Whether a card appears at this place in a list of cards. It always counts as beside itself.
+pub spec fn is_at(cards: [CardId], card: CardId, place: Place) -> Bool {
+  at = cards.find(card) else return false
+  match place {
+    :top => at == 0
+    :bottom => at == cards.size - 1
+    :before(anchor) => anchor == card or cards.find(anchor) == at + 1
+    :after(anchor) => anchor == card or cards.find(anchor) == at - 1
+  }
+}
+
+// The same, in the whole backlog, for a place on one board. The ends of a board are right beside
+// its first and last cards.
+pub spec fn is_at_among(all_cards: [CardId], board: [CardId], card: CardId, place: Place) -> Bool {
+  match place {
+    :top => board.first() is some(first) and is_at(all_cards, card, :before(first))
+    :bottom => board.last() is some(last) and is_at(all_cards, card, :after(last))
+    :before(_) | :after(_) => is_at(all_cards, card, place)
+  }
+}
+
 // Drags a card on the board of a squad that sees `shown`, and returns its new key. A card that's
 // dropped where it already appears stays put, so that it doesn't pass any hidden cards.
 pub fn KeyedBacklog.drag(edit self, shown: Set<CardId>, card: CardId, place: Place) -> OrderKey? {
-  require shown.has(card)
-  require if place is :before(anchor) | :after(anchor) { shown.has(anchor) }
+  require shown.has(card) and @has(card)
+  require if place is :before(anchor) | :after(anchor) { shown.has(anchor) and @has(anchor) }
 
   // All other cards keep their order and their keys, whether they're shown or not.
   claim @rows.filter(row => row.card != card) == (old @rows).filter(row => row.card != card)
@@ -55,9 +83,24 @@ pub fn KeyedBacklog.drag(edit self, shown: Set<CardId>, card: CardId, place: Pla
   claim @rows.size == old @rows.size
   claim if result is some(key) { @rows.has(Row { card, key }) } else { @rows == old @rows }
 
+  // It ends up where it was dropped on the squad's board, and stays put only if it's there already.
+  claim is_at(@view(shown), card, place)
+  claim (result is none) == is_at((old self).view(shown), card, place)
+
+  // If it moves, no hidden card is left between it and the card that it was dropped on.
+  claim if result is not none { is_at_among(@order(), (old self).view(shown), card, place) }
+
+  // This is so however many cards were dropped there before.
+  claim never panics
+  claim terminates
+
+  spec before = @order()
   from = @index_of(card)
   slot = @slot_for(shown, place)
   passed = if slot <= from { @rows[slot..from] } else { @rows[from + 1..slot] }
+  prove before[from] == card
+  proof stays_if_none_passed(before, shown, from, slot, place)
+  prove passed.any(row => shown.has(row.card)) == not passes_none(before, shown, from, slot)
   if not passed.any(row => shown.has(row.card)) { return none }
 
   key = order_keys.between(@rows.get(slot - 1)?.key, @rows.get(slot)?.key)
@@ -66,14 +109,9 @@ pub fn KeyedBacklog.drag(edit self, shown: Set<CardId>, card: CardId, place: Pla
   stale = if slot <= from { from + 1 } else { from }
   proof others_stay(@rows, stale, card)
   _ = @rows.remove(stale)
+  prove is_moved(before, @order(), from, slot)
+  proof lands_in_slot(before, @order(), shown, from, slot, place)
   key
-}
-
-proof fn others_stay(rows: [Row], at: Int, card: CardId) {
-  require 0 <= at < rows.size and rows[at].card == card
-
-  claim (rows[..at] + rows[at + 1..]).filter(row => row.card != card)
-    == rows.filter(row => row.card != card)
 }
 
 // Gives a row another key, unless that would tie with or pass a neighbor's. Returns whether it did.
@@ -109,6 +147,8 @@ fn KeyedBacklog.index_of(self, card: CardId) -> Size {
 
 // Slot n is the space just above row n.
 fn KeyedBacklog.slot_for(self, shown: Set<CardId>, place: Place) -> Int {
+  claim is_slot_for(@order(), shown, place, result)
+
   match place {
     :top => @rows.find_where(row => shown.has(row.card)) else empty_board()
     :bottom => (@rows.find_last_where(row => shown.has(row.card)) else empty_board()) + 1

@@ -1,0 +1,146 @@
+// Why a drag puts its card where it was dropped, and leaves the others alone.
+part of keyed
+
+proof fn others_stay(rows: [Row], at: Int, card: CardId) {
+  require 0 <= at < rows.size and rows[at].card == card
+
+  claim (rows[..at] + rows[at + 1..]).filter(row => row.card != card)
+    == rows.filter(row => row.card != card)
+}
+
+spec fn board_of(cards: [CardId], shown: Set<CardId>) -> [CardId] {
+  cards.filter(card => shown.has(card))
+}
+
+spec fn are_hidden(cards: [CardId], shown: Set<CardId>, from: Int, to: Int) -> Bool {
+  every at in max(from, 0)..min(to, cards.size) { not shown.has(cards[at]) }
+}
+
+// Whether a card could get from its row to a slot without passing any that's shown.
+spec fn passes_none(cards: [CardId], shown: Set<CardId>, from: Int, slot: Int) -> Bool {
+  are_hidden(cards, shown, slot, from) and are_hidden(cards, shown, from + 1, slot)
+}
+
+spec fn is_slot_for(cards: [CardId], shown: Set<CardId>, place: Place, slot: Int) -> Bool {
+  match place {
+    :top => 0 <= slot < cards.size and shown.has(cards[slot]) and are_hidden(cards, shown, 0, slot)
+    :bottom => 0 < slot <= cards.size
+      and shown.has(cards[slot - 1])
+      and are_hidden(cards, shown, slot, cards.size)
+    :before(anchor) => 0 <= slot < cards.size and cards[slot] == anchor
+    :after(anchor) => 0 < slot <= cards.size and cards[slot - 1] == anchor
+  }
+}
+
+spec fn is_moved(before: [CardId], after: [CardId], from: Int, slot: Int) -> Bool {
+  to = if slot <= from { slot } else { slot - 1 }
+  after.size == before.size
+    and 0 <= from < before.size
+    and 0 <= to < before.size
+    and after[to] == before[from]
+    and every at in 0..after.size {
+      at == to
+        or after[at]
+          == before[if to < at <= from { at - 1 } else if from <= at < to { at + 1 } else { at }]
+    }
+}
+
+// A card's row on a board is the number of shown cards above it.
+spec fn shown_above(cards: [CardId], shown: Set<CardId>, at: Int) -> Int {
+  if at <= 0 or at > cards.size { return 0 }
+  shown_above(cards, shown, at - 1) + if shown.has(cards[at - 1]) { 1 } else { 0 }
+}
+
+proof fn counts_board(cards: [CardId], shown: Set<CardId>, at: Int) {
+  require 0 <= at <= cards.size
+
+  claim board_of(cards[..at], shown).size == shown_above(cards, shown, at)
+}
+
+proof fn hidden_add_nothing(cards: [CardId], shown: Set<CardId>, from: Int, to: Int) {
+  require 0 <= from <= to <= cards.size
+
+  claim shown_above(cards, shown, from) <= shown_above(cards, shown, to)
+  claim are_hidden(cards, shown, from, to)
+    == (shown_above(cards, shown, from) == shown_above(cards, shown, to))
+
+  if from < to { hidden_add_nothing(cards, shown, from, to - 1) }
+}
+
+proof fn row_on_board(cards: [CardId], shown: Set<CardId>, at: Int) {
+  require cards.all_distinct(card => card), 0 <= at < cards.size, shown.has(cards[at])
+
+  claim board_of(cards, shown).find(cards[at]) == shown_above(cards, shown, at)
+
+  counts_board(cards, shown, at)
+  prove cards == cards[..at] + [cards[at]] + cards[at + 1..]
+  prove board_of(cards, shown)
+    == board_of(cards[..at], shown) + [cards[at]] + board_of(cards[at + 1..], shown)
+  prove not board_of(cards[..at], shown).has(cards[at])
+}
+
+proof fn stays_if_none_passed(
+  cards: [CardId],
+  shown: Set<CardId>,
+  from: Int,
+  slot: Int,
+  place: Place,
+) {
+  require cards.all_distinct(card => card), 0 <= from < cards.size, shown.has(cards[from])
+  require if place is :before(anchor) | :after(anchor) { shown.has(anchor) }
+  require is_slot_for(cards, shown, place, slot)
+
+  claim is_at(board_of(cards, shown), cards[from], place) == passes_none(cards, shown, from, slot)
+
+  row_on_board(cards, shown, from)
+  if slot <= from {
+    hidden_add_nothing(cards, shown, slot, from)
+  } else {
+    hidden_add_nothing(cards, shown, from + 1, slot)
+  }
+
+  row = shown_above(cards, shown, from)
+  prove passes_none(cards, shown, from, slot) == (row <= shown_above(cards, shown, slot) <= row + 1)
+  match place {
+    :top => hidden_add_nothing(cards, shown, 0, slot)
+    :bottom => {
+      hidden_add_nothing(cards, shown, slot, cards.size)
+      counts_board(cards, shown, cards.size)
+    }
+    :before(_) => row_on_board(cards, shown, slot)
+    :after(_) => row_on_board(cards, shown, slot - 1)
+  }
+}
+
+proof fn lands_in_slot(
+  before: [CardId],
+  after: [CardId],
+  shown: Set<CardId>,
+  from: Int,
+  slot: Int,
+  place: Place,
+) {
+  require before.all_distinct(card => card), 0 <= from < before.size, shown.has(before[from])
+  require if place is :before(anchor) | :after(anchor) { shown.has(anchor) }
+  require is_slot_for(before, shown, place, slot), slot < from or from + 1 < slot
+  require is_moved(before, after, from, slot)
+
+  claim after.all_distinct(card => card)
+  claim is_at(board_of(after, shown), before[from], place)
+  claim is_at_among(after, board_of(before, shown), before[from], place)
+
+  to = if slot <= from { slot } else { slot - 1 }
+  prove after.all_distinct(card => card)
+  prove after.find(before[from]) == to
+  if place is :top | :before(_) {
+    prove after[to + 1] == before[slot]
+    prove after.find(before[slot]) == to + 1
+    stays_if_none_passed(before, shown, slot, slot, place)
+  } else {
+    prove after[to - 1] == before[slot - 1]
+    prove after.find(before[slot - 1]) == to - 1
+    stays_if_none_passed(before, shown, slot - 1, slot, place)
+  }
+
+  stays_if_none_passed(after, shown, to, if place is :top | :after(_) { to } else { to + 1 }, place)
+}
