@@ -34,6 +34,15 @@ pub data Outcome {
 
 // Each drag is followed by a turn of renumbering, which may rewrite up to `pace` keys.
 pub fn replay(script: Script, pace: Size) -> Outcome {
+  // The keys' costs are exactly the writes that were made.
+  claim if succeeds {
+    result.key_cost.by_renumbering == KeyedBacklog.rekey.calls.size
+  }
+
+  claim if succeeds {
+    result.key_cost.by_drags == KeyedBacklog.drag.calls.count(call => call.result is some(some(_)))
+  }
+
   var run = Run.start(script)
   run.compare(:migration)
   for step in script.steps {

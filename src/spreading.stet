@@ -35,6 +35,12 @@ pub fn Spreader.spread(edit self, edit backlog: KeyedBacklog, allowance: Size) -
   claim every shown: Set<CardId> { backlog.view(shown) == (old backlog).view(shown) }
   claim changed_rows(old backlog.rows, backlog.rows) <= result <= allowance
 
+  // It reports exactly the writes that it made, and each of them changed a key.
+  claim result == KeyedBacklog.rekey.calls.size
+  claim before KeyedBacklog.rekey(stored, at, key) { stored.rows.get(at)?.key != key }
+  claim if succeeds { KeyedBacklog.rekey never returned false }
+  claim if result == 0 { backlog.rows == old backlog.rows }
+
   // A turn only stops early once every key is short.
   claim if result < allowance {
     every row in backlog.rows { row.key.size <= short_size(backlog.rows.size) }
@@ -46,6 +52,7 @@ pub fn Spreader.spread(edit self, edit backlog: KeyedBacklog, allowance: Size) -
   while rewritten < allowance {
     // Each pass changes at most one row, and counts it.
     invariant changed_rows(old backlog.rows, backlog.rows) <= rewritten
+    invariant rewritten == KeyedBacklog.rekey.calls.size
 
     spec before = backlog.rows
     span = @pending.pop() else crowded_span(backlog) else break
@@ -105,6 +112,8 @@ fn span_around(backlog: KeyedBacklog, key: Str, goal: Int) -> Span {
 fn Spreader.place_one(edit self, edit backlog: KeyedBacklog, span: Span) -> Bool {
   claim backlog.order() == old backlog.order()
   claim changed_rows(old backlog.rows, backlog.rows) == if result { 1 } else { 0 }
+  claim KeyedBacklog.rekey.calls.size == if result { 1 } else { 0 }
+  claim result or backlog.rows == old backlog.rows
 
   (first, count) = backlog.rows_in(span)
 

@@ -1,4 +1,5 @@
 import ./comparison
+import ./legacy { Legacy, Writes }
 import ./scripts
 
 fn Workload.script(self) -> Text {
@@ -31,6 +32,13 @@ test "Go and the keys agree on any made-up script" (
   expect outcome.mismatches == []
   expect outcome.key_cost.by_drags == outcome.position_cost.by_drags
   expect outcome.key_cost.most_at_once <= max(pace, 1)
+
+  // The costs that were added up drag by drag are Go's own totals.
+  expect Legacy.writes.calls.last()?.result == Writes {
+    dragged: outcome.position_cost.by_drags,
+    renumbered: outcome.position_cost.by_renumbering,
+    renumberings: outcome.full_renumberings,
+  }
 }
 
 test "they agree while both renumber often, and the keys cost fewer writes" {
