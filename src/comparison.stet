@@ -1,7 +1,7 @@
 // Plays a script on both backlogs, and compares every squad's two boards after each operation.
 import ./backlog { CardId, Place }
 import ./keyed { KeyedBacklog }
-import ./legacy { OldBacklog }
+import ./legacy { Legacy, OldBacklog }
 import ./scripts { Script }
 import ./spreading { Spreader }
 
@@ -34,18 +34,34 @@ pub data Outcome {
 
 // Each drag is followed by a turn of renumbering, which may rewrite up to `pace` keys.
 pub fn replay(script: Script, pace: Size) -> Outcome {
+  // The boards are compared after each change, before the next one and before the end.
+  claim before Run.drag { is_compared() }
+  claim before Run.spread { is_compared() }
+  claim if succeeds { is_compared() }
+
+  // Each comparison covers every squad, and no difference that it finds is dropped later.
+  claim if succeeds {
+    result.boards_compared == Run.compare.calls.size * script.squads.size
+  }
+
+  claim if succeeds { result.mismatches.size == differences_found() }
+
   // The keys' costs are exactly the writes that were made.
   claim if succeeds {
     result.key_cost.by_renumbering == KeyedBacklog.rekey.calls.size
   }
 
-  claim if succeeds {
-    result.key_cost.by_drags == KeyedBacklog.drag.calls.count(call => call.result is some(some(_)))
-  }
+  claim if succeeds { result.key_cost.by_drags == cards_moved() }
 
   var run = Run.start(script)
   run.compare(:migration)
   for step in script.steps {
+    invariant run.script.squads == script.squads
+    invariant run.outcome.boards_compared == Run.compare.calls.size * script.squads.size
+    invariant run.outcome.mismatches.size == differences_found()
+    invariant run.outcome.key_cost.by_renumbering == KeyedBacklog.rekey.calls.size
+    invariant run.outcome.key_cost.by_drags == cards_moved()
+
     match step.action {
       :drag(squad, card, place) => {
         run.drag(squad, card, place)
@@ -60,6 +76,22 @@ pub fn replay(script: Script, pace: Size) -> Outcome {
   }
 
   run.outcome
+}
+
+// Whether the boards have been compared since either backlog last changed.
+spec fn is_compared() -> Bool {
+  Run.compare called
+    and (after Legacy.drag returned _ { Run.compare called })
+    and (after KeyedBacklog.drag returned _ { Run.compare called })
+    and (after KeyedBacklog.rekey returned _ { Run.compare called })
+}
+
+spec fn differences_found() -> Int {
+  first_difference.calls.count(call => call.result is some(some(_)))
+}
+
+spec fn cards_moved() -> Int {
+  KeyedBacklog.drag.calls.count(call => call.result is some(some(_)))
 }
 
 type Run { script: read Script, old_backlog: OldBacklog, spreader: Spreader, outcome: Outcome }
@@ -80,6 +112,9 @@ fn Run.start(script: Script) -> Run {
 }
 
 fn Run.drag(edit self, squad: Size, card: CardId, place: Place) {
+  claim @outcome.key_cost.by_drags == old @outcome.key_cost.by_drags + cards_moved()
+  claim @outcome.key_cost.by_renumbering == old @outcome.key_cost.by_renumbering
+
   before = @old_backlog.writes()
   @old_backlog.drag(@script.squads[squad].filter, card, place)
   after = @old_backlog.writes()
@@ -92,15 +127,48 @@ fn Run.drag(edit self, squad: Size, card: CardId, place: Place) {
 }
 
 fn Run.spread(edit self, allowance: Size) -> Size {
+  claim @outcome.key_cost.by_drags == old @outcome.key_cost.by_drags
+  claim @outcome.key_cost.by_renumbering == old @outcome.key_cost.by_renumbering + result
+  claim result == KeyedBacklog.rekey.calls.size
+
   rewritten = @spreader.spread(edit @outcome.backlog, allowance)
   @outcome.key_cost.add(dragged: 0, renumbered: rewritten)
   rewritten
 }
 
 fn Run.compare(edit self, after: Operation) {
+  // Go is asked for each squad's board in turn, by that squad's filter.
+  claim Legacy.view.calls.size == @script.squads.size
+  claim every squad, call in Legacy.view.calls { call.args.filter == @script.squads[squad].filter }
+
+  // A mismatch is added for just the squads whose two boards differ.
+  claim (old @outcome.mismatches).is_prefix_of(@outcome.mismatches)
+  claim every squad, call in Legacy.view.calls {
+    (call.result != @outcome.backlog.view(@outcome.shown[squad]))
+      == @outcome.mismatches[old @outcome.mismatches.size..].any(added => added.squad == squad)
+  }
+
+  claim every added in @outcome.mismatches[old @outcome.mismatches.size..] { added.after == after }
+  claim @outcome.mismatches.size == old @outcome.mismatches.size + differences_found()
+  claim @outcome.boards_compared == old @outcome.boards_compared + @script.squads.size
+
+  // Comparing changes neither the keyed backlog nor its cost.
+  claim @outcome.backlog == old @outcome.backlog and @outcome.key_cost == old @outcome.key_cost
+
+  spec earlier = @outcome.mismatches
   edit outcome = @outcome
   outcome.longest_key_ever = max(outcome.longest_key_ever, outcome.backlog.longest_key().size)
   for at, squad in @script.squads {
+    invariant Legacy.view.calls.size == at and earlier.is_prefix_of(outcome.mismatches)
+    invariant every added in outcome.mismatches[earlier.size..] {
+      added.squad < at and added.after == after
+    }
+
+    invariant every done, call in Legacy.view.calls {
+      (call.result != outcome.backlog.view(outcome.shown[done]))
+        == outcome.mismatches[earlier.size..].any(added => added.squad == done)
+    }
+
     by_position = @old_backlog.view(squad.filter)
     by_key = outcome.backlog.view(outcome.shown[at])
     outcome.boards_compared += 1
@@ -112,6 +180,12 @@ fn Run.compare(edit self, after: Operation) {
 
 fn first_difference(by_position: [CardId], by_key: [CardId]) -> Difference? {
   claim (result is none) == (by_position == by_key)
+  claim if result is some(found) {
+    found.by_position == by_position.get(found.row)
+      and found.by_key == by_key.get(found.row)
+      and found.by_position != found.by_key
+      and by_position[..found.row] == by_key[..found.row]
+  }
 
   for row in 0..max(by_position.size, by_key.size) {
     invariant row <= min(by_position.size, by_key.size) and by_position[..row] == by_key[..row]

@@ -25,6 +25,16 @@ const found_mismatch: u8 = 1
 const could_not_run: u8 = 2
 
 fn replay(options: Replay) -> u8 {
+  // The report is printed, and the exit code says whether any boards differed.
+  claim if succeeds {
+    any comparison.replay(script, _) returned outcome {
+      result == (if outcome.mismatches.size == 0 { 0 } else { 1 })
+        and any io.write_stdout(printed) returned _ {
+          printed == report.summary(script, outcome).bytes
+        }
+    }
+  }
+
   script = scripts.parse(io.reader_or_stdin(options.script?.path()).read_all())
   outcome = comparison.replay(script, options.pace)
   if options.boards { io.write_stdout(report.boards(script, outcome)) }

@@ -23,6 +23,11 @@ pub fn boards(script: Script, outcome: Outcome) -> Text {
 }
 
 pub fn summary(script: Script, outcome: Outcome) -> Text {
+  // It begins with a line for each mismatch.
+  claim outcome.mismatches
+    .flat_map(mismatch => "{mismatch_line(script, mismatch)}\n".bytes)
+    .is_prefix_of(result.bytes)
+
   var text = ""
   for mismatch in outcome.mismatches { text.add("{mismatch_line(script, mismatch)}\n") }
 
