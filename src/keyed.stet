@@ -130,6 +130,10 @@ pub fn KeyedBacklog.rekey(edit self, at: Size, key: OrderKey) -> Bool {
 
 // This is empty if there are no cards.
 pub fn KeyedBacklog.longest_key(self) -> Str {
+  claim order_keys.is_letters(result)
+  claim result == "" or any row in @rows { row.key == result }
+  claim every row in @rows { row.key.size <= result.size }
+
   longest = @rows.max_by(row => row.key.size) else return ""
   longest.key
 }

@@ -8,6 +8,10 @@ fn is_key(letters: [u8]) -> Bool {
   letters.last() is some('b'..='z') and letters.all(letter => letter is 'a'..='z')
 }
 
+pub spec fn is_letters(text: [u8]) -> Bool {
+  every letter in text { 'a' <= letter <= 'z' }
+}
+
 const past_z: u8 = 'z' + 1
 
 // Returns a short key about halfway between two others. A missing one stands for the list's end.

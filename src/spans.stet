@@ -1,23 +1,46 @@
 // Ranges of keys, and where the cards in one would be if they were evenly spaced.
-import ./order_keys { OrderKey }
+part proofs/spans
+
+import ./order_keys { OrderKey, is_letters }
 
 const base = 26
 
 // A point stands for the twelve letters that follow a prefix, read as one number.
-const point_count = base.pow(12)
+const point_letters = 12
+const point_count = base.pow(point_letters)
 type Point = Int where 0 <= it <= point_count
 
 // The keys that lie strictly between two points under a prefix.
 pub type Span { pub readonly prefix: Text, low: Point, high: Point } where low < high
+  claim is_letters(@prefix)
 
 // All the keys that begin with the prefix and are longer than it.
-pub fn Span.under(prefix: Str) -> Span { Span { prefix, low: 0, high: point_count } }
+pub fn Span.under(prefix: Str) -> Span {
+  proved require is_letters(prefix)
+
+  Span { prefix, low: 0, high: point_count }
+}
+
+// The bounds that `start` and `end` return.
+pub spec fn Span.lower(self) -> [u8] { @spelling(@low) }
+pub spec fn Span.upper(self) -> [u8] { @spelling(@high) }
+
+// The key that `even_key` returns.
+pub spec fn Span.target(self, rank: Size, count: Size) -> [u8] {
+  if rank < count and @has_room_for(count) { @spelling(@even_point(rank, count)) } else { [] }
+}
 
 // Text that sorts just before all of the span's keys.
-pub fn Span.start(self) -> Text { @text_at(@low) }
+pub fn Span.start(self) -> Text {
+  claim result.bytes == @lower()
+
+  @text_at(@low)
+}
 
 // Text that sorts just after all of the span's keys. A tilde follows every letter.
 pub fn Span.end(self) -> Text {
+  claim result.bytes == @upper()
+
   if @high == point_count { "{@prefix}~" } else { @text_at(@high) }
 }
 
@@ -25,11 +48,38 @@ pub fn Span.has_room_for(self, count: Size) -> Bool { count < @high - @low }
 
 // The key for one of `count` evenly spaced cards. The first has rank 0.
 pub fn Span.even_key(self, rank: Size, count: Size) -> OrderKey {
-  @text_at(@even_point(rank, count))
+  require rank < count and @has_room_for(count)
+
+  claim result.bytes == @target(rank, count)
+  claim @lower().less(result) and result.bytes.less(@upper())
+  claim never panics
+  claim terminates
+
+  point = @even_point(rank, count)
+  proof letters_make_key(point, point_letters)
+  proof spellings_ascend(self, @low, point)
+  proof spellings_ascend(self, point, @high)
+  @text_at(point)
+}
+
+// Evenly spaced keys are in the order of their ranks, so no two are the same.
+pub proof fn even_keys_ascend(span: Span, rank: Size, count: Size) {
+  require rank + 1 < count, span.has_room_for(count)
+
+  claim span.target(rank, count).less(span.target(rank + 1, count))
+
+  spellings_ascend(span, span.even_point(rank, count), span.even_point(rank + 1, count))
 }
 
 // The parts of the span that are before and after `even_key(rank, count)`.
 pub fn Span.split(self, rank: Size, count: Size) -> (Span, Span) {
+  require rank < count and @has_room_for(count)
+
+  claim result.0.lower() == @lower() and result.0.upper() == @target(rank, count)
+  claim result.1.lower() == @target(rank, count) and result.1.upper() == @upper()
+  claim never panics
+  claim terminates
+
   point = @even_point(rank, count)
   (Span { ..self, high: point }, Span { ..self, low: point })
 }
@@ -37,17 +87,45 @@ pub fn Span.split(self, rank: Size, count: Size) -> (Span, Span) {
 fn Span.even_point(self, rank: Size, count: Size) -> Point {
   require rank < count and @has_room_for(count)
 
+  // It's within a quarter of a gap of the exact point.
+  spec exact_gap = (@high - @low) / (count + 1)
+  claim -exact_gap <= 4 * (result - @low - exact_gap * (rank + 1)) <= exact_gap
+  claim @low < result < @high
+  claim never panics
+  claim terminates
+
   gap = (@high - @low) / (count + 1)
+  proof gaps_fit(@high - @low, rank, count)
 
   // A round point makes a short key. Rounding moves it by a quarter of the gap at most.
   var unit = 1
-  while 2 * unit * base <= gap { unit *= base }
+  while 2 * unit * base <= gap {
+    invariant unit == 1 or 2 <= 2 * unit <= gap
+    decreases gap - unit
+
+    unit *= base
+  }
+
+  proof rounds_nearby(@low + gap * (rank + 1), unit)
   (@low + gap * (rank + 1) + unit / 2) / unit * unit
 }
 
 fn Span.text_at(self, point: Point) -> Text {
+  require point < point_count
+
+  claim result.bytes == @spelling(point)
+  claim never panics
+  claim terminates
+
   var text = @prefix, rest: Int = point, unit = point_count
+  spec var places = point_letters
   while rest > 0 {
+    invariant 0 <= places and unit == base.power(places) and 0 <= rest < unit
+    invariant text.bytes + letters_of(rest, places) == @spelling(point)
+    decreases places
+
+    proof first_letter(rest, places)
+    spec places -= 1
     unit /= base
     text.push('a' + u8(rest / unit))
     rest %= unit

@@ -4,6 +4,7 @@
 // can't make it stale: a card that's dropped into a range just becomes one of that range's cards.
 import ./backlog { CardId }
 import ./keyed { KeyedBacklog, Row }
+import ./order_keys { is_letters }
 import ./spans { Span }
 
 pub type Spreader {
@@ -98,6 +99,8 @@ fn Spreader.urgent_span(self, backlog: KeyedBacklog) -> Span? {
 
 // Returns the narrowest span around a long key whose cards would fit easily in `goal` letters.
 fn span_around(backlog: KeyedBacklog, key: Str, goal: Int) -> Span {
+  proved require is_letters(key)
+
   for prefix_size in reverse 1..goal {
     span = Span.under(key[..prefix_size])
     (_, count) = backlog.rows_in(span)
