@@ -26,13 +26,20 @@ pub fn KeyedBacklog.new(take rows: List<Row>) -> KeyedBacklog {
 
 // Gives evenly spaced keys to cards that are listed from the top down.
 pub fn KeyedBacklog.from_order(cards: [CardId]) -> KeyedBacklog {
+  require Set.of(cards).size == cards.size
+
   claim result.order() == cards
+  claim never panics
 
   all_keys = Span.under("")
   rows = List.filled_by(cards.size, at => Row {
     card: cards[at],
     key: all_keys.even_key(at, cards.size),
   })
+
+  prove every at in 1..rows.size { rows[at - 1].key < rows[at].key } by {
+    spans.even_keys_ascend(all_keys, at - 1, cards.size)
+  }
 
   KeyedBacklog(rows)
 }
@@ -114,11 +121,18 @@ pub fn KeyedBacklog.drag(edit self, shown: Set<CardId>, card: CardId, place: Pla
   key
 }
 
+// Whether a row could take this key, and stay strictly between its neighbors.
+pub spec fn is_free(rows: [Row], at: Int, key: [u8]) -> Bool {
+  (if rows.get(at - 1) is some(above) { above.key.bytes.less(key) } else { true })
+    and (if rows.get(at + 1) is some(below) { key.less(below.key) } else { true })
+}
+
 // Gives a row another key, unless that would tie with or pass a neighbor's. Returns whether it did.
 pub fn KeyedBacklog.rekey(edit self, at: Size, key: OrderKey) -> Bool {
   require at < @rows.size
 
   claim @order() == old @order()
+  claim result == is_free(old @rows, at, key)
   claim @rows[at].key == if result { key } else { old @rows[at].key }
   claim every other in 0..@rows.size { other == at or @rows[other] == (old @rows)[other] }
 
@@ -138,8 +152,19 @@ pub fn KeyedBacklog.longest_key(self) -> Str {
   longest.key
 }
 
+// Whether `first` rows come before the span, and the next `count` are all that it holds.
+pub spec fn is_range_of(rows: [Row], span: Span, first: Int, count: Int) -> Bool {
+  0 <= first <= first + count <= rows.size and every at in 0..rows.size {
+    span.lower().less(rows[at].key) == (first <= at)
+      and rows[at].key.bytes.less(span.upper()) == (at < first + count)
+  }
+}
+
 // Returns the index of the first row whose key is in the span, and the number of such rows.
 pub fn KeyedBacklog.rows_in(self, span: Span) -> (Size, Size) {
+  claim is_range_of(@rows, span, result.0, result.1)
+
+  proof spans.bounds_ascend(span)
   (start, end) = (span.start(), span.end())
   first = @rows.partition_point(row => row.key <= start)
   (first, @rows[first..].partition_point(row => row.key < end))

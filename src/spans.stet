@@ -25,6 +25,12 @@ pub fn Span.under(prefix: Str) -> Span {
 pub spec fn Span.lower(self) -> [u8] { @spelling(@low) }
 pub spec fn Span.upper(self) -> [u8] { @spelling(@high) }
 
+pub proof fn bounds_ascend(span: Span) {
+  claim span.lower().less(span.upper())
+
+  spellings_ascend(span, span.low, span.high)
+}
+
 // The key that `even_key` returns.
 pub spec fn Span.target(self, rank: Size, count: Size) -> [u8] {
   if rank < count and @has_room_for(count) { @spelling(@even_point(rank, count)) } else { [] }

@@ -2,8 +2,10 @@
 //
 // The unfinished work is kept as ranges of keys, and not as a list of planned writes. So a drag
 // can't make it stale: a card that's dropped into a range just becomes one of that range's cards.
+part proofs/spreading
+
 import ./backlog { CardId }
-import ./keyed { KeyedBacklog, Row }
+import ./keyed { KeyedBacklog, Row, is_free }
 import ./order_keys { is_letters }
 import ./spans { Span }
 
@@ -39,13 +41,15 @@ pub fn Spreader.spread(edit self, edit backlog: KeyedBacklog, allowance: Size) -
   // It reports exactly the writes that it made, and each of them changed a key.
   claim result == KeyedBacklog.rekey.calls.size
   claim before KeyedBacklog.rekey(stored, at, key) { stored.rows.get(at)?.key != key }
-  claim if succeeds { KeyedBacklog.rekey never returned false }
+  claim KeyedBacklog.rekey never returned false
   claim if result == 0 { backlog.rows == old backlog.rows }
 
   // A turn only stops early once every key is short.
   claim if result < allowance {
     every row in backlog.rows { row.key.size <= short_size(backlog.rows.size) }
   }
+
+  claim never panics
 
   if @urgent_span(backlog) is some(urgent) { @pending.push(urgent) }
 
@@ -67,12 +71,6 @@ pub fn Spreader.spread(edit self, edit backlog: KeyedBacklog, allowance: Size) -
 
 spec fn changed_rows(before: [Row], after: [Row]) -> Int {
   range_list(0, before.size).count(at => before.get(at) != after.get(at))
-}
-
-proof fn changes_add_up(first: [Row], second: [Row], third: [Row]) {
-  require first.size == second.size
-
-  claim changed_rows(first, third) <= changed_rows(first, second) + changed_rows(second, third)
 }
 
 // Returns a span that would make the longest key short, or none if it's short already.
@@ -99,7 +97,9 @@ fn Spreader.urgent_span(self, backlog: KeyedBacklog) -> Span? {
 
 // Returns the narrowest span around a long key whose cards would fit easily in `goal` letters.
 fn span_around(backlog: KeyedBacklog, key: Str, goal: Int) -> Span {
-  proved require is_letters(key)
+  proved require is_letters(key) and goal <= key.size
+
+  claim never panics
 
   for prefix_size in reverse 1..goal {
     span = Span.under(key[..prefix_size])
@@ -117,6 +117,8 @@ fn Spreader.place_one(edit self, edit backlog: KeyedBacklog, span: Span) -> Bool
   claim changed_rows(old backlog.rows, backlog.rows) == if result { 1 } else { 0 }
   claim KeyedBacklog.rekey.calls.size == if result { 1 } else { 0 }
   claim result or backlog.rows == old backlog.rows
+  claim never panics
+  claim terminates
 
   (first, count) = backlog.rows_in(span)
 
@@ -131,6 +133,7 @@ fn Spreader.place_one(edit self, edit backlog: KeyedBacklog, span: Span) -> Bool
   key = span.even_key(rank, count)
   if key == backlog.rows[first + rank].key { return false }
   if not backlog.rekey(first + rank, key) { panic("the chosen card should be free to move") }
+  proof one_row_changed(old backlog.rows, backlog.rows, first + rank)
   true
 }
 
@@ -138,9 +141,21 @@ fn Spreader.place_one(edit self, edit backlog: KeyedBacklog, span: Span) -> Bool
 // at `low` is never blocked from above, nor the one at `high` from below, and two neighbors can't
 // block each other.
 fn free_rank(rows: [Row], span: Span) -> Size {
+  require rows.size > 0 and span.has_room_for(rows.size)
+  proved require every at in 1..rows.size { rows[at - 1].key < rows[at].key }
+
+  claim result < rows.size and is_free(rows, result, span.target(result, rows.size))
+  claim never panics
+  claim terminates
+
   var low: Size = 0, high: Size = rows.size - 1
   while low < high {
+    invariant low <= high < rows.size
+    invariant low == 0 or rows[low - 1].key.bytes.less(span.target(low, rows.size))
+    invariant high == rows.size - 1 or span.target(high, rows.size).less(rows[high + 1].key)
+
     middle = (low + high) / 2
+    proof spans.even_keys_ascend(span, middle, rows.size)
     if span.even_key(middle, rows.size) < rows[middle + 1].key {
       high = middle
     } else {
