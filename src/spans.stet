@@ -18,8 +18,12 @@ pub type Span { pub readonly prefix: Text, low: Point, high: Point } where low <
 pub fn Span.under(prefix: Str) -> Span {
   proved require is_letters(prefix)
 
+  claim result.prefix == prefix and result.is_whole()
+
   Span { prefix, low: 0, high: point_count }
 }
+
+pub spec fn Span.is_whole(self) -> Bool { @low == 0 and @high == point_count }
 
 // The bounds that `start` and `end` return.
 pub spec fn Span.lower(self) -> [u8] { @spelling(@low) }
@@ -52,6 +56,11 @@ pub fn Span.end(self) -> Text {
 
 pub fn Span.has_room_for(self, count: Size) -> Bool { count < @high - @low }
 
+// Whether this many cards get keys of at most `size` letters, in whatever order they're placed.
+pub spec fn Span.fits(self, count: Int, size: Int) -> Bool {
+  size > @prefix.size and is_roomy(@low, @high, count, base.power(@spare_places(size)))
+}
+
 // The key for one of `count` evenly spaced cards. The first has rank 0.
 pub fn Span.even_key(self, rank: Size, count: Size) -> OrderKey {
   require rank < count and @has_room_for(count)
@@ -77,6 +86,38 @@ pub proof fn even_keys_ascend(span: Span, rank: Size, count: Size) {
   spellings_ascend(span, span.even_point(rank, count), span.even_point(rank + 1, count))
 }
 
+// If the cards fit, the one that's placed gets a short key, and those on each side of it still fit.
+pub proof fn parts_fit(span: Span, rank: Size, count: Size, size: Int) {
+  require rank < count, span.has_room_for(count), span.fits(count, size)
+
+  claim span.target(rank, count).size <= size
+  claim span.split(rank, count).0.fits(rank, size)
+  claim span.split(rank, count).1.fits(count - rank - 1, size)
+
+  point = span.even_point(rank, count)
+  rounding_leaves_room(span.low, span.high, rank, count, span.spare_places(size), point)
+  round_is_short(point, point_letters, span.spare_places(size))
+}
+
+// Each letter after a prefix fits three times as many cards.
+pub proof fn fits_under(span: Span, count: Int, letters: Int, size: Int) {
+  require span.is_whole(), 0 <= count <= min(Int(3).power(letters), 1 << 48)
+  require span.prefix.size + max(letters, 1) <= size
+
+  claim span.fits(count, size)
+
+  used = min(size - span.prefix.size, point_letters)
+  unit = base.power(point_letters - used)
+  power_of_sum(base, used, point_letters - used)
+  if used < point_letters {
+    power_grows_with_exponent(3, max(letters, 0), used)
+    letters_have_room(used)
+  }
+
+  mul_monotonic(2 * (count + 1), base.power(used), unit)
+  index_splits(base.power(used), 0, unit)
+}
+
 // The parts of the span that are before and after `even_key(rank, count)`.
 pub fn Span.split(self, rank: Size, count: Size) -> (Span, Span) {
   require rank < count and @has_room_for(count)
@@ -97,6 +138,7 @@ fn Span.even_point(self, rank: Size, count: Size) -> Point {
   spec exact_gap = (@high - @low) / (count + 1)
   claim -exact_gap <= 4 * (result - @low - exact_gap * (rank + 1)) <= exact_gap
   claim @low < result < @high
+  claim result == rounded(@low + exact_gap * (rank + 1), base.power(round_places(exact_gap)))
   claim never panics
   claim terminates
 
@@ -105,13 +147,17 @@ fn Span.even_point(self, rank: Size, count: Size) -> Point {
 
   // A round point makes a short key. Rounding moves it by a quarter of the gap at most.
   var unit = 1
+  spec var places = 0
   while 2 * unit * base <= gap {
     invariant unit == 1 or 2 <= 2 * unit <= gap
+    invariant 0 <= places and unit == base.power(places)
     decreases gap - unit
 
+    spec places += 1
     unit *= base
   }
 
+  proof finds_round_places(gap, places)
   proof rounds_nearby(@low + gap * (rank + 1), unit)
   (@low + gap * (rank + 1) + unit / 2) / unit * unit
 }

@@ -1,4 +1,4 @@
-// Why points are spelled as keys that sort in the same order.
+// Why points are spelled as keys that sort in the same order, and why those keys are short.
 part of spans
 
 spec fn Span.spelling(self, point: Int) -> [u8] {
@@ -102,4 +102,128 @@ proof fn rounds_nearby(point: Int, unit: Int) {
   require point >= 0, unit >= 1
 
   claim point - unit / 2 <= (point + unit / 2) / unit * unit <= point + unit / 2
+}
+
+spec fn rounded(point: Int, unit: Int) -> Int {
+  if unit <= 0 { point } else { (point + unit / 2) / unit * unit }
+}
+
+// How many of a point's last places `even_point` rounds away.
+spec fn round_places(gap: Int) -> Int {
+  claim result >= 0
+
+  if gap < 2 * base { 0 } else { 1 + round_places(gap / base) }
+}
+
+proof fn round_places_bounds(gap: Int) {
+  require gap >= 0
+
+  claim round_places(gap) == 0 or 2 * base.power(round_places(gap)) <= gap
+  claim gap < 2 * base * base.power(round_places(gap))
+
+  if gap >= 2 * base { round_places_bounds(gap / base) }
+}
+
+proof fn finds_round_places(gap: Int, places: Int) {
+  require places >= 0, 0 <= gap < 2 * base * base.power(places)
+  require places == 0 or 2 * base.power(places) <= gap
+
+  claim round_places(gap) == places
+
+  if places > 0 { finds_round_places(gap / base, places - 1) }
+}
+
+// How many of a point's last places have to be 0, for its key to have at most `size` letters.
+spec fn Span.spare_places(self, size: Int) -> Int { max(@prefix.size + point_letters - size, 0) }
+
+// Whether the bounds are round, and leave two units for each gap between the cards.
+spec fn is_roomy(low: Int, high: Int, count: Int, unit: Int) -> Bool {
+  unit >= 1 and low % unit == 0 and high % unit == 0 and 2 * unit * (count + 1) <= high - low
+}
+
+proof fn letters_have_room(letters: Int) {
+  require letters >= 1
+
+  claim 2 * (Int(3).power(letters) + 1) <= base.power(letters)
+
+  if letters > 1 { letters_have_room(letters - 1) }
+}
+
+proof fn stays_multiple(point: Int, unit: Int, units: Int) {
+  require unit >= 1, point >= 0, point % unit == 0, point + units * unit >= 0
+
+  claim (point + units * unit) % unit == 0
+
+  division_is_unique(point + units * unit, unit, point / unit + units, 0)
+}
+
+proof fn round_is_short(point: Int, places: Int, zeros: Int) {
+  require 0 <= zeros <= places, 0 <= point < base.power(places), point % base.power(zeros) == 0
+  decreases places
+
+  claim letters_of(point, places).size <= places - zeros
+
+  if point > 0 and zeros < places {
+    first_letter(point, places)
+    unit = base.power(places - 1)
+    ratio = base.power(places - 1 - zeros)
+    power_of_sum(base, places - 1 - zeros, zeros)
+    prove point % unit == point + -(point / unit * ratio) * base.power(zeros)
+    stays_multiple(point, base.power(zeros), -(point / unit * ratio))
+    round_is_short(point % unit, places - 1, zeros)
+  }
+}
+
+// Rounding never takes a point past a round one.
+proof fn rounding_stops_at(point: Int, unit: Int, limit: Int) {
+  require point >= 0, unit >= 1, limit >= 0, limit % unit == 0
+
+  claim if limit <= point { limit <= rounded(point, unit) }
+  claim if point <= limit { rounded(point, unit) <= limit }
+
+  units = (point + unit / 2) / unit
+  quotient_bound(point + unit / 2, unit, limit / unit)
+  quotient_bound(point + unit / 2, unit, limit / unit + 1)
+  if limit <= point { mul_monotonic(limit / unit, units, unit) }
+  if point <= limit { mul_monotonic(units, limit / unit, unit) }
+}
+
+proof fn rounding_leaves_room(low: Int, high: Int, rank: Int, count: Int, zeros: Int, point: Int) {
+  require 0 <= low < high, 0 <= rank < count, zeros >= 0
+
+  spec gap = (high - low) / (count + 1)
+  spec fine = base.power(zeros)
+  spec unit = base.power(round_places(gap))
+
+  require is_roomy(low, high, count, fine), point == rounded(low + gap * (rank + 1), unit)
+
+  claim is_roomy(low, point, rank, fine) and is_roomy(point, high, count - rank - 1, fine)
+
+  exact = low + gap * (rank + 1)
+  quotient_bound(high - low, count + 1, 2 * fine)
+  prove 2 * fine <= gap and gap * (count + 1) <= high - low
+  mul_monotonic(2 * fine, gap, rank)
+  mul_monotonic(2 * fine, gap, count - rank - 1)
+  mul_nonnegative(fine, rank)
+  round_places_bounds(gap)
+  if round_places(gap) < zeros {
+    power_grows_with_exponent(base, round_places(gap) + 1, zeros)
+  }
+
+  ratio = base.power(round_places(gap) - zeros)
+  power_of_sum(base, round_places(gap) - zeros, zeros)
+  rounds_nearby(exact, unit)
+  prove point == (exact + unit / 2) / unit * ratio * fine
+  stays_multiple(0, fine, (exact + unit / 2) / unit * ratio)
+
+  // Either the room that each side needs ends on a round point, or there's plenty to spare.
+  if round_places(gap) == zeros {
+    stays_multiple(low, fine, 2 * (rank + 1))
+    rounding_stops_at(exact, fine, low + 2 * (rank + 1) * fine)
+    stays_multiple(high, fine, 2 * (rank - count))
+    rounding_stops_at(exact, fine, high + 2 * (rank - count) * fine)
+  } else {
+    power_grows_with_exponent(base, zeros + 1, round_places(gap))
+    prove unit / 2 + 2 * fine <= gap
+  }
 }
