@@ -29,6 +29,18 @@ pub spec fn Span.is_whole(self) -> Bool { @low == 0 and @high == point_count }
 pub spec fn Span.lower(self) -> [u8] { @spelling(@low) }
 pub spec fn Span.upper(self) -> [u8] { @spelling(@high) }
 
+pub spec fn Span.holds(self, key: [u8]) -> Bool { @lower().less(key) and key.less(@upper()) }
+
+pub proof fn holds_longer_key(span: Span, key: [u8]) {
+  require span.is_whole(), is_letters(key)
+  require span.prefix.size < key.size, key[..span.prefix.size] == span.prefix.bytes
+
+  claim span.holds(key)
+
+  less_past(span.lower(), key, span.prefix.size)
+  less_past(key, span.upper(), span.prefix.size)
+}
+
 pub proof fn bounds_ascend(span: Span) {
   claim span.lower().less(span.upper())
 
@@ -54,10 +66,19 @@ pub fn Span.end(self) -> Text {
   if @high == point_count { "{@prefix}~" } else { @text_at(@high) }
 }
 
+// How many points lie inside the span.
+pub spec fn Span.room(self) -> Int {
+  claim result >= 0
+
+  @high - @low - 1
+}
+
 pub fn Span.has_room_for(self, count: Size) -> Bool { count < @high - @low }
 
 // Whether this many cards get keys of at most `size` letters, in whatever order they're placed.
 pub spec fn Span.fits(self, count: Int, size: Int) -> Bool {
+  claim if result and count >= 0 { count <= @room() }
+
   size > @prefix.size and is_roomy(@low, @high, count, base.power(@spare_places(size)))
 }
 
@@ -124,6 +145,7 @@ pub fn Span.split(self, rank: Size, count: Size) -> (Span, Span) {
 
   claim result.0.lower() == @lower() and result.0.upper() == @target(rank, count)
   claim result.1.lower() == @target(rank, count) and result.1.upper() == @upper()
+  claim result.0.room() + 1 + result.1.room() == @room()
   claim never panics
   claim terminates
 

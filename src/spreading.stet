@@ -5,7 +5,7 @@
 part proofs/spreading
 
 import ./backlog { CardId }
-import ./keyed { KeyedBacklog, Row, is_free }
+import ./keyed { KeyedBacklog, Row, is_free, is_range_of }
 import ./order_keys { is_letters }
 import ./spans { Span }
 
@@ -17,12 +17,26 @@ pub type Spreader {
 pub fn Spreader.new() -> Spreader { Spreader { pending: [], longest_left: 0 } }
 
 // Keys are left alone until one has more letters than this.
-pub fn short_size(card_count: Size) -> Int { letters_for(card_count) + 2 }
+pub fn short_size(card_count: Size) -> Int {
+  // This is 2 + log₃(cards), rounded up.
+  claim result >= 2 and card_count <= Int(3).power(result - 2)
+  claim result == 2 or Int(3).power(result - 3) < card_count
+
+  letters_for(card_count) + 2
+}
 
 // A letter could tell 26 cards apart. Counting on only 3 leaves room for later drops.
 fn letters_for(card_count: Size) -> Int {
+  claim 0 <= result <= 3 * card_count and card_count <= Int(3).power(result)
+  claim result == 0 or Int(3).power(result - 1) < card_count
+  claim never panics
+  claim terminates
+
   var letters = 0, capacity = 1
   while capacity < card_count {
+    invariant 0 <= letters < capacity and capacity == Int(3).power(letters)
+    invariant letters == 0 or Int(3).power(letters - 1) < card_count
+
     capacity *= 3
     letters += 1
   }
@@ -50,17 +64,31 @@ pub fn Spreader.spread(edit self, edit backlog: KeyedBacklog, allowance: Size) -
   }
 
   claim never panics
+  claim terminates
 
   if @urgent_span(backlog) is some(urgent) { @pending.push(urgent) }
 
   var rewritten: Size = 0
+  spec short = short_size(backlog.rows.size)
+  spec var long_at_plan = backlog.rows.size + 1  // Work left by earlier turns may be out of date.
   while rewritten < allowance {
     // Each pass changes at most one row, and counts it.
     invariant changed_rows(old backlog.rows, backlog.rows) <= rewritten
     invariant rewritten == KeyedBacklog.rekey.calls.size
 
+    // Each crowded span leaves fewer long keys than it found, so the work runs out however large
+    // the allowance is.
+    invariant backlog.rows.size == old backlog.rows.size and long_at_plan >= 0
+    invariant long_at_plan > backlog.rows.size
+      or will_shorten(@pending, backlog.rows, short, long_at_plan)
+    decreases (long_at_plan, work_in(@pending))
+
     spec before = backlog.rows
+    spec waiting = @pending
+    spec long_at_plan = if waiting.size == 0 { long_keys(before, short) } else { long_at_plan }
     span = @pending.pop() else crowded_span(backlog) else break
+    prove waiting.size == 0 or waiting == @pending + [span]
+    prove long_at_plan > before.size or will_shorten(@pending + [span], before, short, long_at_plan)
     if @place_one(edit backlog, span) { rewritten += 1 }
     proof changes_add_up(old backlog.rows, before, backlog.rows)
   }
@@ -75,6 +103,13 @@ spec fn changed_rows(before: [Row], after: [Row]) -> Int {
 
 // Returns a span that would make the longest key short, or none if it's short already.
 fn crowded_span(backlog: KeyedBacklog) -> Span? {
+  spec short = short_size(backlog.rows.size)
+  claim if result is some(span) {
+    will_shorten([span], backlog.rows, short, long_keys(backlog.rows, short))
+  } else {
+    every row in backlog.rows { row.key.size <= short }
+  }
+
   key = backlog.longest_key()
   goal = short_size(backlog.rows.size)
   if key.size <= goal { return none }
@@ -99,15 +134,37 @@ fn Spreader.urgent_span(self, backlog: KeyedBacklog) -> Span? {
 fn span_around(backlog: KeyedBacklog, key: Str, goal: Int) -> Span {
   proved require is_letters(key) and goal <= key.size
 
+  claim if goal >= short_size(backlog.rows.size) {
+    result.holds(key) and result.fits(rows_held(backlog.rows, result), goal)
+  }
+
   claim never panics
 
   for prefix_size in reverse 1..goal {
     span = Span.under(key[..prefix_size])
     (_, count) = backlog.rows_in(span)
-    if prefix_size + letters_for(count) <= goal { return span }
+    if prefix_size + letters_for(count) <= goal {
+      proof range_is_held(backlog.rows, span, backlog.rows_in(span).0, count)
+      proof spans.holds_longer_key(span, key)
+      proof spans.fits_under(span, count, letters_for(count), goal)
+      return span
+    }
   }
 
-  Span.under("")
+  all_keys = Span.under("")
+  prove if goal >= short_size(backlog.rows.size) {
+    all_keys.holds(key) and all_keys.fits(rows_held(backlog.rows, all_keys), goal)
+  } by {
+    spans.holds_longer_key(all_keys, key)
+    spans.fits_under(
+      all_keys,
+      rows_held(backlog.rows, all_keys),
+      letters_for(backlog.rows.size),
+      goal,
+    )
+  }
+
+  all_keys
 }
 
 // Gives one of a span's cards its evenly spaced key, and leaves the cards on either side of it for
@@ -117,13 +174,20 @@ fn Spreader.place_one(edit self, edit backlog: KeyedBacklog, span: Span) -> Bool
   claim changed_rows(old backlog.rows, backlog.rows) == if result { 1 } else { 0 }
   claim KeyedBacklog.rekey.calls.size == if result { 1 } else { 0 }
   claim result or backlog.rows == old backlog.rows
+  claim work_in(@pending) < work_in(old @pending + [span])
+  spec short = short_size(old backlog.rows.size)
+  claim keeps_plan(old @pending + [span], old backlog.rows, @pending, backlog.rows, short)
   claim never panics
   claim terminates
 
   (first, count) = backlog.rows_in(span)
+  proof range_is_held(backlog.rows, span, first, count)
 
   // Drags may have emptied or overfilled the span. Any long keys in it will get a new one.
-  if count == 0 or not span.has_room_for(count) { return false }
+  if count == 0 or not span.has_room_for(count) {
+    proof dropping_keeps_plan(@pending, span, backlog.rows, short)
+    return false
+  }
 
   rank = free_rank(backlog.rows[first..first + count], span)
   (above, below) = span.split(rank, count)
@@ -131,10 +195,24 @@ fn Spreader.place_one(edit self, edit backlog: KeyedBacklog, span: Span) -> Bool
   if rank > 0 { @pending.push(above) }
 
   key = span.even_key(rank, count)
-  if key == backlog.rows[first + rank].key { return false }
-  if not backlog.rekey(first + rank, key) { panic("the chosen card should be free to move") }
-  proof one_row_changed(old backlog.rows, backlog.rows, first + rank)
-  true
+  is_new_key = key != backlog.rows[first + rank].key
+  if is_new_key {
+    if not backlog.rekey(first + rank, key) { panic("the chosen card should be free to move") }
+    proof one_row_changed(old backlog.rows, backlog.rows, first + rank)
+  }
+
+  proof placing_keeps_plan(
+    old @pending,
+    span,
+    first,
+    rank,
+    count,
+    old backlog.rows,
+    @pending,
+    backlog,
+    short,
+  )
+  is_new_key
 }
 
 // Finds a row that can take its even key without passing a neighbor. There always is one: the row

@@ -37,8 +37,8 @@ fn Trial.spread(edit self, allowance: Size) -> Size {
 
 fn Trial.longest(self) -> Int { @backlog.rows.map(row => row.key.size).max() else 0 }
 
-// Renumbering has to come to an end by itself, even at one key in each turn.
-fn Trial.settle(edit self) {
+// Renumbering has to come to an end by itself, even at one key in each turn. Returns the turns.
+fn Trial.settle(edit self) -> Int {
   var turns = 0
   while @spread(1) == 1 {
     turns += 1
@@ -46,6 +46,7 @@ fn Trial.settle(edit self) {
   }
 
   expect @longest() <= short_size(@model.size)
+  turns
 }
 
 expect [1, 3, 4, 200, 10_000].map(cards => short_size(cards)) == [2, 3, 4, 7, 11]
@@ -74,7 +75,7 @@ test "any drag can interrupt renumbering after any write" {
     for to in 0..8 {
       var interrupted = copy trial
       interrupted.move(from, to)
-      interrupted.settle()
+      _ = interrupted.settle()
     }
   }
 }
@@ -86,7 +87,7 @@ test "a span that has no room for its cards gives way to a new one" {
   expect trial.backlog.rows_in(span) == (0, 8)
 
   trial.spreader.pending.push(span)
-  trial.settle()
+  _ = trial.settle()
 }
 
 type Index = Int where 0 <= it < 12
@@ -103,7 +104,10 @@ test "drags and turns in any order agree with a plain list" (steps: List<Step>) 
     }
   }
 
-  trial.settle()
+  // One turn with no real limit does what many turns of one write would, and counts the same.
+  var at_once = copy trial
+  expect at_once.spread(1 << 48) == trial.settle()
+  expect at_once.backlog.rows == trial.backlog.rows
 }
 
 test "keys stay near their short size while every drag lands on one spot" {
@@ -127,7 +131,7 @@ test "once the drags stop, a long key isn't shortened by halves" {
     trial.pile_up(0, 25)
   }
 
-  trial.settle()
+  _ = trial.settle()
 }
 
 test "interruptions don't queue the same cards again and again" {
@@ -138,5 +142,5 @@ test "interruptions don't queue the same cards again and again" {
   }
 
   trial.pile_up(0, 25)
-  trial.settle()
+  _ = trial.settle()
 }
