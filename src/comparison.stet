@@ -164,6 +164,7 @@ fn Run.compare(edit self, after: Operation) {
       added.squad < at and added.after == after
     }
 
+    // Of the squads that are done, those whose boards differed have a new mismatch.
     invariant every done, call in Legacy.view.calls {
       (call.result != outcome.backlog.view(outcome.shown[done]))
         == outcome.mismatches[earlier.size..].any(added => added.squad == done)

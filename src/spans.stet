@@ -38,7 +38,6 @@ pub proof fn holds_longer_key(span: Span, key: [u8]) {
   claim span.holds(key)
 
   less_past(span.lower(), key, span.prefix.size)
-  less_past(key, span.upper(), span.prefix.size)
 }
 
 pub proof fn bounds_ascend(span: Span) {
@@ -128,15 +127,8 @@ pub proof fn fits_under(span: Span, count: Int, letters: Int, size: Int) {
   claim span.fits(count, size)
 
   used = min(size - span.prefix.size, point_letters)
-  unit = base.power(point_letters - used)
   power_of_sum(base, used, point_letters - used)
-  if used < point_letters {
-    power_grows_with_exponent(3, max(letters, 0), used)
-    letters_have_room(used)
-  }
-
-  mul_monotonic(2 * (count + 1), base.power(used), unit)
-  index_splits(base.power(used), 0, unit)
+  if used < point_letters { power_grows_with_exponent(3, max(letters, 0), used) }
 }
 
 // The parts of the span that are before and after `even_key(rank, count)`.
@@ -171,8 +163,8 @@ fn Span.even_point(self, rank: Size, count: Size) -> Point {
   var unit = 1
   spec var places = 0
   while 2 * unit * base <= gap {
-    invariant unit == 1 or 2 <= 2 * unit <= gap
-    invariant 0 <= places and unit == base.power(places)
+    // The unit is the weight of one letter, and is at most half of the gap once it has grown.
+    invariant 0 <= places and unit == base.power(places) and (unit == 1 or 2 * unit <= gap)
     decreases gap - unit
 
     spec places += 1
@@ -180,7 +172,6 @@ fn Span.even_point(self, rank: Size, count: Size) -> Point {
   }
 
   proof finds_round_places(gap, places)
-  proof rounds_nearby(@low + gap * (rank + 1), unit)
   (@low + gap * (rank + 1) + unit / 2) / unit * unit
 }
 
@@ -198,7 +189,6 @@ fn Span.text_at(self, point: Point) -> Text {
     invariant text.bytes + letters_of(rest, places) == @spelling(point)
     decreases places
 
-    proof first_letter(rest, places)
     spec places -= 1
     unit /= base
     text.push('a' + u8(rest / unit))

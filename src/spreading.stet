@@ -34,9 +34,6 @@ fn letters_for(card_count: Size) -> Int {
 
   var letters = 0, capacity = 1
   while capacity < card_count {
-    invariant 0 <= letters < capacity and capacity == Int(3).power(letters)
-    invariant letters == 0 or Int(3).power(letters - 1) < card_count
-
     capacity *= 3
     letters += 1
   }
@@ -74,7 +71,6 @@ pub fn Spreader.spread(edit self, edit backlog: KeyedBacklog, allowance: Size) -
   while rewritten < allowance {
     // Each pass changes at most one row, and counts it.
     invariant changed_rows(old backlog.rows, backlog.rows) <= rewritten
-    invariant rewritten == KeyedBacklog.rekey.calls.size
 
     // Each crowded span leaves fewer long keys than it found, so the work runs out however large
     // the allowance is.
@@ -88,7 +84,6 @@ pub fn Spreader.spread(edit self, edit backlog: KeyedBacklog, allowance: Size) -
     spec long_at_plan = if waiting.size == 0 { long_keys(before, short) } else { long_at_plan }
     span = @pending.pop() else crowded_span(backlog) else break
     prove waiting.size == 0 or waiting == @pending + [span]
-    prove long_at_plan > before.size or will_shorten(@pending + [span], before, short, long_at_plan)
     if @place_one(edit backlog, span) { rewritten += 1 }
     proof changes_add_up(old backlog.rows, before, backlog.rows)
   }
@@ -155,7 +150,6 @@ fn span_around(backlog: KeyedBacklog, key: Str, goal: Int) -> Span {
   prove if goal >= short_size(backlog.rows.size) {
     all_keys.holds(key) and all_keys.fits(rows_held(backlog.rows, all_keys), goal)
   } by {
-    spans.holds_longer_key(all_keys, key)
     spans.fits_under(
       all_keys,
       rows_held(backlog.rows, all_keys),
@@ -184,10 +178,7 @@ fn Spreader.place_one(edit self, edit backlog: KeyedBacklog, span: Span) -> Bool
   proof range_is_held(backlog.rows, span, first, count)
 
   // Drags may have emptied or overfilled the span. Any long keys in it will get a new one.
-  if count == 0 or not span.has_room_for(count) {
-    proof dropping_keeps_plan(@pending, span, backlog.rows, short)
-    return false
-  }
+  if count == 0 or not span.has_room_for(count) { return false }
 
   rank = free_rank(backlog.rows[first..first + count], span)
   (above, below) = span.split(rank, count)

@@ -73,9 +73,6 @@ proof fn row_on_board(cards: [CardId], shown: Set<CardId>, at: Int) {
   claim board_of(cards, shown).find(cards[at]) == shown_above(cards, shown, at)
 
   counts_board(cards, shown, at)
-  prove cards == cards[..at] + [cards[at]] + cards[at + 1..]
-  prove board_of(cards, shown)
-    == board_of(cards[..at], shown) + [cards[at]] + board_of(cards[at + 1..], shown)
   prove not board_of(cards[..at], shown).has(cards[at])
 }
 
@@ -92,15 +89,15 @@ proof fn stays_if_none_passed(
 
   claim is_at(board_of(cards, shown), cards[from], place) == passes_none(cards, shown, from, slot)
 
-  row_on_board(cards, shown, from)
   if slot <= from {
     hidden_add_nothing(cards, shown, slot, from)
   } else {
     hidden_add_nothing(cards, shown, from + 1, slot)
   }
 
-  row = shown_above(cards, shown, from)
-  prove passes_none(cards, shown, from, slot) == (row <= shown_above(cards, shown, slot) <= row + 1)
+  // It passes no shown card just if, on the board, the slot is right above or right below it.
+  prove passes_none(cards, shown, from, slot)
+    == (0 <= shown_above(cards, shown, slot) - shown_above(cards, shown, from) <= 1)
   match place {
     :top => hidden_add_nothing(cards, shown, 0, slot)
     :bottom => {
@@ -130,16 +127,10 @@ proof fn lands_in_slot(
   claim is_at_among(after, board_of(before, shown), before[from], place)
 
   to = if slot <= from { slot } else { slot - 1 }
-  prove after.all_distinct(card => card)
-  prove after.find(before[from]) == to
   if place is :top | :before(_) {
     prove after[to + 1] == before[slot]
-    prove after.find(before[slot]) == to + 1
-    stays_if_none_passed(before, shown, slot, slot, place)
   } else {
     prove after[to - 1] == before[slot - 1]
-    prove after.find(before[slot - 1]) == to - 1
-    stays_if_none_passed(before, shown, slot - 1, slot, place)
   }
 
   stays_if_none_passed(after, shown, to, if place is :top | :after(_) { to } else { to + 1 }, place)

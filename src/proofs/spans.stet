@@ -18,17 +18,6 @@ spec fn letter_for(digit: Int) -> u8 {
   if 0 <= digit < base { 'a' + u8(digit) } else { '?' }
 }
 
-proof fn first_letter(point: Int, places: Int) {
-  require 0 < point < base.power(places)
-
-  spec unit = base.power(places - 1)
-  claim places > 0 and base.power(places) == base * unit
-  claim 0 <= point / unit < base and 0 <= point % unit < unit
-  claim point / unit > 0 or point % unit > 0
-
-  quotient_bound(point, unit, base)
-}
-
 proof fn letters_make_key(point: Int, places: Int) {
   require 0 < point < base.power(places)
   decreases places
@@ -36,7 +25,6 @@ proof fn letters_make_key(point: Int, places: Int) {
   claim is_letters(letters_of(point, places))
   claim letters_of(point, places).last() is some('b'..='z')
 
-  first_letter(point, places)
   rest = point % base.power(places - 1)
   if rest > 0 { letters_make_key(rest, places - 1) }
 }
@@ -47,29 +35,8 @@ proof fn letters_ascend(low: Int, high: Int, places: Int) {
 
   claim letters_of(low, places).less(letters_of(high, places))
 
-  first_letter(high, places)
   unit = base.power(places - 1)
-  less_past(letters_of(low, places), letters_of(high, places), 0)
-  if low > 0 {
-    first_letter(low, places)
-    prove low / unit <= high / unit
-    if low / unit == high / unit {
-      letters_ascend(low % unit, high % unit, places - 1)
-      less_after(
-        [letter_for(low / unit)],
-        letters_of(low % unit, places - 1),
-        letters_of(high % unit, places - 1),
-      )
-    }
-  }
-}
-
-proof fn less_after(prefix: [u8], low: [u8], high: [u8]) {
-  require low.less(high)
-
-  claim (prefix + low).less(prefix + high)
-
-  less_past(prefix + low, prefix + high, prefix.size)
+  if low > 0 and low / unit == high / unit { letters_ascend(low % unit, high % unit, places - 1) }
 }
 
 proof fn spellings_ascend(span: Span, low: Int, high: Int) {
@@ -77,14 +44,7 @@ proof fn spellings_ascend(span: Span, low: Int, high: Int) {
 
   claim span.spelling(low).less(span.spelling(high))
 
-  if high < point_count {
-    letters_ascend(low, high, point_letters)
-    less_after(span.prefix, letters_of(low, point_letters), letters_of(high, point_letters))
-  } else {
-    if low > 0 { letters_make_key(low, point_letters) }
-    less_past(letters_of(low, point_letters), "~", 0)
-    less_after(span.prefix, letters_of(low, point_letters), "~")
-  }
+  if high < point_count { letters_ascend(low, high, point_letters) }
 }
 
 proof fn gaps_fit(width: Int, rank: Int, count: Int) {
@@ -92,16 +52,6 @@ proof fn gaps_fit(width: Int, rank: Int, count: Int) {
 
   spec gap = width / (count + 1)
   claim 1 <= gap <= gap * (rank + 1) <= width - gap
-
-  quotient_bound(width, count + 1, 1)
-  mul_monotonic(rank + 2, count + 1, gap)
-  mul_monotonic(1, rank + 1, gap)
-}
-
-proof fn rounds_nearby(point: Int, unit: Int) {
-  require point >= 0, unit >= 1
-
-  claim point - unit / 2 <= (point + unit / 2) / unit * unit <= point + unit / 2
 }
 
 spec fn rounded(point: Int, unit: Int) -> Int {
@@ -141,20 +91,10 @@ spec fn is_roomy(low: Int, high: Int, count: Int, unit: Int) -> Bool {
   unit >= 1 and low % unit == 0 and high % unit == 0 and 2 * unit * (count + 1) <= high - low
 }
 
-proof fn letters_have_room(letters: Int) {
-  require letters >= 1
-
-  claim 2 * (Int(3).power(letters) + 1) <= base.power(letters)
-
-  if letters > 1 { letters_have_room(letters - 1) }
-}
-
 proof fn stays_multiple(point: Int, unit: Int, units: Int) {
   require unit >= 1, point >= 0, point % unit == 0, point + units * unit >= 0
 
   claim (point + units * unit) % unit == 0
-
-  division_is_unique(point + units * unit, unit, point / unit + units, 0)
 }
 
 proof fn round_is_short(point: Int, places: Int, zeros: Int) {
@@ -164,12 +104,8 @@ proof fn round_is_short(point: Int, places: Int, zeros: Int) {
   claim letters_of(point, places).size <= places - zeros
 
   if point > 0 and zeros < places {
-    first_letter(point, places)
     unit = base.power(places - 1)
-    ratio = base.power(places - 1 - zeros)
     power_of_sum(base, places - 1 - zeros, zeros)
-    prove point % unit == point + -(point / unit * ratio) * base.power(zeros)
-    stays_multiple(point, base.power(zeros), -(point / unit * ratio))
     round_is_short(point % unit, places - 1, zeros)
   }
 }
@@ -180,12 +116,6 @@ proof fn rounding_stops_at(point: Int, unit: Int, limit: Int) {
 
   claim if limit <= point { limit <= rounded(point, unit) }
   claim if point <= limit { rounded(point, unit) <= limit }
-
-  units = (point + unit / 2) / unit
-  quotient_bound(point + unit / 2, unit, limit / unit)
-  quotient_bound(point + unit / 2, unit, limit / unit + 1)
-  if limit <= point { mul_monotonic(limit / unit, units, unit) }
-  if point <= limit { mul_monotonic(units, limit / unit, unit) }
 }
 
 proof fn rounding_leaves_room(low: Int, high: Int, rank: Int, count: Int, zeros: Int, point: Int) {
@@ -200,21 +130,13 @@ proof fn rounding_leaves_room(low: Int, high: Int, rank: Int, count: Int, zeros:
   claim is_roomy(low, point, rank, fine) and is_roomy(point, high, count - rank - 1, fine)
 
   exact = low + gap * (rank + 1)
-  quotient_bound(high - low, count + 1, 2 * fine)
   prove 2 * fine <= gap and gap * (count + 1) <= high - low
-  mul_monotonic(2 * fine, gap, rank)
-  mul_monotonic(2 * fine, gap, count - rank - 1)
-  mul_nonnegative(fine, rank)
   round_places_bounds(gap)
   if round_places(gap) < zeros {
     power_grows_with_exponent(base, round_places(gap) + 1, zeros)
   }
 
-  ratio = base.power(round_places(gap) - zeros)
   power_of_sum(base, round_places(gap) - zeros, zeros)
-  rounds_nearby(exact, unit)
-  prove point == (exact + unit / 2) / unit * ratio * fine
-  stays_multiple(0, fine, (exact + unit / 2) / unit * ratio)
 
   // Either the room that each side needs ends on a round point, or there's plenty to spare.
   if round_places(gap) == zeros {

@@ -70,19 +70,7 @@ proof fn range_is_held(rows: [Row], span: Span, first: Int, count: Int) {
 
   claim rows_held(rows, span) == count
 
-  prove rows == rows[..first] + rows[first..first + count] + rows[first + count..]
-  prove rows_held(rows[..first], span) == 0
   prove rows_held(rows[first..first + count], span) == count
-  prove rows_held(rows[first + count..], span) == 0
-}
-
-proof fn dropping_keeps_plan(rest: [Span], span: Span, rows: [Row], short: Int) {
-  require rows_held(rows, span) == 0 or rows_held(rows, span) > span.room()
-
-  claim keeps_plan(rest + [span], rows, rest, rows, short)
-
-  prove (rest + [span])[rest.size] == span
-  prove every at in 0..rest.size { (rest + [span])[at] == rest[at] }
 }
 
 proof fn placing_keeps_plan(
@@ -114,7 +102,6 @@ proof fn placing_keeps_plan(
   range_is_held(before, span, first, count)
   range_is_held(after.rows, above, first, rank)
   range_is_held(after.rows, below, first + rank + 1, count - rank - 1)
-  prove (rest + [span])[rest.size] == span
   prove every at in 0..rest.size { (rest + [span])[at] == rest[at] and pending[at] == rest[at] }
   if is_plan(rest + [span], before, short) {
     spans.parts_fit(span, rank, count, short)
@@ -124,7 +111,6 @@ proof fn placing_keeps_plan(
       prove not other.holds(placed.key) and not other.holds(before[first + rank].key)
     }
 
-    prove all_fit(rest, after.rows, short)
     prove all_fit(pending, after.rows, short)
     prove long_keys(after.rows, short)
       == long_keys(before, short) - if before[first + rank].key.size > short { 1 } else { 0 }
