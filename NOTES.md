@@ -13,6 +13,8 @@
 4. A card lands where I dropped it, however many cards were dropped there before.
 5. A drag rewrites no key but its own card's, and a turn of renumbering rewrites no more keys than it's allowed.
 6. If any squad's two boards differ after any operation, I'm told.
+7. A turn of renumbering always ends, and never stops the program.
+8. The records that are reported as rewritten are exactly the writes that were made.
 
 ## Other rules
 - A card that's dropped on itself, or where it already appears on the squad's board, stays put. It passes no hidden card, and no record is rewritten.
@@ -21,6 +23,7 @@
 - Names and labels are single words, and case matters. No two cards, and no two squads, share a name. A label can't begin with `-`.
 - After a line's first word, only a `#` that stands alone begins a comment, so a card can be called `#12`.
 - Go numbers its cards 1,024 apart, and gives a dragged card the position halfway between its neighbors. Its renumbering counts as a write of every card.
+- A card whose key is rewritten twice counts as two records, even within one turn.
 - A key is short if it has at most 2 + log₃(cards) letters, rounded up: 8 for 500 cards, and 11 for 10,000. Renumbering only starts when a key is longer.
 - The boards are compared once the first keys are given, after each `drag` and `spread` line, and after each turn that follows a drag and rewrites a key.
 - A replay goes on after a mismatch, and reports it again at each comparison for as long as it lasts.

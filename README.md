@@ -53,20 +53,44 @@ With two squads crowding 20,000 drags onto 2,000 cards, the longest key had 13 l
 
 ## What's proved
 
-These hold for the keyed backlog, for every call that returns:
-
-- Dragging a card leaves every other card, hidden or not, in the same order and with the same key. The dragged card isn't lost or doubled.
-- No two cards share a key, and a board lists its cards in the order of their keys.
+**Keys**
+- No two cards share a key, no card is listed twice, and a board lists its cards in the order of their keys.
 - There's always room for a key between two others, before the first and after the last.
-- A turn of renumbering changes no board, whatever the filter, and whatever drags came since the last turn.
-- A turn changes no more keys than it reports, and reports no more than it's allowed. It stops early only when every key is short. How many letters count as short (NOTES.md) is only tested.
-- The first keys keep the order that the cards were listed in. That those keys ascend is checked on every run.
-- Comparing two boards finds a difference exactly when they differ.
+- Any list of different cards can be given first keys, which keep its order. That list comes from Go, and that it's in the script's order is only tested.
+
+**A drag, on the keyed backlog**
+- It leaves every other card, hidden or not, in the same order and with the same key. The dragged card isn't lost or doubled.
+- The card ends up where it was dropped on the squad's board. It stays put, with nothing rewritten, exactly when it was there already.
+- A card that moves lands right beside the one that it was dropped on, with no hidden card between them. For `top` and `bottom`, that's the board's first or last card.
+- If the squad can see the cards that it names, it always ends, and never stops the program.
+
+**A turn of renumbering, whatever drags came before it**
+- It changes no board, whatever the filter.
+- It always ends, and never stops the program: the card that it picks is always free to move.
+- It reports exactly the writes that it made, each of which changed a key, and makes no more than it's allowed. A card that's written twice counts twice.
+- It stops early only when every key is short, by the rule in NOTES.md.
+
+**A replay that runs to its end**
+- The boards are compared at the start, after each drag, and after each turn that rewrote a key, always before the next drag or turn.
+- Each comparison asks Go for every squad's board, by that squad's filter. It records a mismatch for exactly the squads whose two boards differ, and none is dropped later.
+- Comparing two boards finds the first row at which they differ.
+- The summary is printed, with a line for each mismatch. The replay gives the code 1 if there are any, and 0 if not. The lines' wording, and that main exits with that code, are only tested.
+- The keys' totals of records rewritten, by drags and by renumbering, are exactly the writes that were made. Putting them in the table is only tested.
+
+The proofs take the set of cards that a squad sees as given, and assume nothing about Go's answers. They don't cover running out of memory, or how long anything takes. `stet prove --list-claims` lists the claims, and most of their lemmas are in src/proofs/.
+
+## What's checked at run time
+
+The program would stop if one of these failed:
+
+- Go's first list of cards has none twice.
+- A drag names cards that are in the keyed backlog, and that its squad can see. A script that breaks this is refused beforehand, which is only tested.
 
 ## What's only tested
 
-- That a card lands where it was dropped. Every drag on every view of six cards is tried.
-- That renumbering comes to an end, and keeps keys near their short size while drags continue.
-- That renumbering always picks a card that's free to move. Each write is also checked against its neighbors at run time, and the program would stop before it reordered them.
-- That every squad is compared after each operation.
-- All of the Go code, the filters, reading and generating scripts, and the report and its counts.
+- All of the Go code. Its order, refusals and counts are compared with a plain table's on random drags, and its gaps are run out in the middle and at the very top.
+- That each step of a script is played on both backlogs as it's written, and that each turn gets the allowance that was asked for.
+- That many small turns finish the renumbering as one large turn does, once the drags stop.
+- That renumbering leaves short keys alone until one is long, and keeps keys near their short size while drags continue.
+- The filters, and reading and generating scripts.
+- The report's wording and line numbers, and its other figures: Go's costs, the most in one drag or turn, and the longest key.
