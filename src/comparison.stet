@@ -121,6 +121,8 @@ fn Run.drag(edit self, squad: Size, card: CardId, place: Place) {
   @outcome.position_cost.add(after.dragged - before.dragged, after.renumbered - before.renumbered)
   @outcome.full_renumberings = after.renumberings
 
+  // The ids come from Go, so the drag checks that the backlog has them.
+  // allow(slow-guard): that's far less work than comparing the boards afterward.
   if @outcome.backlog.drag(@outcome.shown[squad], card, place) is not none {
     @outcome.key_cost.add(dragged: 1, renumbered: 0)
   }

@@ -30,6 +30,7 @@ pub fn KeyedBacklog.from_order(cards: [CardId]) -> KeyedBacklog {
 
   claim result.order() == cards
   claim never panics
+  claim terminates
 
   all_keys = Span.under("")
   rows = List.filled_by(cards.size, at => Row {
