@@ -101,3 +101,13 @@ test "a number that's out of range exits with 2" with scenarios {
     }
   })
 }
+
+test "a card that Go has lost from the start is reported" with scenarios {
+  for _ in 0..2 { Legacy.view.answer_next([1]) }
+  with_tool(() => {
+    ended = run_command("replay", input: "card a\ncard b\nsquad all")
+    expect ended.exit_code == 1
+    expect ended.stdout.lines()[0]
+      == "Mismatch after the first keys were given: squad all, row 1 has b by position and a by key"
+  })
+}
