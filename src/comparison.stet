@@ -98,6 +98,17 @@ type Run { script: read Script, old_backlog: OldBacklog, spreader: Spreader, out
 
 // Stores the cards in the old backlog, and gives them keys in the order that it reports.
 fn Run.start(script: Script) -> Run {
+  // Whatever Go answers, the keyed backlog has the script's cards in the script's order, and each
+  // squad sees just those that its filter shows.
+  claim result.outcome.backlog.rows.size == script.cards.size
+  claim every at, row in result.outcome.backlog.rows { row.card == at }
+  claim result.outcome.shown.size == script.squads.size
+  claim every at, squad in script.squads {
+    every id, card in script.cards {
+      result.outcome.shown[at].has(id) == squad.filter.shows(card.labels)
+    }
+  }
+
   var old_backlog = OldBacklog.new()
   var shown = List.filled(script.squads.size, Set<CardId>())
   for card in script.cards {
