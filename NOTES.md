@@ -4,6 +4,7 @@
 - **Where does a dropped card land among cards that the squad can't see?** Right beside the card that it was dropped on. So the top of a board is just above that board's first card, and not the top of the backlog.
 - **Does "stores the cards" mean on disk?** It's taken to mean in memory. Each run starts from a script, and counts the records that a database would have had to write.
 - **Who applies the filters?** The command holds them, and each side applies them with its own code, so that a mistake in either shows as a mismatch.
+- **Do the first keys follow Go's order, or the script's?** The script's, so that a card that Go loses or misplaces from the start shows as a mismatch.
 - **Which gives way when drags outrun the renumbering: short keys, or a little at a time?** The keys grow. A drag never waits for renumbering, and the report gives the longest key.
 
 ## Rules that must always hold

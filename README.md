@@ -56,7 +56,7 @@ With two squads crowding 20,000 drags onto 2,000 cards, the longest key had 13 l
 **Keys**
 - No two cards share a key, no card is listed twice, and a board lists its cards in the order of their keys.
 - There's always room for a key between two others, before the first and after the last.
-- Any list of different cards can be given first keys, which keep its order. That list comes from Go, and that it's in the script's order is only tested.
+- Any list of different cards can be given first keys, which keep its order.
 
 **A drag, on the keyed backlog**
 - It leaves every other card, hidden or not, in the same order and with the same key. The dragged card isn't lost or doubled.
@@ -71,20 +71,18 @@ With two squads crowding 20,000 drags onto 2,000 cards, the longest key had 13 l
 - It stops early only when every key is short, by the rule in NOTES.md.
 
 **A replay that runs to its end**
+- Whatever Go answers, the keyed backlog starts with the script's cards in the script's order, and each squad sees just those that its filter accepts.
 - The boards are compared at the start, after each drag, and after each turn that rewrote a key, always before the next drag or turn.
 - Each comparison asks Go for every squad's board, by that squad's filter. It records a mismatch for exactly the squads whose two boards differ, and none is dropped later.
 - Comparing two boards finds the first row at which they differ.
 - The summary is printed, with a line for each mismatch. The replay gives the code 1 if there are any, and 0 if not. The lines' wording, and that main exits with that code, are only tested.
 - The keys' totals of records rewritten, by drags and by renumbering, are exactly the writes that were made. Putting them in the table is only tested.
 
-The proofs take the set of cards that a squad sees as given, and assume nothing about Go's answers. They don't cover running out of memory, or how long anything takes. `stet prove --list-claims` lists the claims, and most of their lemmas are in src/proofs/.
+The proofs take a filter's answer for a card as given, and assume nothing about Go's answers. They don't cover running out of memory, or how long anything takes. `stet prove --list-claims` lists the claims, and most of their lemmas are in src/proofs/.
 
 ## What's checked at run time
 
-The program would stop if one of these failed:
-
-- Go's first list of cards has none twice.
-- A drag names cards that are in the keyed backlog, and that its squad can see. A script that breaks this is refused beforehand, which is only tested.
+The program would stop if a drag named a card that isn't in the keyed backlog, or that its squad can't see. A script that does so is refused beforehand, which is only tested.
 
 ## What's only tested
 

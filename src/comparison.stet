@@ -96,7 +96,7 @@ spec fn cards_moved() -> Int {
 
 type Run { script: read Script, old_backlog: OldBacklog, spreader: Spreader, outcome: Outcome }
 
-// Stores the cards in the old backlog, and gives them keys in the order that it reports.
+// Gives each backlog the script's cards. Neither copies the other, since that would hide a mistake.
 fn Run.start(script: Script) -> Run {
   // Whatever Go answers, the keyed backlog has the script's cards in the script's order, and each
   // squad sees just those that its filter shows.
@@ -110,15 +110,11 @@ fn Run.start(script: Script) -> Run {
   }
 
   var old_backlog = OldBacklog.new()
-  var shown = List.filled(script.squads.size, Set<CardId>())
-  for card in script.cards {
-    id = old_backlog.add(card.labels)
-    for at, squad in script.squads {
-      if squad.filter.shows(card.labels) { shown[at].add(id) }
-    }
-  }
+  for card in script.cards { _ = old_backlog.add(card.labels) }
 
-  migrated = KeyedBacklog.from_order(old_backlog.view(backlog.Filter {}))
+  ids = List.filled_by(script.cards.size, id => CardId(id))
+  migrated = KeyedBacklog.from_order(ids)
+  shown = script.squads.map(squad => script.cards_shown(squad.filter))
   Run { script, old_backlog, spreader: Spreader(), outcome: Outcome { backlog: migrated, shown } }
 }
 
@@ -132,7 +128,7 @@ fn Run.drag(edit self, squad: Size, card: CardId, place: Place) {
   @outcome.position_cost.add(after.dragged - before.dragged, after.renumbered - before.renumbered)
   @outcome.full_renumberings = after.renumberings
 
-  // The ids come from Go, so the drag checks that the backlog has them.
+  // The parser isn't proved, so the drag checks that the backlog has the cards that it names.
   // allow(slow-guard): that's far less work than comparing the boards afterward.
   if @outcome.backlog.drag(@outcome.shown[squad], card, place) is not none {
     @outcome.key_cost.add(dragged: 1, renumbered: 0)

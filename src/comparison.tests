@@ -47,7 +47,6 @@ test "a wrong board is caught, whichever squad's it is and whenever it comes" {
   wrong.swap(0, 1)
   difference = Difference { row: 0, by_position: wrong[0], by_key: wrong[1] }
 
-  Legacy.view.answer_next([0, 1, 2, 3, 4])
   for board in boards { Legacy.view.answer_next(board) }
   expect replay_lines("drag front d top\nspread 1", 8).mismatches
     == [Mismatch { after, squad, difference }]
@@ -74,7 +73,6 @@ test "wrong boards are caught in any squads at once, after a drag and after its 
   (after_drag, after_turn) = (choices[each(0..4)], choices[each(0..4)])
 
   // Only the last of these drags, on line 22, makes a key long enough to be renumbered.
-  Legacy.view.answer_next([0, 1, 2, 3, 4])
   for drags in 0..15 {
     front: List<CardId> = if drags % 2 == 0 { [0, 2, 3] } else { [0, 3, 2] }
     answer_boards(front, if drags < 2 { [1, 2] } else { [2, 1] })

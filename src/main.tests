@@ -65,7 +65,7 @@ test "a script that's missing or wrong exits with 2" with scenarios {
 }
 
 test "each mismatch is reported, and the exit code is 1" with scenarios {
-  boards: List<List<Size>> = [[0, 1], [0], [0, 1], [1, 0, 9]]
+  boards: List<List<Size>> = [[0], [0, 1], [1, 0, 9]]
   for board in boards { Legacy.view.answer_next(board) }
   with_tool(() => {
     ended = run_command("replay", input: "card a\ncard b\nsquad all\ndrag all b top\nspread 1")
@@ -103,7 +103,7 @@ test "a number that's out of range exits with 2" with scenarios {
 }
 
 test "a card that Go has lost from the start is reported" with scenarios {
-  for _ in 0..2 { Legacy.view.answer_next([1]) }
+  Legacy.view.answer_next([1])
   with_tool(() => {
     ended = run_command("replay", input: "card a\ncard b\nsquad all")
     expect ended.exit_code == 1

@@ -16,6 +16,17 @@ pub type Script {
   pub readonly steps: List<Step> = [],
 }
 
+pub fn Script.cards_shown(self, filter: Filter) -> Set<CardId> {
+  claim every id, card in @cards { result.has(id) == filter.shows(card.labels) }
+
+  var shown = Set<CardId>()
+  for id, card in @cards {
+    if filter.shows(card.labels) { shown.add(id) }
+  }
+
+  shown
+}
+
 pub data BadLine { line_number: Size, message: Text }
 
 pub fn parse(input: [u8]) -> Script {
