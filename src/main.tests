@@ -111,3 +111,22 @@ test "a card that Go has lost from the start is reported" with scenarios {
       == "Mismatch after the first keys were given: squad all, row 1 has b by position and a by key"
   })
 }
+
+test "mismatches are still reported when Go refuses a drag" with scenarios {
+  // Go's filter wrongly hides b, so Go won't drag it either.
+  for _ in 0..3 { Legacy.view.answer_next([0]) }
+  Legacy.drag.answer_next(glue.LibraryError { message: "card 1 isn't on this board" })
+  with_tool(() => {
+    ended = run_command("replay", input: "card a\ncard b\nsquad all\ndrag all b top\nspread 1")
+    expect ended.exit_code == 1
+    expect ended.stdout.starts_with("""
+      Mismatch after the first keys were given: squad all, row 2 has no card by position and b by key
+      Mismatch after the drag on line 4: squad all, Go refused it: card 1 isn't on this board
+      Mismatch after the drag on line 4: squad all, row 1 has a by position and b by key
+      Mismatch after the renumbering at line 5: squad all, row 1 has a by position and b by key
+      2 cards, 1 squad, 1 drag
+      Boards compared: 3
+      Mismatches: 4
+      """)
+  })
+}
