@@ -1,4 +1,5 @@
 // Plays a script on both backlogs, and compares every squad's two boards after each operation.
+import glue
 import ./backlog { CardId, Place }
 import ./keyed { KeyedBacklog }
 import ./legacy { Legacy, OldBacklog }
@@ -34,6 +35,9 @@ pub data Outcome {
 
 // Each drag is followed by a turn of renumbering, which may rewrite up to `pace` keys.
 pub fn replay(script: Script, pace: Size) -> Outcome {
+  // No answer from Go can cut the replay short.
+  claim never fails glue.LibraryError { .. }
+
   // The boards are compared after each change, before the next one and before the end.
   claim before Run.drag { is_compared() }
   claim before Run.spread { is_compared() }
