@@ -27,5 +27,5 @@
 - A card whose key is rewritten twice counts as two records, even within one turn.
 - A key is short if it has at most 2 + log₃(cards) letters, rounded up: 8 for 500 cards, and 11 for 10,000. Renumbering only starts when a key is longer.
 - The boards are compared once the first keys are given, after each `drag` and `spread` line, and after each turn that follows a drag and rewrites a key.
-- A replay goes on after a mismatch, and reports it again at each comparison for as long as it lasts.
+- A replay goes on after a mismatch, and reports it again at each comparison for as long as it lasts. A drag that Go refuses is still played on the keys.
 - Renumbering that's unfinished when the script ends stays so. A last `spread` with a large count finishes it.

@@ -1,5 +1,4 @@
 // Plays a script on both backlogs, and compares every squad's two boards after each operation.
-import glue
 import ./backlog { CardId, Place }
 import ./keyed { KeyedBacklog }
 import ./legacy { Legacy, OldBacklog }
@@ -11,7 +10,10 @@ pub type Operation = migration | drag(line_number: Size) | spread(line_number: S
 
 // The first row at which two boards differ. A card is none if its board has ended.
 pub data Difference { row: Size, by_position: CardId?, by_key: CardId? }
-pub data Mismatch { after: Operation, squad: Size, difference: Difference }
+
+// A script only has valid drags, so Go is wrong to refuse one, even if the boards still agree.
+pub type Finding = boards_differ(Difference) | drag_refused(reason: Text)
+pub data Mismatch { after: Operation, squad: Size, finding: Finding }
 
 // The records that one backlog rewrote.
 pub data Cost { by_drags: Size = 0, by_renumbering: Size = 0, most_at_once: Size = 0 }
@@ -36,19 +38,21 @@ pub data Outcome {
 // Each drag is followed by a turn of renumbering, which may rewrite up to `pace` keys.
 pub fn replay(script: Script, pace: Size) -> Outcome {
   // No answer from Go can cut the replay short.
-  claim never fails glue.LibraryError { .. }
+  claim never fails
 
   // The boards are compared after each change, before the next one and before the end.
   claim before Run.drag { is_compared() }
   claim before Run.spread { is_compared() }
   claim if succeeds { is_compared() }
 
-  // Each comparison covers every squad, and no difference that it finds is dropped later.
+  // Each comparison covers every squad, and no difference or refusal is dropped later.
   claim if succeeds {
     result.boards_compared == Run.compare.calls.size * script.squads.size
   }
 
-  claim if succeeds { result.mismatches.size == differences_found() }
+  claim if succeeds {
+    result.mismatches.size == differences_found() + drags_refused()
+  }
 
   // The keys' costs are exactly the writes that were made.
   claim if succeeds {
@@ -62,13 +66,13 @@ pub fn replay(script: Script, pace: Size) -> Outcome {
   for step in script.steps {
     invariant run.script.squads == script.squads
     invariant run.outcome.boards_compared == Run.compare.calls.size * script.squads.size
-    invariant run.outcome.mismatches.size == differences_found()
+    invariant run.outcome.mismatches.size == differences_found() + drags_refused()
     invariant run.outcome.key_cost.by_renumbering == KeyedBacklog.rekey.calls.size
     invariant run.outcome.key_cost.by_drags == cards_moved()
 
     match step.action {
       :drag(squad, card, place) => {
-        run.drag(squad, card, place)
+        run.drag(step.line_number, squad, card, place)
         run.compare(:drag(step.line_number))
         if run.spread(pace) > 0 { run.compare(:spread(step.line_number)) }
       }
@@ -93,6 +97,8 @@ spec fn is_compared() -> Bool {
 spec fn differences_found() -> Int {
   first_difference.calls.count(call => call.result is some(some(_)))
 }
+
+spec fn drags_refused() -> Int { Legacy.drag.calls.count(call => call.result is none) }
 
 spec fn cards_moved() -> Int {
   KeyedBacklog.drag.calls.count(call => call.result is some(some(_)))
@@ -122,12 +128,17 @@ fn Run.start(script: Script) -> Run {
   Run { script, old_backlog, spreader: Spreader(), outcome: Outcome { backlog: migrated, shown } }
 }
 
-fn Run.drag(edit self, squad: Size, card: CardId, place: Place) {
+fn Run.drag(edit self, line_number: Size, squad: Size, card: CardId, place: Place) {
+  claim @outcome.mismatches.size == old @outcome.mismatches.size + drags_refused()
   claim @outcome.key_cost.by_drags == old @outcome.key_cost.by_drags + cards_moved()
   claim @outcome.key_cost.by_renumbering == old @outcome.key_cost.by_renumbering
 
   before = @old_backlog.writes()
-  @old_backlog.drag(@script.squads[squad].filter, card, place)
+  @old_backlog.drag(@script.squads[squad].filter, card, place) catch refusal {
+    finding = Finding.drag_refused(refusal.message)
+    @outcome.mismatches.push(Mismatch { after: :drag(line_number), squad, finding })
+  }
+
   after = @old_backlog.writes()
   @outcome.position_cost.add(after.dragged - before.dragged, after.renumbered - before.renumbered)
   @outcome.full_renumberings = after.renumberings
@@ -187,7 +198,7 @@ fn Run.compare(edit self, after: Operation) {
     by_key = outcome.backlog.view(outcome.shown[at])
     outcome.boards_compared += 1
     if first_difference(by_position, by_key) is some(difference) {
-      outcome.mismatches.push(Mismatch { after, squad: at, difference })
+      outcome.mismatches.push(Mismatch { after, squad: at, finding: :boards_differ(difference) })
     }
   }
 }

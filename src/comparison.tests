@@ -1,3 +1,4 @@
+import glue
 import ./legacy { Legacy }
 
 const setup = """
@@ -49,7 +50,7 @@ test "a wrong board is caught, whichever squad's it is and whenever it comes" {
 
   for board in boards { Legacy.view.answer_next(board) }
   expect replay_lines("drag front d top\nspread 1", 8).mismatches
-    == [Mismatch { after, squad, difference }]
+    == [Mismatch { after, squad, finding: :boards_differ(difference) }]
 }
 
 // Has Go give the two squads' right boards, with an extra card on each that's to be wrong.
@@ -64,7 +65,11 @@ fn extra_cards(after: Operation, squads: [Size]) -> List<Mismatch> {
   squads.map(squad => Mismatch {
     after,
     squad,
-    difference: Difference { row: if squad == 0 { 3 } else { 2 }, by_position: 4, by_key: none },
+    finding: :boards_differ(Difference {
+      row: if squad == 0 { 3 } else { 2 },
+      by_position: 4,
+      by_key: none,
+    }),
   })
 }
 
@@ -98,10 +103,16 @@ test "a card that's misplaced by key is reported for the squads that can tell" {
   front = Difference { row: 0, by_position: 0, by_key: 2 }
   back = Difference { row: 0, by_position: 1, by_key: 2 }
   expect run.outcome.mismatches == [
-    Mismatch { after: :drag(8), squad: 1, difference: back },
-    Mismatch { after: :spread(8), squad: 0, difference: front },
-    Mismatch { after: :spread(8), squad: 1, difference: back },
+    Mismatch { after: :drag(8), squad: 1, finding: :boards_differ(back) },
+    Mismatch { after: :spread(8), squad: 0, finding: :boards_differ(front) },
+    Mismatch { after: :spread(8), squad: 1, finding: :boards_differ(back) },
   ]
+}
+
+test "a refused drag is a mismatch, even if it would have moved nothing" {
+  Legacy.drag.answer_next(glue.LibraryError { message: "no" })
+  expect replay_lines("drag back b top", 8).mismatches
+    == [Mismatch { after: :drag(8), squad: 1, finding: :drag_refused("no") }]
 }
 
 expect first_difference([4, 5], [4]) == Difference { row: 1, by_position: 5, by_key: none }

@@ -1,5 +1,4 @@
 import cli
-import glue
 import io
 import system
 import ./comparison
@@ -60,7 +59,6 @@ fn main() -> u8 {
     message: Text = match failure {
       scripts.BadLine(bad) => "line {bad.line_number}: {bad.message}"
       io.Error(error) => "{error}"
-      glue.LibraryError(error) => "the Go backlog failed: {error.message}"
     }
 
     io.report(could_not_run, "cards: {system.unquoted_line(message)}")

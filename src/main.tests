@@ -1,4 +1,5 @@
 // These tests run the real main, which calls the real Go code.
+import glue
 import server/scenarios { CommandResult, run_command }
 import ./legacy { Legacy }
 

@@ -53,11 +53,16 @@ fn mismatch_line(script: Script, mismatch: Mismatch) -> Text {
     :spread(line_number) => "the renumbering at line {line_number}"
   }
 
-  difference = mismatch.difference
-  location = "squad {script.squads[mismatch.squad].name}, row {difference.row + 1}"
-  by_position = card_name(script, difference.by_position)
-  by_key = card_name(script, difference.by_key)
-  "Mismatch after {operation}: {location} has {by_position} by position and {by_key} by key"
+  finding = match mismatch.finding {
+    :boards_differ(difference) => {
+      by_position = card_name(script, difference.by_position)
+      by_key = card_name(script, difference.by_key)
+      "row {difference.row + 1} has {by_position} by position and {by_key} by key"
+    }
+    :drag_refused(reason) => "Go refused it: {reason}"
+  }
+
+  "Mismatch after {operation}: squad {script.squads[mismatch.squad].name}, {finding}"
 }
 
 fn card_name(script: Script, card: CardId?) -> Text {
