@@ -1,5 +1,7 @@
 // These tests run the real main, which calls the real Go code.
 import glue
+import sim
+import tasks
 import server/scenarios { CommandResult, run_command }
 import ./legacy { Legacy }
 
@@ -129,5 +131,23 @@ test "mismatches are still reported when Go refuses a drag" with scenarios {
       Boards compared: 3
       Mismatches: 4
       """)
+  })
+}
+
+test "a mismatch is reported even if Go later stops the program" with scenarios {
+  Legacy.view.answer_next([0])
+
+  // A count of writes that falls is a panic, as a crash in Go is.
+  sim.allow_panics(1)
+  for dragged in [Size(1), 0] {
+    Legacy.writes.answer_next(legacy.Writes { dragged, renumbered: 0, renumberings: 0 })
+  }
+
+  scenarios.run(() => tasks.isolated(main) catch _ { 101 }, autostart: false, () => {
+    ended = run_command("replay", input: "card a\ncard b\nsquad all\ndrag all b top")
+    expect ended.exit_code == 101
+    expect ended.stdout.lines() == [
+      "Mismatch after the first keys were given: squad all, row 2 has no card by position and b by key",
+    ]
   })
 }
