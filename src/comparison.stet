@@ -1,4 +1,5 @@
 // Plays a script on both backlogs, and compares every squad's two boards after each operation.
+import io
 import ./backlog { CardId, Place }
 import ./keyed { KeyedBacklog }
 import ./legacy { Legacy, OldBacklog }
@@ -39,6 +40,11 @@ pub data Outcome {
 pub fn replay(script: Script, pace: Size) -> Outcome {
   // No answer from Go can cut the replay short.
   claim never fails
+
+  // Any call of Go may be the last, so every mismatch is printed before the next one.
+  claim before Legacy.view { is_all_printed() }
+  claim before Legacy.drag { is_all_printed() }
+  claim before Legacy.writes { is_all_printed() }
 
   // The boards are compared after each change, before the next one and before the end.
   claim before Run.drag { is_compared() }
@@ -92,6 +98,10 @@ spec fn is_compared() -> Bool {
     and (after Legacy.drag returned _ { Run.compare called })
     and (after KeyedBacklog.drag returned _ { Run.compare called })
     and (after KeyedBacklog.rekey returned _ { Run.compare called })
+}
+
+spec fn is_all_printed() -> Bool {
+  io.write_stdout.calls.size == differences_found() + drags_refused()
 }
 
 spec fn differences_found() -> Int {
