@@ -26,7 +26,7 @@ The last one prints:
     Whole-list renumberings in Go: 81
     Letters in the longest key: 9 at most, 8 at the end
 
-`replay [SCRIPT]` exits with 0 if the backlogs always agreed, 1 if they didn't, and 2 if it couldn't run. Each mismatch is printed with its script line, its squad and the first row that differs. A drag that Go refuses is a mismatch too, and is printed with Go's reason, which numbers the cards from 0.
+`replay [SCRIPT]` exits with 0 if the backlogs always agreed, 1 if they didn't, and 2 if it couldn't run. Each mismatch is printed as soon as it's found, with its script line, its squad and the first row that differs. A drag that Go refuses is a mismatch too, and is printed with Go's reason, which numbers the cards from 0. If Go panics, the replay stops there with 101, and has no summary.
 
 - `--pace N` is how many keys the turn of renumbering after each drag may rewrite. It's 8 by default, and with 0 only `spread` lines renumber.
 - `--boards` also prints each squad's final board, with its keys.
@@ -70,20 +70,23 @@ With two squads crowding 20,000 drags onto 2,000 cards, the longest key had 13 l
 - It reports exactly the writes that it made, each of which changed a key, and makes no more than it's allowed. A card that's written twice counts twice.
 - It stops early only when every key is short, by the rule in NOTES.md.
 
+**Any replay**
+- It prints once for each mismatch before it calls Go again, so a later crash or hang in Go can't lose one.
+
 **A replay that runs to its end**
 - Whatever Go answers, the keyed backlog starts with the script's cards in the script's order, and each squad sees just those that its filter accepts.
 - The boards are compared at the start, after each drag, and after each turn that rewrote a key, always before the next drag or turn.
 - Each comparison asks Go for every squad's board, by that squad's filter. It records a mismatch for exactly the squads whose two boards differ, and none is dropped later.
 - A drag that Go refuses adds a mismatch, and doesn't end the replay.
 - Comparing two boards finds the first row at which they differ.
-- The summary is printed, with a line for each mismatch. The replay gives the code 1 if there are any, and 0 if not. The lines' wording, and that main exits with that code, are only tested.
+- Each mismatch's line is printed, and so is the summary. The replay gives the code 1 if there are any, and 0 if not. The lines' wording, and that main exits with that code, are only tested.
 - The keys' totals of records rewritten, by drags and by renumbering, are exactly the writes that were made. Putting them in the table is only tested.
 
 The proofs take a filter's answer for a card as given, and assume nothing about Go's answers. They don't cover running out of memory, or how long anything takes. `stet prove --list-claims` lists the claims, and most of their lemmas are in src/proofs/.
 
 ## What's checked at run time
 
-The program would stop if a drag named a card that isn't in the keyed backlog, or that its squad can't see. A script that does so is refused beforehand, which is only tested.
+The program would stop if a drag named a card that isn't in the keyed backlog, or that its squad can't see. A script that does so is refused beforehand, which is only tested. It would also stop if one of Go's counts of records rewritten went down.
 
 ## What's only tested
 

@@ -3,18 +3,9 @@ import io
 import ./backlog { CardId, Place }
 import ./keyed { KeyedBacklog }
 import ./legacy { Legacy, OldBacklog }
+import ./mismatches { Difference, Finding, Mismatch, Operation }
 import ./scripts { Script }
 import ./spreading { Spreader }
-
-// The operation that came just before a comparison.
-pub type Operation = migration | drag(line_number: Size) | spread(line_number: Size)
-
-// The first row at which two boards differ. A card is none if its board has ended.
-pub data Difference { row: Size, by_position: CardId?, by_key: CardId? }
-
-// A script only has valid drags, so Go is wrong to refuse one, even if the boards still agree.
-pub type Finding = boards_differ(Difference) | drag_refused(reason: Text)
-pub data Mismatch { after: Operation, squad: Size, finding: Finding }
 
 // The records that one backlog rewrote.
 pub data Cost { by_drags: Size = 0, by_renumbering: Size = 0, most_at_once: Size = 0 }
@@ -36,15 +27,19 @@ pub data Outcome {
   longest_key_ever: Size = 0,
 }
 
+// Prints each mismatch as it's found.
 // Each drag is followed by a turn of renumbering, which may rewrite up to `pace` keys.
 pub fn replay(script: Script, pace: Size) -> Outcome {
   // No answer from Go can cut the replay short.
-  claim never fails
+  claim if fails { io.write_stdout failed }
 
   // Any call of Go may be the last, so every mismatch is printed before the next one.
   claim before Legacy.view { is_all_printed() }
   claim before Legacy.drag { is_all_printed() }
   claim before Legacy.writes { is_all_printed() }
+
+  // What's printed is each mismatch's line.
+  claim if succeeds { has_printed(script, result.mismatches) }
 
   // The boards are compared after each change, before the next one and before the end.
   claim before Run.drag { is_compared() }
@@ -70,7 +65,9 @@ pub fn replay(script: Script, pace: Size) -> Outcome {
   var run = Run.start(script)
   run.compare(:migration)
   for step in script.steps {
-    invariant run.script.squads == script.squads
+    invariant run.script == script and is_compared()
+    invariant io.write_stdout.calls.size == run.outcome.mismatches.size
+    invariant has_printed(script, run.outcome.mismatches)
     invariant run.outcome.boards_compared == Run.compare.calls.size * script.squads.size
     invariant run.outcome.mismatches.size == differences_found() + drags_refused()
     invariant run.outcome.key_cost.by_renumbering == KeyedBacklog.rekey.calls.size
@@ -102,6 +99,12 @@ spec fn is_compared() -> Bool {
 
 spec fn is_all_printed() -> Bool {
   io.write_stdout.calls.size == differences_found() + drags_refused()
+}
+
+spec fn has_printed(script: Script, found: [Mismatch]) -> Bool {
+  every mismatch in found {
+    any io.write_stdout(printed) returned _ { printed == mismatch.line(script).bytes }
+  }
 }
 
 spec fn differences_found() -> Int {
@@ -140,13 +143,19 @@ fn Run.start(script: Script) -> Run {
 
 fn Run.drag(edit self, line_number: Size, squad: Size, card: CardId, place: Place) {
   claim @outcome.mismatches.size == old @outcome.mismatches.size + drags_refused()
+  claim io.write_stdout.calls.size == drags_refused()
+  claim (old @outcome.mismatches).is_prefix_of(@outcome.mismatches)
+  claim if succeeds {
+    has_printed(@script, @outcome.mismatches[old @outcome.mismatches.size..])
+  }
+
   claim @outcome.key_cost.by_drags == old @outcome.key_cost.by_drags + cards_moved()
   claim @outcome.key_cost.by_renumbering == old @outcome.key_cost.by_renumbering
 
   before = @old_backlog.writes()
   @old_backlog.drag(@script.squads[squad].filter, card, place) catch refusal {
     finding = Finding.drag_refused(refusal.message)
-    @outcome.mismatches.push(Mismatch { after: :drag(line_number), squad, finding })
+    @report(Mismatch { after: :drag(line_number), squad, finding })
   }
 
   after = @old_backlog.writes()
@@ -172,7 +181,7 @@ fn Run.spread(edit self, allowance: Size) -> Size {
 
 fn Run.compare(edit self, after: Operation) {
   // Go is asked for each squad's board in turn, by that squad's filter.
-  claim Legacy.view.calls.size == @script.squads.size
+  claim if succeeds { Legacy.view.calls.size == @script.squads.size }
   claim every squad, call in Legacy.view.calls { call.args.filter == @script.squads[squad].filter }
 
   // A mismatch is added for just the squads whose two boards differ.
@@ -184,33 +193,47 @@ fn Run.compare(edit self, after: Operation) {
 
   claim every added in @outcome.mismatches[old @outcome.mismatches.size..] { added.after == after }
   claim @outcome.mismatches.size == old @outcome.mismatches.size + differences_found()
-  claim @outcome.boards_compared == old @outcome.boards_compared + @script.squads.size
+  claim @outcome.boards_compared == old @outcome.boards_compared + Legacy.view.calls.size
+
+  // Each one is printed.
+  claim if succeeds {
+    has_printed(@script, @outcome.mismatches[old @outcome.mismatches.size..])
+  }
+
+  claim io.write_stdout.calls.size == differences_found()
 
   // Comparing changes neither the keyed backlog nor its cost.
   claim @outcome.backlog == old @outcome.backlog and @outcome.key_cost == old @outcome.key_cost
+  claim @script == old @script
 
   spec earlier = @outcome.mismatches
-  edit outcome = @outcome
-  outcome.longest_key_ever = max(outcome.longest_key_ever, outcome.backlog.longest_key().size)
+  @outcome.longest_key_ever = max(@outcome.longest_key_ever, @outcome.backlog.longest_key().size)
   for at, squad in @script.squads {
-    invariant Legacy.view.calls.size == at and earlier.is_prefix_of(outcome.mismatches)
-    invariant every added in outcome.mismatches[earlier.size..] {
+    invariant Legacy.view.calls.size == at and earlier.is_prefix_of(@outcome.mismatches)
+    invariant every added in @outcome.mismatches[earlier.size..] {
       added.squad < at and added.after == after
     }
 
+    invariant has_printed(@script, @outcome.mismatches[earlier.size..])
+
     // Of the squads that are done, those whose boards differed have a new mismatch.
     invariant every done, call in Legacy.view.calls {
-      (call.result != outcome.backlog.view(outcome.shown[done]))
-        == outcome.mismatches[earlier.size..].any(added => added.squad == done)
+      (call.result != @outcome.backlog.view(@outcome.shown[done]))
+        == @outcome.mismatches[earlier.size..].any(added => added.squad == done)
     }
 
     by_position = @old_backlog.view(squad.filter)
-    by_key = outcome.backlog.view(outcome.shown[at])
-    outcome.boards_compared += 1
+    by_key = @outcome.backlog.view(@outcome.shown[at])
+    @outcome.boards_compared += 1
     if first_difference(by_position, by_key) is some(difference) {
-      outcome.mismatches.push(Mismatch { after, squad: at, finding: :boards_differ(difference) })
+      @report(Mismatch { after, squad: at, finding: :boards_differ(difference) })
     }
   }
+}
+
+fn Run.report(edit self, mismatch: Mismatch) {
+  @outcome.mismatches.push(mismatch)
+  io.write_stdout(mismatch.line(@script))
 }
 
 fn first_difference(by_position: [CardId], by_key: [CardId]) -> Difference? {

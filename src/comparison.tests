@@ -1,5 +1,8 @@
 import glue
+import system { FakeStdout }
 import ./legacy { Legacy }
+
+with Stdout = FakeStdout.new()
 
 const setup = """
   card a web

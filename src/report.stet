@@ -1,7 +1,6 @@
 // Puts the outcome of a replay into words.
 import unicode
-import ./backlog { CardId }
-import ./comparison { Cost, Mismatch, Outcome }
+import ./comparison { Cost, Outcome }
 import ./scripts { Script }
 
 // Each squad's final board, with the cards' keys.
@@ -23,18 +22,10 @@ pub fn boards(script: Script, outcome: Outcome) -> Text {
 }
 
 pub fn summary(script: Script, outcome: Outcome) -> Text {
-  // It begins with a line for each mismatch.
-  claim outcome.mismatches
-    .flat_map(mismatch => "{mismatch_line(script, mismatch)}\n".bytes)
-    .is_prefix_of(result.bytes)
-
-  var text = ""
-  for mismatch in outcome.mismatches { text.add("{mismatch_line(script, mismatch)}\n") }
-
   cards = script.cards.size.with_noun("card", "cards")
   squads = script.squads.size.with_noun("squad", "squads")
   drags = script.steps.count(step => step.action is :drag(_, _, _)).with_noun("drag", "drags")
-  text + """
+  """
     {cards}, {squads}, {drags}
     Boards compared: {outcome.boards_compared.with_commas()}
     Mismatches: {outcome.mismatches.size.with_commas()}
@@ -44,30 +35,6 @@ pub fn summary(script: Script, outcome: Outcome) -> Text {
     Letters in the longest key: {outcome.longest_key_ever} at most, {outcome.backlog.longest_key().size} at the end
 
     """
-}
-
-fn mismatch_line(script: Script, mismatch: Mismatch) -> Text {
-  operation = match mismatch.after {
-    :migration => "the first keys were given"
-    :drag(line_number) => "the drag on line {line_number}"
-    :spread(line_number) => "the renumbering at line {line_number}"
-  }
-
-  finding = match mismatch.finding {
-    :boards_differ(difference) => {
-      by_position = card_name(script, difference.by_position)
-      by_key = card_name(script, difference.by_key)
-      "row {difference.row + 1} has {by_position} by position and {by_key} by key"
-    }
-    :drag_refused(reason) => "Go refused it: {reason}"
-  }
-
-  "Mismatch after {operation}: squad {script.squads[mismatch.squad].name}, {finding}"
-}
-
-fn card_name(script: Script, card: CardId?) -> Text {
-  id = card else return "no card"
-  script.cards.get(id)?.name else "unknown card {id}"
 }
 
 fn cost_table(positions: Cost, keys: Cost, card_count: Size) -> Text {
