@@ -65,3 +65,8 @@ expect parse("spread 1\ncard late") fails BadLine {
   line_number: 2,
   message: "cards have to come before any drag or spread",
 }
+
+expect parse("card a\rcard b\rsquad all\rdrag all b top\r") fails BadLine {
+  line_number: 1,
+  message: "lines have to end with LF or CR LF",
+}
