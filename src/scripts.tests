@@ -70,3 +70,14 @@ expect parse("card a\rcard b\rsquad all\rdrag all b top\r") fails BadLine {
   line_number: 1,
   message: "lines have to end with LF or CR LF",
 }
+
+test "whatever character separates two lines, the second is never silently lost" {
+  first = each("card a", "card a web", "squad all", "# Why", "card a # Why")
+  separator = each("\n", "\r\n", "\r\r\n", "\r", "\x0b", "\x0c", "\u{85}", "\u{2028}", "\u{2029}")
+  text = "{first}{separator}card last"
+  if separator.ends_with("\n") {
+    expect parse(text).cards.last()?.name == "last"
+  } else {
+    expect parse(text) fails BadLine { line_number: 1, .. }
+  }
+}
