@@ -20,6 +20,7 @@
 ## Other rules
 - A card that's dropped on itself, or where it already appears on the squad's board, stays put. It passes no hidden card, and no record is rewritten.
 - A script is refused whole, with the line of its first mistake. Dragging a card that the squad can't see, or dropping on one, is a mistake.
+- Lines end with LF or CR LF. Any other kind of line end inside a line is a mistake, even in a comment.
 - Labels and filters don't change during a script, and a squad is compared from the start even if it's declared later.
 - Names and labels are single words, and case matters. No two cards, and no two squads, share a name. A label can't begin with `-`.
 - After a line's first word, only a `#` that stands alone begins a comment, so a card can be called `#12`.

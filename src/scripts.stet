@@ -61,6 +61,8 @@ fn Parser.read_line(edit self, line: [u8]) {
 // card can be called #12.
 fn Parser.words_of(self, line: [u8]) -> List<Text> {
   text = line.utf8() else fail @error("this isn't UTF-8")
+  if text.trim().char_list().any(is_line_end) { fail @error("lines have to end with LF or CR LF") }
+
   var words = List<Text>()
   for word in text.words() {
     if word == "#" or (words.is_empty() and word.starts_with("#")) { break }
@@ -73,6 +75,9 @@ fn Parser.words_of(self, line: [u8]) -> List<Text> {
 
   words
 }
+
+// An editor may show a new line after one of these, which would be lost in labels or a comment.
+fn is_line_end(char: Char) -> Bool { char is '\n'..='\r' | '\u{85}' | '\u{2028}' | '\u{2029}' }
 
 fn Parser.add_card(edit self, name: Str, labels: [Text]) {
   if not @script.steps.is_empty() { fail @error("cards have to come before any drag or spread") }
