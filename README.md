@@ -75,6 +75,7 @@ With two squads crowding 20,000 drags onto 2,000 cards, the longest key had 13 l
 
 **A replay that runs to its end**
 - Whatever Go answers, the keyed backlog starts with the script's cards in the script's order, and each squad sees just those that its filter accepts.
+- Each step is played once, in order. Both backlogs get each drag as it's written, and each turn gets the allowance that `--pace` or its `spread` line asked for.
 - The boards are compared at the start, after each drag, and after each turn that rewrote a key, always before the next drag or turn.
 - Each comparison asks Go for every squad's board, by that squad's filter. It records a mismatch for exactly the squads whose two boards differ, and none is dropped later.
 - A drag that Go refuses adds a mismatch, and doesn't end the replay.
@@ -91,7 +92,6 @@ The program would stop if a drag named a card that isn't in the keyed backlog, o
 ## What's only tested
 
 - All of the Go code. Its order, refusals and counts are compared with a plain table's on random drags, and its gaps are run out in the middle and at the very top.
-- That each step of a script is played on both backlogs as it's written, and that each turn gets the allowance that was asked for.
 - That many small turns finish the renumbering as one large turn does, once the drags stop.
 - That renumbering leaves short keys alone until one is long, and keeps keys near their short size while drags continue.
 - The filters, and reading and generating scripts.

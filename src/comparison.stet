@@ -4,7 +4,7 @@ import ./backlog { CardId, Place }
 import ./keyed { KeyedBacklog }
 import ./legacy { Legacy, OldBacklog }
 import ./mismatches { Difference, Finding, Mismatch, Operation }
-import ./scripts { Script }
+import ./scripts { Script, Step }
 import ./spreading { Spreader }
 
 // The records that one backlog rewrote.
@@ -30,6 +30,15 @@ pub data Outcome {
 // Prints each mismatch as it's found.
 // Each drag is followed by a turn of renumbering, which may rewrite up to `pace` keys.
 pub fn replay(script: Script, pace: Size) -> Outcome {
+  // Every step is played once, in order, and at this pace.
+  claim before Run.play(_, step, given) {
+    script.steps.get(Run.play.calls.size) == step and given == pace
+  }
+
+  claim if succeeds { Run.play.calls.size == script.steps.size }
+  claim never uses Run.drag except [Run.play]
+  claim never uses Run.spread except [Run.play]
+
   // No answer from Go can cut the replay short.
   claim if fails { io.write_stdout failed }
 
@@ -64,26 +73,17 @@ pub fn replay(script: Script, pace: Size) -> Outcome {
 
   var run = Run.start(script)
   run.compare(:migration)
-  for step in script.steps {
+  for at, step in script.steps {
+    invariant Run.play.calls.size == at
     invariant run.script == script and is_compared()
     invariant io.write_stdout.calls.size == run.outcome.mismatches.size
     invariant has_printed(script, run.outcome.mismatches)
     invariant run.outcome.boards_compared == Run.compare.calls.size * script.squads.size
-    invariant run.outcome.mismatches.size == differences_found() + drags_refused()
+    invariant is_all_printed()
     invariant run.outcome.key_cost.by_renumbering == KeyedBacklog.rekey.calls.size
     invariant run.outcome.key_cost.by_drags == cards_moved()
 
-    match step.action {
-      :drag(squad, card, place) => {
-        run.drag(step.line_number, squad, card, place)
-        run.compare(:drag(step.line_number))
-        if run.spread(pace) > 0 { run.compare(:spread(step.line_number)) }
-      }
-      :spread(allowance) => {
-        _ = run.spread(allowance)
-        run.compare(:spread(step.line_number))
-      }
-    }
+    run.play(step, pace)
   }
 
   run.outcome
@@ -139,6 +139,54 @@ fn Run.start(script: Script) -> Run {
   migrated = KeyedBacklog.from_order(ids)
   shown = script.squads.map(squad => script.cards_shown(squad.filter))
   Run { script, old_backlog, spreader: Spreader(), outcome: Outcome { backlog: migrated, shown } }
+}
+
+fn Run.play(edit self, step: Step, pace: Size) {
+  // Both backlogs get a drag just as it's written, on the board of its squad.
+  spec drags = if step.action is :drag(_, _, _) { 1 } else { 0 }
+  claim if succeeds {
+    Legacy.drag.calls.size == drags and KeyedBacklog.drag.calls.size == drags
+  }
+
+  claim before Legacy.drag(_, filter, card, place) {
+    step.action is :drag(squad, _, _)
+      and step.action == :drag(squad, card, place)
+      and (old @script).squads.get(squad)?.filter == filter
+  }
+
+  claim before KeyedBacklog.drag(_, shown, card, place) {
+    step.action is :drag(squad, _, _)
+      and step.action == :drag(squad, card, place)
+      and (old @outcome.shown).get(squad) == shown
+  }
+
+  // A step has one turn, whose allowance is the one that was asked for.
+  claim if succeeds { Spreader.spread.calls.size == 1 }
+  claim before Spreader.spread(_, _, allowance) {
+    allowance == if step.action is :spread(count) { count } else { pace }
+  }
+
+  // Each difference or refusal is kept and printed.
+  claim if succeeds {
+    @outcome.mismatches.size == old @outcome.mismatches.size + io.write_stdout.calls.size
+  }
+
+  claim if succeeds { is_all_printed() }
+  claim if succeeds { is_compared() }
+
+  match step.action {
+    :drag(squad, card, place) => {
+      @drag(step.line_number, squad, card, place)
+      prove is_all_printed()
+      @compare(:drag(step.line_number))
+      prove is_all_printed()
+      if @spread(pace) > 0 { @compare(:spread(step.line_number)) }
+    }
+    :spread(allowance) => {
+      _ = @spread(allowance)
+      @compare(:spread(step.line_number))
+    }
+  }
 }
 
 fn Run.drag(edit self, line_number: Size, squad: Size, card: CardId, place: Place) {
@@ -201,6 +249,7 @@ fn Run.compare(edit self, after: Operation) {
   }
 
   claim io.write_stdout.calls.size == differences_found()
+  claim before Legacy.view { io.write_stdout.calls.size == differences_found() }
 
   // Comparing changes neither the keyed backlog nor its cost.
   claim @outcome.backlog == old @outcome.backlog and @outcome.key_cost == old @outcome.key_cost
@@ -214,6 +263,7 @@ fn Run.compare(edit self, after: Operation) {
       added.squad < at and added.after == after
     }
 
+    invariant io.write_stdout.calls.size == differences_found()
     invariant has_printed(@script, @outcome.mismatches[earlier.size..])
 
     // Of the squads that are done, those whose boards differed have a new mismatch.

@@ -24,6 +24,8 @@ const found_mismatch: u8 = 1
 const could_not_run: u8 = 2
 
 fn replay(options: Replay) -> u8 {
+  claim before comparison.replay(_, pace) { pace == options.pace }
+
   // The report is printed, and the exit code says whether any boards differed.
   claim if succeeds {
     any comparison.replay(script, _) returned outcome {
