@@ -151,3 +151,38 @@ test "a mismatch is reported even if Go later stops the program" with scenarios 
     ]
   })
 }
+
+test "the report's figures are in the right places when the two costs differ" with scenarios {
+  cards = "card a\ncard b\ncard c\ncard d\ncard e\nsquad all\n"
+  drops = "drag all e after a\ndrag all d after a\ndrag all c after a\n".repeat(10)
+
+  // Go renumbers all five cards at drops 11 and 21. The last turn shortens the three dragged keys.
+  with_tool(() => {
+    expect run_command("replay --pace 0", input: "{cards}{drops}spread 100").stdout == """
+      5 cards, 1 squad, 30 drags
+      Boards compared: 32
+      Mismatches: 0
+
+      Records rewritten           Positions  Keys
+        to give the first keys            0     5
+        by drags                         30    30
+        by renumbering                   10     3
+        in all                           40    38
+        most in one drag or turn          6     3
+
+      Whole-list renumberings in Go: 2
+      Letters in the longest key: 8 at most, 4 at the end
+
+      """
+  })
+}
+
+test "the pace is 8 by default" with scenarios {
+  with_tool(() => {
+    input = run_command("generate --cards 40 --squads 1 --drags 100 --crowding 100").stdout
+    by_default = run_command("replay", input: input)
+    for pace in 7..=9 {
+      expect (run_command("replay --pace {pace}", input: input) == by_default) == (pace == 8)
+    }
+  })
+}
