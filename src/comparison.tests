@@ -120,3 +120,30 @@ test "a refused drag is a mismatch, even if it would have moved nothing" {
 
 expect first_difference([4, 5], [4]) == Difference { row: 1, by_position: 5, by_key: none }
 expect first_difference([], [4]) == Difference { row: 0, by_position: none, by_key: 4 }
+
+test "each of a squad's terms counts, from its line to both boards" {
+  // There's a card for each set of the labels, which the bits of its id stand for.
+  words = ["web", "bug", "done"]
+  var text = ""
+  for card in 0..8 {
+    text.add("card c{card}")
+    for bit, word in words {
+      if ((card >> bit) & 1) == 1 { text.add(" {word}") }
+    }
+
+    text.add("\n")
+  }
+
+  (required, excluded) = (each(0..8), each(0..8))
+  text.add("squad picky")
+  for bit, word in words {
+    if ((required >> bit) & 1) == 1 { text.add(" {word}") }
+    if ((excluded >> bit) & 1) == 1 { text.add(" -{word}") }
+  }
+
+  outcome = replay(scripts.parse(text), 8)
+  expect outcome.mismatches == []
+  for card in 0..8 {
+    expect outcome.shown[0].has(card) == ((card & required) == required and (card & excluded) == 0)
+  }
+}
