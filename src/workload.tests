@@ -47,3 +47,14 @@ test "they agree while both renumber often, and the keys cost fewer writes" {
   expect outcome.mismatches == []
   expect 500 < outcome.key_cost.by_renumbering < outcome.position_cost.by_renumbering / 2
 }
+
+test "crowding is the share of a squad's drags that land on one spot" {
+  // A tenth of the other drags go to the top, and a tenth to the bottom.
+  (crowding, least, most) = each((0, 70, 130), (50, 450, 600), (100, 1000, 1000))
+  var drops = Map<Text, Int>()
+  for line in Workload { cards: 100, squads: 1, drags: 1000, crowding }.script().lines() {
+    if line.starts_with("drag") { drops.increment(line.words().list()[3..].join(" ")) }
+  }
+
+  expect drops.values().max() is some(busiest) and least <= busiest <= most
+}
