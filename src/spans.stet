@@ -157,6 +157,8 @@ fn Span.even_point(self, rank: Size, count: Size) -> Point {
   claim terminates
 
   gap = (@high - @low) / (count + 1)
+
+  // The exact point is at least a whole gap from each end.
   proof gaps_fit(@high - @low, rank, count)
 
   // A round point makes a short key. Rounding moves it by a quarter of the gap at most.

@@ -83,7 +83,6 @@ pub fn Spreader.spread(edit self, edit backlog: KeyedBacklog, allowance: Size) -
     spec waiting = @pending
     spec long_at_plan = if waiting.size == 0 { long_keys(before, short) } else { long_at_plan }
     span = @pending.pop() else crowded_span(backlog) else break
-    prove waiting.size == 0 or waiting == @pending + [span]
     if @place_one(edit backlog, span) { rewritten += 1 }
     proof changes_add_up(old backlog.rows, before, backlog.rows)
   }

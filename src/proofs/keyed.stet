@@ -90,6 +90,7 @@ proof fn stays_if_none_passed(
   claim is_at(board_of(cards, shown), cards[from], place) == passes_none(cards, shown, from, slot)
 
   if slot <= from {
+    // A card that moves up passes those from the slot to its own row.
     hidden_add_nothing(cards, shown, slot, from)
   } else {
     hidden_add_nothing(cards, shown, from + 1, slot)
@@ -101,6 +102,7 @@ proof fn stays_if_none_passed(
   match place {
     :top => hidden_add_nothing(cards, shown, 0, slot)
     :bottom => {
+      // All the cards below the slot are hidden, so the whole board is above it.
       hidden_add_nothing(cards, shown, slot, cards.size)
       counts_board(cards, shown, cards.size)
     }

@@ -69,8 +69,6 @@ proof fn range_is_held(rows: [Row], span: Span, first: Int, count: Int) {
   require is_range_of(rows, span, first, count)
 
   claim rows_held(rows, span) == count
-
-  prove rows_held(rows[first..first + count], span) == count
 }
 
 proof fn placing_keeps_plan(
