@@ -6,6 +6,8 @@
 - **Who applies the filters?** The command holds them, and each side applies them with its own code, so that a mistake in either shows as a mismatch.
 - **Do the first keys follow Go's order, or the script's?** The script's, so that a card that Go loses or misplaces from the start shows as a mismatch.
 - **Which gives way when drags outrun the renumbering: short keys, or a little at a time?** The keys grow. A drag never waits for renumbering, and the report gives the longest key.
+- **Should the whole backlog be compared too?** Only the squads' boards are, as the spec says. So a difference that no squad can see isn't reported, and a script with no squads passes. A squad with no labels sees everything.
+- **Should drops at the very bottom be as cheap as they are in Go?** They aren't. A key there is halfway to the end, so it grows and is renumbered as at any busy spot. Taking a small fixed step there would save most of those writes.
 
 ## Rules that must always hold
 1. Dragging one card never changes the relative order of any others, including hidden ones.
@@ -13,7 +15,7 @@
 3. Renumbering is invisible on every board, even when another drag interrupts it.
 4. A card lands where I dropped it, however many cards were dropped there before.
 5. A drag rewrites no key but its own card's, and a turn of renumbering rewrites no more keys than it's allowed.
-6. If any squad's two boards differ after any operation, I'm told.
+6. If any squad's two boards differ after any operation, I'm told, whatever Go does afterward.
 7. A turn of renumbering always ends, and never stops the program.
 8. The records that are reported as rewritten are exactly the writes that were made.
 

@@ -49,7 +49,7 @@ A key is lower-case letters, read as a fraction, so there's always another betwe
 
 Many drops on one spot make long keys. Renumbering then picks the narrowest range of keys around the spot that has room, and spaces its cards evenly. It writes one card at a time, and always one that needn't pass a neighbor. All that it plans ahead is which ranges are left, so a drag can come between any two writes.
 
-With two squads crowding 20,000 drags onto 2,000 cards, the longest key had 13 letters at the default pace, and 446 at `--pace 1`. The saving in writes grows with the backlog, and is almost gone at 20 cards. Comparing whole boards takes most of the time: 10,000 cards, 8 squads and 10,000 drags take about 50 seconds.
+With two squads crowding 20,000 drags onto 2,000 cards, the longest key had 13 letters at the default pace, and 446 at `--pace 1`. The saving in writes grows with the backlog, and is almost gone at 20 cards. Drops at the very bottom cost the keys more than Go, which never renumbers for them: 20,000 of those among 3,000 cards took about six writes of renumbering each. Comparing whole boards takes most of the time: 10,000 cards, 8 squads and 10,000 drags take about 50 seconds.
 
 ## What's proved
 
@@ -71,10 +71,10 @@ With two squads crowding 20,000 drags onto 2,000 cards, the longest key had 13 l
 - It stops early only when every key is short, by the rule in NOTES.md.
 
 **Any replay**
-- It prints once for each mismatch before it calls Go again, so a later crash or hang in Go can't lose one.
+- It prints once for each mismatch before it calls Go again, so a later crash or hang in Go can't lose one. That it prints the right line is only tested, unless the replay runs to its end.
 
 **A replay that runs to its end**
-- Whatever Go answers, the keyed backlog starts with the script's cards in the script's order, and each squad sees just those that its filter accepts.
+- Whatever Go answers, the keyed backlog starts with the script's cards in the script's order, and each squad starts with just those that its filter accepts.
 - Each step is played once, in order. Both backlogs get each drag as it's written, and each turn gets the allowance that `--pace` or its `spread` line asked for.
 - The boards are compared at the start, after each drag, and after each turn that rewrote a key, always before the next drag or turn.
 - Each comparison asks Go for every squad's board, by that squad's filter. It records a mismatch for exactly the squads whose two boards differ, and none is dropped later.
