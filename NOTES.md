@@ -1,13 +1,7 @@
 # Notes
 
 ## Open questions
-- **Where does a dropped card land among cards that the squad can't see?** Right beside the card that it was dropped on. So the top of a board is just above that board's first card, and not the top of the backlog.
-- **Does "stores the cards" mean on disk?** It's taken to mean in memory. Each run starts from a script, and counts the records that a database would have had to write.
-- **Who applies the filters?** The command holds them, and each side applies them with its own code, so that a mistake in either shows as a mismatch.
-- **Do the first keys follow Go's order, or the script's?** The script's, so that a card that Go loses or misplaces from the start shows as a mismatch.
-- **Which gives way when drags outrun the renumbering: short keys, or a little at a time?** The keys grow. A drag never waits for renumbering, and the report gives the longest key.
-- **Should the whole backlog be compared too?** Only the squads' boards are, as the spec says. So a difference that no squad can see isn't reported, and a script with no squads passes. A squad with no labels sees everything.
-- **Should drops at the very bottom be as cheap as they are in Go?** They aren't. A key there is halfway to the end, so it grows and is renumbered as at any busy spot. Taking a small fixed step there would save most of those writes.
+None.
 
 ## Rules that must always hold
 1. Dragging one card never changes the relative order of any others, including hidden ones.
@@ -18,8 +12,21 @@
 6. If any squad's two boards differ after any operation, I'm told, whatever Go does afterward.
 7. A turn of renumbering always ends, and never stops the program.
 8. The records that are reported as rewritten are exactly the writes that were made.
+9. A card that I send to an end lands there with a key of its own, however many went before it, and that drag rewrites no other card's key.
+10. Within the counts below, sending cards to the ends never starts a renumbering.
 
 ## Other rules
+- An end drop is a drag that moves a card to the first or last place of the whole backlog, however it's written and on any board. The top or bottom of a board with hidden cards beyond it isn't an end.
+- Each of the first 5,000 end drops gets a short key, or of the first 100 in a backlog of fewer than 30 cards. That holds for any mix of the two ends, at any pace and among other drags, so long as no other drag has made a long key.
+- After any run of those drops alone, one card dropped between any two neighbors still gets a short key.
+- Past those counts an end drop still lands, and renumbering makes room as it does anywhere else. Among 10 cards, 100,000 drops take at most 84,601 writes of renumbering at the bottom, and 123,511 at the top.
+- The default generated script takes fewer than 12,500 key writes in all.
+- A card lands right beside the one that it was dropped on. So the top of a board is just above that board's first card, and below any hidden cards above that.
+- Cards are stored in memory only. Each run starts from a script, and counts the records that a database would have had to write.
+- Each side applies the filters with its own code, so that a mistake in either shows as a mismatch.
+- The first keys follow the script's order, so that a card that Go loses or misplaces from the start shows as a mismatch.
+- When drags outrun the renumbering, keys grow, and no drag waits.
+- Only squads' boards are compared, and a script with no squads passes.
 - A card that's dropped on itself, or where it already appears on the squad's board, stays put. It passes no hidden card, and no record is rewritten.
 - A script is refused whole, with the line of its first mistake. Dragging a card that the squad can't see, or dropping on one, is a mistake.
 - Lines end with LF or CR LF. Any other kind of line end inside a line is a mistake, even in a comment.
