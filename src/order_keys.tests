@@ -20,3 +20,5 @@ test "one gap never runs out" {
     if pattern[drop % 2] { low = key } else { high = key }
   }
 }
+
+expect [1, 3, 4, 200, 10_000].map(cards => short_size(cards)) == [2, 3, 4, 7, 11]

@@ -6,7 +6,7 @@ part proofs/spreading
 
 import ./backlog { CardId }
 import ./keyed { KeyedBacklog, Row, is_free, is_range_of }
-import ./order_keys { is_letters }
+import ./order_keys { is_letters, letters_for, short_size }
 import ./spans { Span }
 
 pub type Spreader {
@@ -15,31 +15,6 @@ pub type Spreader {
 }
 
 pub fn Spreader.new() -> Spreader { Spreader { pending: [], longest_left: 0 } }
-
-// Keys are left alone until one has more letters than this.
-pub fn short_size(card_count: Size) -> Int {
-  // This is 2 + log₃(cards), rounded up.
-  claim result >= 2 and card_count <= Int(3).power(result - 2)
-  claim result == 2 or Int(3).power(result - 3) < card_count
-
-  letters_for(card_count) + 2
-}
-
-// A letter could tell 26 cards apart. Counting on only 3 leaves room for later drops.
-fn letters_for(card_count: Size) -> Int {
-  claim 0 <= result <= 3 * card_count and card_count <= Int(3).power(result)
-  claim result == 0 or Int(3).power(result - 1) < card_count
-  claim never panics
-  claim terminates
-
-  var letters = 0, capacity = 1
-  while capacity < card_count {
-    capacity *= 3
-    letters += 1
-  }
-
-  letters
-}
 
 // Takes one turn, and returns how many keys it rewrote. If that's fewer than the allowance, there's
 // nothing left to do.

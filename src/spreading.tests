@@ -49,8 +49,6 @@ fn Trial.settle(edit self) -> Int {
   turns
 }
 
-expect [1, 3, 4, 200, 10_000].map(cards => short_size(cards)) == [2, 3, 4, 7, 11]
-
 test "short keys are left alone" {
   var trial = Trial(each(0, 1, 2, 500))
   expect trial.spread(100) == 0
