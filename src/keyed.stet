@@ -111,7 +111,7 @@ pub fn KeyedBacklog.drag(edit self, shown: Set<CardId>, card: CardId, place: Pla
   prove passed.any(row => shown.has(row.card)) == not passes_none(before, shown, from, slot)
   if not passed.any(row => shown.has(row.card)) { return none }
 
-  key = order_keys.between(@rows.get(slot - 1)?.key, @rows.get(slot)?.key)
+  key = @key_for(slot)
   @rows.insert(slot, Row { card, key })
   proof others_stay(@rows, slot, card)
   stale = if slot <= from { from + 1 } else { from }
@@ -185,6 +185,20 @@ fn KeyedBacklog.slot_for(self, shown: Set<CardId>, place: Place) -> Int {
     :before(anchor) => @index_of(anchor)
     :after(anchor) => @index_of(anchor) + 1
   }
+}
+
+// A card that's sent to an end takes one step past its neighbor. Elsewhere, or once the steps have
+// run out, it goes halfway.
+fn KeyedBacklog.key_for(self, slot: Int) -> OrderKey {
+  (above, below) = (@rows.get(slot - 1)?.key, @rows.get(slot)?.key)
+  size = spans.end_key_size(@rows.size)
+  stepped = match (above, below) {
+    (none, some(first)) => spans.step_toward(:top, first, size)
+    (some(last), none) => spans.step_toward(:bottom, last, size)
+    else => none
+  }
+
+  stepped else order_keys.between(above, below)
 }
 
 fn empty_board() -> never {

@@ -26,6 +26,20 @@ test "a hidden card's key isn't reused, though it's halfway between the visible 
   expect backlog.drag(Set.of<CardId>([0, 2, 3]), 3, :after(0)) == "d"
 }
 
+test "an end drop takes a step, however it's written and on any board" {
+  shown = Set.of<CardId>([0, 2, 4])
+  drops: List<(Place, OrderKey)> = [
+    (:top, "dzz"),
+    (:before(0), "dzz"),
+    (:bottom, "wab"),
+    (:after(4), "wab"),
+  ]
+  for (place, key) in drops {
+    var backlog = KeyedBacklog.from_order([0, 1, 2, 3, 4])
+    expect backlog.drag(shown, 2, place) == key
+  }
+}
+
 // What the person who drags expects to see on their own board.
 fn expected_board(board: [CardId], card: CardId, place: Place) -> List<CardId> {
   if place == :before(card) or place == :after(card) { return board }

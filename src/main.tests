@@ -13,20 +13,20 @@ fn with_tool(scene: fn()) {
 
 const sprint_boards = """
   Squad front
-    c  search
-    e  login
+    dzz   search
+    e     login
 
   Squad back
-    c  search
-    g  export
-    j  billing
+    dzz   search
+    g     export
+    j     billing
 
   Squad leads
-    c  search
-    d  banner
-    e  login
-    g  export
-    j  billing
+    dzz   search
+    dzzn  banner
+    e     login
+    g     export
+    j     billing
 
 
   """
@@ -44,7 +44,7 @@ const sprint_summary = """
     most in one drag or turn          1     1
 
   Whole-list renumberings in Go: 0
-  Letters in the longest key: 1 at most, 1 at the end
+  Letters in the longest key: 4 at most, 4 at the end
 
   """
 
@@ -179,7 +179,8 @@ test "the report's figures are in the right places when the two costs differ" wi
 
 test "the pace is 8 by default" with scenarios {
   with_tool(() => {
-    input = run_command("generate --cards 40 --squads 1 --drags 100 --crowding 100").stdout
+    // With this seed the favorite spot isn't an end, so there's renumbering to do.
+    input = run_command("generate --cards 40 --squads 1 --drags 100 --crowding 100 --seed 2").stdout
     by_default = run_command("replay", input: input)
     for pace in 7..=9 {
       expect (run_command("replay --pace {pace}", input: input) == by_default) == (pace == 8)

@@ -1,7 +1,7 @@
 // Ranges of keys, and where the cards in one would be if they were evenly spaced.
-part proofs/spans
+part ends, proofs/spans
 
-import ./order_keys { OrderKey, is_letters }
+import ./order_keys { OrderKey, is_letters, short_size }
 
 const base = 26
 

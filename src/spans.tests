@@ -26,3 +26,26 @@ test "keys stay in order inside a span, until it's split too small to hold them"
     span = if keeps_first_part { first } else { second }
   }
 }
+
+test "a step toward an end counts in letters, and carries as numbers do" {
+  expect step_toward(:bottom, "w", 3) == "wab"
+  expect step_toward(:bottom, "wzz", 3) == "x"
+  expect step_toward(:top, "e", 3) == "dzz"
+  expect step_toward(:top, "dab", 3) == "d"
+}
+
+test "a step from a long key drops its last letters" {
+  expect step_toward(:bottom, "wabzzzn", 3) == "wac"
+  expect step_toward(:top, "dzzaaan", 3) == "dzy"
+}
+
+test "the steps run out at each end" {
+  expect step_toward(:bottom, "zzy", 3) == "zzz"
+  expect step_toward(:bottom, each("zzz", "zzzn"), 3) is none
+  expect step_toward(:top, "aac", 3) == "aab"
+  expect step_toward(:top, each("aab", "aabn", "aaan"), 3) is none
+}
+
+test "the largest backlogs step in a point's last letter" {
+  expect step_toward(:bottom, "zzzzy", end_key_size(1_000_000)) == "zzzzyaaaaaab"
+}

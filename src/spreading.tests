@@ -25,8 +25,14 @@ fn Trial.move(edit self, from: Int, to: Int) {
   expect @backlog.view(@everything) == @model
 }
 
+// Makes long keys. At the top each card goes halfway, as it would if the steps had run out.
 fn Trial.pile_up(edit self, to: Int, drops: Int) {
-  for _ in 0..drops { @move(@model.size - 1, to) }
+  for _ in 0..drops {
+    @move(@model.size - 1, to)
+    if to == 0 {
+      expect @backlog.rekey(0, order_keys.between(none, @backlog.rows[1].key))
+    }
+  }
 }
 
 fn Trial.spread(edit self, allowance: Size) -> Size {
@@ -110,7 +116,7 @@ test "drags and turns in any order agree with a plain list" (steps: List<Step>) 
 
 test "keys stay near their short size while every drag lands on one spot" {
   var trial = Trial(500), rng = random.new(1)
-  spot = each(0, 250)
+  spot = each(0, 1, 250)
   for _ in 0..2000 {
     trial.move(rng.below(500), spot)
     expect trial.longest() <= short_size(500) + 5
@@ -141,4 +147,65 @@ test "interruptions don't queue the same cards again and again" {
 
   trial.pile_up(0, 25)
   _ = trial.settle()
+}
+
+// Sends the card at one end to the other, and returns the size of its new key.
+fn Trial.send_to(edit self, end: spans.End) -> Int {
+  last = @model.size - 1
+  to = if end is :top { 0 } else { last }
+  @move(last - to, to)
+  @backlog.rows[to].key.size
+}
+
+// A backlog has the least room at its ends when its size is a power of 3.
+test "the first end drops start no renumbering, and leave room between all neighbors" {
+  (cards, drops) = each((2, 100), (3, 100), (9, 100), (29, 100), (30, 5000), (81, 5000))
+  percent_to_top = each(0, 50, 100)
+  var trial = Trial(cards), rng = random.new(1)
+  for _ in 0..drops {
+    end: spans.End = if rng.below(100) < percent_to_top { :top } else { :bottom }
+    expect trial.send_to(end) <= short_size(cards)
+    expect trial.spread(8) == 0
+
+    rows = trial.backlog.rows
+    for at in 1..cards {
+      expect order_keys.between(rows[at - 1].key, rows[at].key).size <= short_size(cards)
+    }
+  }
+}
+
+test "an end drop gets a short key after other drags have crowded that end" {
+  var trial = Trial(30)
+  (end, outermost, beside) = each((spans.End.top, 0, 1), (spans.End.bottom, 29, 28))
+  for _ in 0..each(5, 20, 60) { trial.move(15, beside) }
+  trial.move(outermost, 15)
+  expect trial.send_to(end) <= short_size(30)
+}
+
+test "end drops still land once the steps have run out, with or without renumbering" {
+  var trial = Trial(3)
+  (end, pace) = (each(spans.End.all), each(0, 1, 8))
+  var longest = 0
+  for _ in 0..400 {
+    longest = max(longest, trial.send_to(end))
+    _ = trial.spread(pace)
+  }
+
+  expect longest > short_size(3)
+  _ = trial.settle()
+}
+
+test "keys stay near their short size when a large backlog's steps run out" {
+  var trial = Trial(500), rng = random.new(1), rewritten = 0
+  trial.pile_up(0, 40)
+  _ = trial.settle()
+
+  // Some 550 steps are left. They pack most cards into one span, which takes about 60 turns.
+  for _ in 0..2000 {
+    trial.move(rng.below(500), 0)
+    expect trial.longest() <= short_size(500) + 6
+    rewritten += trial.spread(8)
+  }
+
+  expect 0 < rewritten < 1000
 }

@@ -1,0 +1,30 @@
+// Keys for cards that are sent to the backlog's ends. Going halfway to the end would add a letter
+// every few drops, so each drop takes one small step.
+part of spans
+
+pub table End | step: Int {
+  top         | -1
+  bottom      | 1
+}
+
+type EndKeySize = Int where 1 <= it <= point_letters
+
+// How many letters an end drop's key may have. It's less than the short size, so that a key between
+// two such keys is still short.
+pub fn end_key_size(card_count: Size) -> EndKeySize {
+  min(short_size(card_count) - 1, point_letters)
+}
+
+// Counts a key's first `size` letters one step toward an end. Returns none if no step is left.
+pub fn step_toward(end: End, key: OrderKey, size: EndKeySize) -> OrderKey? {
+  number = leading_number(key, size) + end.step
+  if number <= 0 or number >= base.pow(size) { return none }
+  Span.under("").text_at(number * base.pow(point_letters - size))
+}
+
+// Reads a key's first `size` letters as a number. A shorter key is padded with zeros.
+fn leading_number(key: OrderKey, size: EndKeySize) -> Int {
+  var number = 0
+  for at in 0..size { number = number * base + Int(key.get(at) else 'a') - 'a' }
+  number
+}
