@@ -187,3 +187,176 @@ test "the pace is 8 by default" with scenarios {
     }
   })
 }
+
+fn expect_replay(options: Str, input: Str, stdout: Str) {
+  with_tool(() => {
+    expect run_command("replay {options}", input: input) == CommandResult { stdout }
+  })
+}
+
+// A line for each of these cards, whose name replaces the word CARD.
+fn lines_for(cards: [Int], line: Str) -> Text {
+  cards.map(card => line.replace("CARD", "c{card}") + "\n").join("")
+}
+
+fn numbers(first: Int, last: Int) -> List<Int> {
+  List.filled_by(last - first + 1, at => first + at)
+}
+
+const thirty_cards = lines_for(numbers(1, 30), "card CARD") + "squad all\n"
+
+// These leave a key of six letters, which is only just short among 30 cards.
+const middle_drops = lines_for([17, 16], "drag all CARD after c15").repeat(8)
+
+test "drops at the bottom aren't renumbered" with scenarios {
+  drops = lines_for(numbers(1, 10), "drag all CARD bottom").repeat(20)
+  expect_replay("", thirty_cards + middle_drops + drops, """
+    30 cards, 1 squad, 216 drags
+    Boards compared: 217
+    Mismatches: 0
+
+    Records rewritten           Positions  Keys
+      to give the first keys            0    30
+      by drags                        216   216
+      by renumbering                   30     0
+      in all                          246   246
+      most in one drag or turn         31     1
+
+    Whole-list renumberings in Go: 1
+    Letters in the longest key: 6 at most, 6 at the end
+
+    """)
+}
+
+test "drops at the top aren't renumbered, and keep short keys at a slow pace" with scenarios {
+  drops = lines_for(numbers(21, 30).reversed(), "drag all CARD top").repeat(20)
+  expect_replay("--pace 2", thirty_cards + middle_drops + drops, """
+    30 cards, 1 squad, 216 drags
+    Boards compared: 217
+    Mismatches: 0
+
+    Records rewritten           Positions  Keys
+      to give the first keys            0    30
+      by drags                        216   216
+      by renumbering                  600     0
+      in all                          816   246
+      most in one drag or turn         31     1
+
+    Whole-list renumberings in Go: 20
+    Letters in the longest key: 6 at most, 6 at the end
+
+    """)
+}
+
+test "drops beside the end cards of a filtered board leave nothing to renumber" with scenarios {
+  cards = lines_for(numbers(1, 5), "card CARD web")
+    + lines_for(numbers(6, 25), "card CARD")
+    + lines_for(numbers(26, 30), "card CARD web")
+  var drops = ""
+  for at in 0..5 {
+    previous = (at + 4) % 5
+    drops.add("drag front c{26 + at} after c{26 + previous}\n")
+    drops.add("drag front c{5 - at} before c{5 - previous}\n")
+  }
+
+  script = "{cards}squad all\nsquad front web\n{middle_drops}{drops.repeat(16)}spread 1000\n"
+  expect_replay("--pace 0", script, """
+    30 cards, 2 squads, 176 drags
+    Boards compared: 356
+    Mismatches: 0
+
+    Records rewritten           Positions  Keys
+      to give the first keys            0    30
+      by drags                        176   176
+      by renumbering                  240     0
+      in all                          416   206
+      most in one drag or turn         31     1
+
+    Whole-list renumberings in Go: 8
+    Letters in the longest key: 6 at most, 6 at the end
+
+    """)
+}
+
+test "a small backlog takes 100 end drops without renumbering" with scenarios {
+  script = lines_for(numbers(1, 8), "card CARD")
+    + "squad all\n"
+    + lines_for([6, 5], "drag all CARD after c4").repeat(5)
+    + lines_for(List.filled_by(100, drop => 1 + drop % 3), "drag all CARD bottom")
+  expect_replay("", script, """
+    8 cards, 1 squad, 110 drags
+    Boards compared: 111
+    Mismatches: 0
+
+    Records rewritten           Positions  Keys
+      to give the first keys            0     8
+      by drags                        110   110
+      by renumbering                    0     0
+      in all                          110   118
+      most in one drag or turn          1     1
+
+    Whole-list renumberings in Go: 0
+    Letters in the longest key: 4 at most, 4 at the end
+
+    """)
+}
+
+test "a board's end with hidden cards beyond it isn't an end of the backlog" with scenarios {
+  cards = "card a api\ncard b web\ncard c web\ncard d web\ncard e api\n"
+  drags = "drag front b bottom\ndrag front d top\ndrag all e bottom\ndrag all a top\n"
+  expect_replay(
+    "--boards",
+    "{cards}squad front web\nsquad all\n{drags}",
+    """
+      Squad front
+        i  d
+        n  c
+        t  b
+
+      Squad all
+        e  a
+        i  d
+        n  c
+        t  b
+        w  e
+
+      5 cards, 2 squads, 4 drags
+      Boards compared: 10
+      Mismatches: 0
+
+      Records rewritten           Positions  Keys
+        to give the first keys            0     5
+        by drags                          2     2
+        by renumbering                    0     0
+        in all                            2     7
+        most in one drag or turn          1     1
+
+      Whole-list renumberings in Go: 0
+      Letters in the longest key: 1 at most, 1 at the end
+
+      """,
+  )
+}
+
+test "a script with no squads passes" with scenarios {
+  expect_replay(
+    "",
+    "card a\ncard b\nspread 5\n",
+    """
+      2 cards, 0 squads, 0 drags
+      Boards compared: 0
+      Mismatches: 0
+
+      Records rewritten           Positions  Keys
+        to give the first keys            0     2
+        by drags                          0     0
+        by renumbering                    0     0
+        in all                            0     2
+        most in one drag or turn          0     0
+
+      Whole-list renumberings in Go: 0
+      Letters in the longest key: 1 at most, 1 at the end
+
+      """,
+  )
+}
