@@ -17,14 +17,36 @@ pub fn end_key_size(card_count: Size) -> EndKeySize {
 
 // Counts a key's first `size` letters one step toward an end. Returns none if no step is left.
 pub fn step_toward(end: End, key: OrderKey, size: EndKeySize) -> OrderKey? {
+  claim if result is some(stepped) {
+    if end is :top { stepped < key } else { key < stepped }
+  }
+
+  claim never panics
+  claim terminates
+
   number = leading_number(key, size) + end.step
   if number <= 0 or number >= base.pow(size) { return none }
-  Span.under("").text_at(number * base.pow(point_letters - size))
+  proof spells_number(number, size)
+  stepped = Span.under("").text_at(number * base.pow(point_letters - size))
+  proof numbers_ascend(key, stepped, size)
+  proof numbers_ascend(stepped, key, size)
+  stepped
 }
 
 // Reads a key's first `size` letters as a number. A shorter key is padded with zeros.
 fn leading_number(key: OrderKey, size: EndKeySize) -> Int {
+  claim result == number_of(key, size)
+  claim never panics
+  claim terminates
+
   var number = 0
-  for at in 0..size { number = number * base + Int(key.get(at) else 'a') - 'a' }
+  for at in 0..size {
+    invariant number == number_of(key, at)
+
+    proof one_more_letter(key, at)
+    proof power_grows_with_exponent(base, at, point_letters)
+    number = number * base + Int(key.get(at) else 'a') - 'a'
+  }
+
   number
 }

@@ -190,6 +190,13 @@ fn KeyedBacklog.slot_for(self, shown: Set<CardId>, place: Place) -> Int {
 // A card that's sent to an end takes one step past its neighbor. Elsewhere, or once the steps have
 // run out, it goes halfway.
 fn KeyedBacklog.key_for(self, slot: Int) -> OrderKey {
+  proved require 0 <= slot <= @rows.size
+
+  claim if slot > 0 { @rows[slot - 1].key < result }
+  claim if slot < @rows.size { result < @rows[slot].key }
+  claim never panics
+  claim terminates
+
   (above, below) = (@rows.get(slot - 1)?.key, @rows.get(slot)?.key)
   size = spans.end_key_size(@rows.size)
   stepped = match (above, below) {

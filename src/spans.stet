@@ -1,5 +1,5 @@
 // Ranges of keys, and where the cards in one would be if they were evenly spaced.
-part ends, proofs/spans
+part ends, proofs/ends, proofs/spans
 
 import ./order_keys { OrderKey, is_letters, short_size }
 
