@@ -15,10 +15,27 @@ pub fn end_key_size(card_count: Size) -> EndKeySize {
   min(short_size(card_count) - 1, point_letters)
 }
 
+// How many steps there are from a key to the nearer end.
+pub spec fn steps_left(key: [u8], size: Int) -> Int {
+  min(number_of(key, size), base.power(size) - number_of(key, size)) - 1
+}
+
+// How many end drops the first keys must leave steps for. A lone card can't move, and the proof
+// stops at a trillion cards, since a point has only twelve letters.
+pub spec fn promised_drops(card_count: Int) -> Int {
+  if card_count < 2 or card_count > 1_000_000_000_000 { return 0 }
+  if card_count < 30 { 100 } else { 5000 }
+}
+
 // Counts a key's first `size` letters one step toward an end. Returns none if no step is left.
 pub fn step_toward(end: End, key: OrderKey, size: EndKeySize) -> OrderKey? {
   claim if result is some(stepped) {
     if end is :top { stepped < key } else { key < stepped }
+  }
+
+  claim if result is some(stepped) { stepped.size <= size }
+  claim if steps_left(key, size) > 0 {
+    result is some(stepped) and steps_left(stepped, size) >= steps_left(key, size) - 1
   }
 
   claim never panics

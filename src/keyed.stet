@@ -2,7 +2,7 @@
 part proofs/keyed
 
 import ./backlog { CardId, Place }
-import ./order_keys { OrderKey }
+import ./order_keys { OrderKey, short_size }
 import ./spans { Span }
 
 pub data Row { card: CardId, key: OrderKey }
@@ -29,6 +29,8 @@ pub fn KeyedBacklog.from_order(cards: [CardId]) -> KeyedBacklog {
   require Set.of(cards).size == cards.size
 
   claim result.order() == cards
+  claim result.has_steps(spans.promised_drops(cards.size))
+  claim result.keys_fit(short_size(cards.size) - 1)
   claim never panics
   claim terminates
 
@@ -42,7 +44,26 @@ pub fn KeyedBacklog.from_order(cards: [CardId]) -> KeyedBacklog {
     spans.even_keys_ascend(all_keys, at - 1, cards.size)
   }
 
+  prove every at in 0..rows.size {
+    spans.steps_left(rows[at].key, spans.end_key_size(cards.size))
+        >= spans.promised_drops(cards.size)
+      and rows[at].key.size < short_size(cards.size)
+  } by {
+    spans.first_key_leaves_room(at, cards.size)
+  }
+
   KeyedBacklog(rows)
+}
+
+// Whether every key is at least this many steps from both ends.
+pub spec fn KeyedBacklog.has_steps(self, steps: Int) -> Bool {
+  every row in @rows {
+    spans.steps_left(row.key, spans.end_key_size(@rows.size)) >= steps
+  }
+}
+
+pub spec fn KeyedBacklog.keys_fit(self, size: Int) -> Bool {
+  every row in @rows { row.key.size <= size }
 }
 
 // Every card, from the top down.
@@ -97,6 +118,19 @@ pub fn KeyedBacklog.drag(edit self, shown: Set<CardId>, card: CardId, place: Pla
 
   // If it moves, no hidden card is left between it and the card that it was dropped on.
   claim if result is not none { is_at_among(@order(), (old self).view(shown), card, place) }
+
+  // While there are steps left, an end drop takes one, and no other drag uses any up.
+  claim every steps: Int {
+    if result is some(key) and (old self).has_steps(steps) {
+      if @rows.first()?.card == card or @rows.last()?.card == card {
+        if steps > 0 {
+          key.size <= spans.end_key_size(@rows.size) and @has_steps(steps - 1)
+        }
+      } else {
+        @has_steps(steps)
+      }
+    }
+  }
 
   // This is so however many cards were dropped there before.
   claim never panics
@@ -194,6 +228,24 @@ fn KeyedBacklog.key_for(self, slot: Int) -> OrderKey {
 
   claim if slot > 0 { @rows[slot - 1].key < result }
   claim if slot < @rows.size { result < @rows[slot].key }
+
+  spec letters = spans.end_key_size(@rows.size)
+  claim every steps: Int {
+    if @rows.size > 0 and @has_steps(steps) {
+      if slot == 0 or slot == @rows.size {
+        if steps > 0 {
+          result.size <= letters and spans.steps_left(result, letters) >= steps - 1
+        }
+      } else {
+        spans.steps_left(result, letters) >= steps
+      }
+    }
+  } by {
+    if 0 < slot < @rows.size {
+      spans.steps_between(@rows[slot - 1].key, result, @rows[slot].key, letters)
+    }
+  }
+
   claim never panics
   claim terminates
 

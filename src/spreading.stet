@@ -2,9 +2,9 @@
 //
 // The unfinished work is kept as ranges of keys, and not as a list of planned writes. So a drag
 // can't make it stale: a card that's dropped into a range just becomes one of that range's cards.
-part proofs/spreading
+part proofs/end_drops, proofs/spreading
 
-import ./backlog { CardId }
+import ./backlog { CardId, Place }
 import ./keyed { KeyedBacklog, Row, is_free, is_range_of }
 import ./order_keys { is_letters, letters_for, short_size }
 import ./spans { Span }
@@ -30,6 +30,11 @@ pub fn Spreader.spread(edit self, edit backlog: KeyedBacklog, allowance: Size) -
   claim KeyedBacklog.rekey never returned false
   claim if result == 0 { backlog.rows == old backlog.rows }
 
+  // No renumbering starts while every key is short.
+  claim if (old @pending).is_empty() and (old backlog).keys_fit(short_size(backlog.rows.size)) {
+    result == 0 and @pending.is_empty()
+  }
+
   // A turn only stops early once every key is short.
   claim if result < allowance {
     every row in backlog.rows { row.key.size <= short_size(backlog.rows.size) }
@@ -46,6 +51,9 @@ pub fn Spreader.spread(edit self, edit backlog: KeyedBacklog, allowance: Size) -
   while rewritten < allowance {
     // Each pass changes at most one row, and counts it.
     invariant changed_rows(old backlog.rows, backlog.rows) <= rewritten
+    invariant if (old @pending).is_empty() and (old backlog).keys_fit(short) {
+      rewritten == 0 and @pending.is_empty() and backlog.rows == old backlog.rows
+    }
 
     // Each crowded span leaves fewer long keys than it found, so the work runs out however large
     // the allowance is.

@@ -1,4 +1,4 @@
-// Why a step toward an end gives a key beyond its neighbor's.
+// Why a step toward an end gives a key beyond its neighbor's, and why there are enough steps.
 part of spans
 
 spec fn digit_at(key: [u8], at: Int) -> Int {
@@ -54,9 +54,59 @@ proof fn spells_number(number: Int, size: Int) {
   spec key = letters_of(point, point_letters)
   claim 0 < point < point_count
   claim is_letters(key) and key.last() is some('b'..='z')
-  claim number_of(key, size) == number
+  claim number_of(key, size) == number and key.size <= size
 
   power_of_sum(base, size, point_letters - size)
   letters_make_key(point, point_letters)
+  round_is_short(point, point_letters, point_letters - size)
   reads_letters(point, point_letters, size)
+}
+
+// A key between two others is no nearer to an end than one of them is.
+pub proof fn steps_between(low: [u8], key: [u8], high: [u8], size: Int) {
+  require is_letters(low), is_letters(key), is_letters(high), low.less(key), key.less(high)
+
+  claim steps_left(key, size) >= min(steps_left(low, size), steps_left(high, size))
+
+  numbers_ascend(key, low, size)
+  numbers_ascend(high, key, size)
+}
+
+// Three quarters of a gap between first keys hold all the promised steps.
+proof fn gap_holds_steps(count: Size, size: Int) {
+  require 1 <= count <= 1 << 48, 1 <= size <= point_letters
+  require size == point_letters or count <= Int(3).power(size - 1)
+
+  claim 4 * (promised_drops(count) + 1) * base.power(point_letters - size)
+      <= 3 * (point_count / (count + 1)) by {
+    cases size
+  }
+}
+
+proof fn point_has_steps(point: Int, size: Int, steps: Int) {
+  require 1 <= size <= point_letters, steps >= 0
+
+  spec margin = (steps + 1) * base.power(point_letters - size)
+
+  require margin <= point <= point_count - margin
+
+  claim steps_left(letters_of(point, point_letters), size) >= steps
+
+  power_of_sum(base, size, point_letters - size)
+  reads_letters(point, point_letters, size)
+}
+
+pub proof fn first_key_leaves_room(rank: Size, count: Size) {
+  require rank < count <= 1 << 48
+
+  spec all_keys = Span.under("")
+  spec key = all_keys.target(rank, count)
+  claim steps_left(key, end_key_size(count)) >= promised_drops(count)
+  claim key.size < short_size(count)
+
+  gaps_fit(point_count, rank, count)
+  gap_holds_steps(count, end_key_size(count))
+  point_has_steps(all_keys.even_point(rank, count), end_key_size(count), promised_drops(count))
+  fits_under(all_keys, count, short_size(count) - 2, short_size(count) - 1)
+  parts_fit(all_keys, rank, count, short_size(count) - 1)
 }
