@@ -78,6 +78,10 @@ pub fn KeyedBacklog.view(self, shown: Set<CardId>) -> List<CardId> {
 
 fn KeyedBacklog.has(self, card: CardId) -> Bool { @rows.any(row => row.card == card) }
 
+pub fn KeyedBacklog.is_at_end(self, card: CardId) -> Bool {
+  @rows.first()?.card == card or @rows.last()?.card == card
+}
+
 // Whether a card appears at this place in a list of cards. It always counts as beside itself.
 pub spec fn is_at(cards: [CardId], card: CardId, place: Place) -> Bool {
   at = cards.find(card) else return false
@@ -122,7 +126,7 @@ pub fn KeyedBacklog.drag(edit self, shown: Set<CardId>, card: CardId, place: Pla
   // While there are steps left, an end drop takes one, and no other drag uses any up.
   claim every steps: Int {
     if result is some(key) and (old self).has_steps(steps) {
-      if @rows.first()?.card == card or @rows.last()?.card == card {
+      if @is_at_end(card) {
         if steps > 0 {
           key.size <= spans.end_key_size(@rows.size) and @has_steps(steps - 1)
         }
@@ -131,6 +135,10 @@ pub fn KeyedBacklog.drag(edit self, shown: Set<CardId>, card: CardId, place: Pla
       }
     }
   }
+
+  // If every key has a letter to spare, the new one is short.
+  spec short = short_size(old @rows.size)
+  claim if result is some(key) and (old self).keys_fit(short - 1) { key.size <= short }
 
   // This is so however many cards were dropped there before.
   claim never panics
@@ -228,6 +236,7 @@ fn KeyedBacklog.key_for(self, slot: Int) -> OrderKey {
 
   claim if slot > 0 { @rows[slot - 1].key < result }
   claim if slot < @rows.size { result < @rows[slot].key }
+  claim if @keys_fit(short_size(@rows.size) - 1) { result.size <= short_size(@rows.size) }
 
   spec letters = spans.end_key_size(@rows.size)
   claim every steps: Int {

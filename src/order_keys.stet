@@ -20,6 +20,7 @@ pub fn between(low: OrderKey?, high: OrderKey?) -> OrderKey {
 
   claim if low is some(above) { above < result }
   claim if high is some(below) { result < below }
+  claim result.size <= max(low?.size else 0, high?.size else 0) + 1
 
   // There is always room.
   claim never panics
@@ -35,6 +36,7 @@ fn midpoint(low: Str, high: Str) -> OrderKey {
 
   claim low < result
   claim high.is_empty() or result < high
+  claim result.size <= max(low.size, high.size) + 1
   claim never panics
   claim terminates
 
