@@ -43,6 +43,7 @@ fn midpoint(low: Str, high: Str) -> OrderKey {
   var key = "", is_below_high = high.is_empty()
   spec var fork = 0  // The last place at which the key was compared with `high`.
   loop {
+    // So far, the key has copied the letters of `low`.
     invariant every at in 0..min(key.size, low.size) { key[at] == low[at] }
     invariant if not is_below_high { key.size < high.size and key.bytes == high.bytes[..key.size] }
     invariant if is_below_high and not high.is_empty() {

@@ -56,7 +56,6 @@ proof fn spells_number(number: Int, size: Int) {
   claim is_letters(key) and key.last() is some('b'..='z')
   claim number_of(key, size) == number and key.size <= size
 
-  power_of_sum(base, size, point_letters - size)
   letters_make_key(point, point_letters)
   round_is_short(point, point_letters, point_letters - size)
   reads_letters(point, point_letters, size)
@@ -78,9 +77,7 @@ proof fn gap_holds_steps(count: Size, size: Int) {
   require size == point_letters or count <= Int(3).power(size - 1)
 
   claim 4 * (promised_drops(count) + 1) * base.power(point_letters - size)
-      <= 3 * (point_count / (count + 1)) by {
-    cases size
-  }
+    <= 3 * (point_count / (count + 1))
 }
 
 proof fn point_has_steps(point: Int, size: Int, steps: Int) {
@@ -104,7 +101,6 @@ pub proof fn first_key_leaves_room(rank: Size, count: Size) {
   claim steps_left(key, end_key_size(count)) >= promised_drops(count)
   claim key.size < short_size(count)
 
-  gaps_fit(point_count, rank, count)
   gap_holds_steps(count, end_key_size(count))
   point_has_steps(all_keys.even_point(rank, count), end_key_size(count), promised_drops(count))
   fits_under(all_keys, count, short_size(count) - 2, short_size(count) - 1)

@@ -93,6 +93,7 @@ proof fn stays_if_none_passed(
     // A card that moves up passes those from the slot to its own row.
     hidden_add_nothing(cards, shown, slot, from)
   } else {
+    // One that moves down passes those from the next row to the slot.
     hidden_add_nothing(cards, shown, from + 1, slot)
   }
 
