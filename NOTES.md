@@ -1,7 +1,7 @@
 # Notes
 
 ## Open questions
-None.
+- **Should rule 10 hold even after another drag has made a long key?** It's taken to have the same condition as the counts, so no. Renumbering a crowded spot beside an end can move the end card outward, which uses up its room. Among 500 cards, with 20 drops at the top and 20 just below it in turn, the 538th end drop got a long key.
 
 ## Rules that must always hold
 1. Dragging one card never changes the relative order of any others, including hidden ones.
@@ -13,7 +13,7 @@ None.
 7. A turn of renumbering always ends, and never stops the program.
 8. The records that are reported as rewritten are exactly the writes that were made.
 9. A card that I send to an end lands there with a key of its own, however many went before it, and that drag rewrites no other card's key.
-10. Within the counts below, sending cards to the ends never starts a renumbering.
+10. Within the counts below, and so long as no other drag has made a long key, sending cards to the ends never starts a renumbering.
 
 ## Other rules
 - An end drop is a drag that moves a card to the first or last place of the whole backlog, however it's written and on any board. The top or bottom of a board with hidden cards beyond it isn't an end.

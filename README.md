@@ -13,20 +13,22 @@ Building needs Go 1.23 or later and a C compiler. The program needs the folder m
 The last one prints:
 
     500 cards, 4 squads, 5,000 drags
-    Boards compared: 23,408
+    Boards compared: 23,436
     Mismatches: 0
 
     Records rewritten           Positions    Keys
       to give the first keys            0     500
       by drags                      4,956   4,956
-      by renumbering               40,500   6,055
-      in all                       45,456  11,511
+      by renumbering               40,500   6,066
+      in all                       45,456  11,522
       most in one drag or turn        501       8
 
     Whole-list renumberings in Go: 81
-    Letters in the longest key: 9 at most, 8 at the end
+    Letters in the longest key: 10 at most, 8 at the end
 
 `replay [SCRIPT]` exits with 0 if the backlogs always agreed, 1 if they didn't, and 2 if it couldn't run. Each mismatch is printed as soon as it's found, with its script line, its squad and the first row that differs. A drag that Go refuses is a mismatch too, and is printed with Go's reason, which numbers the cards from 0. If Go panics, the replay stops there with 101, and has no summary.
+
+Only the squads' boards are compared. So a difference that no squad can see isn't reported, and a script with no squads passes. To check the whole backlog, add a squad with no labels.
 
 - `--pace N` is how many keys the turn of renumbering after each drag may rewrite. It's 8 by default, and with 0 only `spread` lines renumber.
 - `--boards` also prints each squad's final board, with its keys.
@@ -47,9 +49,13 @@ The last one prints:
 
 A key is lower-case letters, read as a fraction, so there's always another between two: `cn` is between `c` and `d`. A dragged card gets a key between its neighbors' in the whole backlog, hidden or not.
 
+A card that's sent to the very top or bottom of the backlog, an *end drop*, takes one small step past its neighbor: among five cards, `w` is followed by `wab`, and then `wac`. These keys stay at least a letter under the short size, which leaves room for a drop between them. There are steps for at least 5,000 end drops, or 100 in a backlog of fewer than 30 cards, so long as no other drag has made a long key. Once they run out, the key goes halfway to the end, and is renumbered like any other.
+
 Many drops on one spot make long keys. Renumbering then picks the narrowest range of keys around the spot that has room, and spaces its cards evenly. It writes one card at a time, and always one that needn't pass a neighbor. All that it plans ahead is which ranges are left, so a drag can come between any two writes.
 
-With two squads crowding 20,000 drags onto 2,000 cards, the longest key had 13 letters at the default pace, and 446 at `--pace 1`. The saving in writes grows with the backlog, and is almost gone at 20 cards. Drops at the very bottom cost the keys more than Go, which never renumbers for them: 20,000 of those among 3,000 cards took about six writes of renumbering each. Comparing whole boards takes most of the time: 10,000 cards, 8 squads and 10,000 drags take about 50 seconds.
+With two squads crowding 20,000 drags onto 2,000 cards, the longest key had 13 letters at the default pace, and 446 at `--pace 1`. The saving in writes grows with the backlog, and is almost gone at 20 cards. Comparing whole boards takes most of the time: 10,000 cards, 8 squads and 10,000 drags take about a minute.
+
+Among 2,000 cards, 5,000 drops at either end take no renumbering, and no key has more than 8 letters. Among 10 cards, 100,000 drops take 13,992 writes of renumbering at the bottom, where Go takes none, and 12,518 at the top, where Go takes 99,990.
 
 ## What's proved
 
@@ -64,11 +70,17 @@ With two squads crowding 20,000 drags onto 2,000 cards, the longest key had 13 l
 - A card that moves lands right beside the one that it was dropped on, with no hidden card between them. For `top` and `bottom`, that's the board's first or last card.
 - If the squad can see the cards that it names, it always ends, and never stops the program.
 
+**The first 5,000 end drops after the first keys, or the first 100 among fewer than 30 cards**
+- Each gets a short key, and no turn rewrites a key. That holds for any mix of ends, boards, other drags and turns, until another drag makes a long key.
+- After any run of them alone, a card that's dropped between any two neighbors gets a short key.
+- Both are proved on the keyed backlog, for up to a trillion cards. What's proved of any drag, above, also holds past these counts.
+
 **A turn of renumbering, whatever drags came before it**
 - It changes no board, whatever the filter.
 - It always ends, and never stops the program: the card that it picks is always free to move.
 - It reports exactly the writes that it made, each of which changed a key, and makes no more than it's allowed. A card that's written twice counts twice.
 - It stops early only when every key is short, by the rule in NOTES.md.
+- If every key is short and no earlier renumbering is unfinished, it rewrites nothing.
 
 **Any replay**
 - It prints once for each mismatch before it calls Go again, so a later crash or hang in Go can't lose one. That it prints the right line is only tested, unless the replay runs to its end.
@@ -93,6 +105,7 @@ The program would stop if a drag named a card that isn't in the keyed backlog, o
 
 - All of the Go code. Its order, refusals and counts are compared with a plain table's on random drags, and its gaps are run out in the middle and at the very top.
 - That many small turns finish the renumbering as one large turn does, once the drags stop.
-- That renumbering leaves short keys alone until one is long, and keeps keys near their short size while drags continue.
+- That renumbering keeps keys near their short size while drags continue.
+- How many writes end drops take past their counts, and how many the default generated script takes.
 - The filters, and reading and generating scripts.
 - The report's wording and line numbers, and its other figures: Go's costs, the most in one drag or turn, and the longest key.
