@@ -7,28 +7,32 @@ import ./spans { Span }
 
 pub data Row { card: CardId, key: OrderKey }
 
-pub type KeyedBacklog { pub readonly rows: List<Row> }
+pub type KeyedBacklog {
+  pub readonly rows: List<Row>,
+  pub readonly most_cards: Size,  // The most that it has held at once, which sets the short size.
+}
   // No two cards share a key, and sorting by key gives the order of the rows.
   claim every i in 0..@rows.size {
     every j in i + 1..@rows.size { @rows[i].key < @rows[j].key }
   }
   // No card has two rows.
   claim @rows.all_distinct(row => row.card)
+  claim @rows.size <= @most_cards
 
 pub fn KeyedBacklog.new(take rows: List<Row>) -> KeyedBacklog {
   require every at in 1..rows.size { rows[at - 1].key < rows[at].key }
   require Set.of(rows.map(row => row.card)).size == rows.size
 
-  claim result.rows == old rows
+  claim result.rows == old rows and result.most_cards == result.rows.size
 
-  KeyedBacklog { rows }
+  KeyedBacklog { most_cards: rows.size, rows }
 }
 
 // Gives evenly spaced keys to cards that are listed from the top down.
 pub fn KeyedBacklog.from_order(cards: [CardId]) -> KeyedBacklog {
   require Set.of(cards).size == cards.size
 
-  claim result.order() == cards
+  claim result.order() == cards and result.most_cards == cards.size
   claim result.has_steps(spans.promised_drops(cards.size))
   claim result.keys_fit(short_size(cards.size) - 1)
   claim never panics
@@ -58,7 +62,7 @@ pub fn KeyedBacklog.from_order(cards: [CardId]) -> KeyedBacklog {
 // Whether every key is at least this many steps from both ends.
 pub spec fn KeyedBacklog.has_steps(self, steps: Int) -> Bool {
   every row in @rows {
-    spans.steps_left(row.key, spans.end_key_size(@rows.size)) >= steps
+    spans.steps_left(row.key, spans.end_key_size(@most_cards)) >= steps
   }
 }
 
@@ -113,7 +117,7 @@ pub fn KeyedBacklog.drag(edit self, shown: Set<CardId>, card: CardId, place: Pla
   claim @rows.filter(row => row.card != card) == (old @rows).filter(row => row.card != card)
 
   // The dragged card is neither lost nor doubled.
-  claim @rows.size == old @rows.size
+  claim @rows.size == old @rows.size and @most_cards == old @most_cards
   claim if result is some(key) { @rows.has(Row { card, key }) } else { @rows == old @rows }
 
   // It ends up where it was dropped on the squad's board, and stays put only if it's there already.
@@ -128,7 +132,7 @@ pub fn KeyedBacklog.drag(edit self, shown: Set<CardId>, card: CardId, place: Pla
     if result is some(key) and (old self).has_steps(steps) {
       if @is_at_end(card) {
         if steps > 0 {
-          key.size <= spans.end_key_size(@rows.size) and @has_steps(steps - 1)
+          key.size <= spans.end_key_size(@most_cards) and @has_steps(steps - 1)
         }
       } else {
         @has_steps(steps)
@@ -137,7 +141,7 @@ pub fn KeyedBacklog.drag(edit self, shown: Set<CardId>, card: CardId, place: Pla
   }
 
   // If every key has a letter to spare, the new one is short.
-  spec short = short_size(old @rows.size)
+  spec short = short_size(old @most_cards)
   claim if result is some(key) and (old self).keys_fit(short - 1) { key.size <= short }
 
   // This is so however many cards were dropped there before.
@@ -164,6 +168,20 @@ pub fn KeyedBacklog.drag(edit self, shown: Set<CardId>, card: CardId, place: Pla
   key
 }
 
+pub fn KeyedBacklog.delete(edit self, card: CardId) {
+  require @has(card)
+
+  // The card is gone, and all others keep their order and their keys.
+  claim @rows == (old @rows).filter(row => row.card != card)
+
+  // The short size stays as it was, so no key becomes long.
+  claim @most_cards == old @most_cards
+  claim never panics
+  claim terminates
+
+  @rows.retain(row => row.card != card)
+}
+
 // Whether a row could take this key, and stay strictly between its neighbors.
 pub spec fn is_free(rows: [Row], at: Int, key: [u8]) -> Bool {
   (if rows.get(at - 1) is some(above) { above.key.bytes.less(key) } else { true })
@@ -174,7 +192,7 @@ pub spec fn is_free(rows: [Row], at: Int, key: [u8]) -> Bool {
 pub fn KeyedBacklog.rekey(edit self, at: Size, key: OrderKey) -> Bool {
   require at < @rows.size
 
-  claim @order() == old @order()
+  claim @order() == old @order() and @most_cards == old @most_cards
   claim result == is_free(old @rows, at, key)
   claim @rows[at].key == if result { key } else { old @rows[at].key }
   claim every other in 0..@rows.size { other == at or @rows[other] == (old @rows)[other] }
@@ -236,9 +254,9 @@ fn KeyedBacklog.key_for(self, slot: Int) -> OrderKey {
 
   claim if slot > 0 { @rows[slot - 1].key < result }
   claim if slot < @rows.size { result < @rows[slot].key }
-  claim if @keys_fit(short_size(@rows.size) - 1) { result.size <= short_size(@rows.size) }
+  claim if @keys_fit(short_size(@most_cards) - 1) { result.size <= short_size(@most_cards) }
 
-  spec letters = spans.end_key_size(@rows.size)
+  spec letters = spans.end_key_size(@most_cards)
   claim every steps: Int {
     if @rows.size > 0 and @has_steps(steps) {
       if slot == 0 or slot == @rows.size {
@@ -259,7 +277,7 @@ fn KeyedBacklog.key_for(self, slot: Int) -> OrderKey {
   claim terminates
 
   (above, below) = (@rows.get(slot - 1)?.key, @rows.get(slot)?.key)
-  size = spans.end_key_size(@rows.size)
+  size = spans.end_key_size(@most_cards)
   stepped = match (above, below) {
     (none, some(first)) => spans.step_toward(:top, first, size)
     (some(last), none) => spans.step_toward(:bottom, last, size)

@@ -20,7 +20,7 @@ pub fn Spreader.new() -> Spreader { Spreader { pending: [], longest_left: 0 } }
 // nothing left to do.
 pub fn Spreader.spread(edit self, edit backlog: KeyedBacklog, allowance: Size) -> Size {
   // These hold for any pending work and any backlog, so also after any drags since the last turn.
-  claim backlog.order() == old backlog.order()
+  claim backlog.order() == old backlog.order() and backlog.most_cards == old backlog.most_cards
   claim every shown: Set<CardId> { backlog.view(shown) == (old backlog).view(shown) }
   claim changed_rows(old backlog.rows, backlog.rows) <= result <= allowance
 
@@ -31,13 +31,13 @@ pub fn Spreader.spread(edit self, edit backlog: KeyedBacklog, allowance: Size) -
   claim if result == 0 { backlog.rows == old backlog.rows }
 
   // No renumbering starts while every key is short.
-  claim if (old @pending).is_empty() and (old backlog).keys_fit(short_size(backlog.rows.size)) {
+  claim if (old @pending).is_empty() and (old backlog).keys_fit(short_size(backlog.most_cards)) {
     result == 0 and @pending.is_empty()
   }
 
   // A turn only stops early once every key is short.
   claim if result < allowance {
-    every row in backlog.rows { row.key.size <= short_size(backlog.rows.size) }
+    every row in backlog.rows { row.key.size <= short_size(backlog.most_cards) }
   }
 
   claim never panics
@@ -46,7 +46,7 @@ pub fn Spreader.spread(edit self, edit backlog: KeyedBacklog, allowance: Size) -
   if @urgent_span(backlog) is some(urgent) { @pending.push(urgent) }
 
   var rewritten: Size = 0
-  spec short = short_size(backlog.rows.size)
+  spec short = short_size(backlog.most_cards)
   spec var long_at_plan = backlog.rows.size + 1  // Work left by earlier turns may be out of date.
   while rewritten < allowance {
     // Each pass changes at most one row, and counts it.
@@ -58,6 +58,7 @@ pub fn Spreader.spread(edit self, edit backlog: KeyedBacklog, allowance: Size) -
     // Each crowded span leaves fewer long keys than it found, so the work runs out however large
     // the allowance is.
     invariant backlog.rows.size == old backlog.rows.size and long_at_plan >= 0
+    invariant backlog.most_cards == old backlog.most_cards
     invariant long_at_plan > backlog.rows.size
       or will_shorten(@pending, backlog.rows, short, long_at_plan)
     decreases (long_at_plan, work_in(@pending))
@@ -80,7 +81,7 @@ spec fn changed_rows(before: [Row], after: [Row]) -> Int {
 
 // Returns a span that would make the longest key short, or none if it's short already.
 fn crowded_span(backlog: KeyedBacklog) -> Span? {
-  spec short = short_size(backlog.rows.size)
+  spec short = short_size(backlog.most_cards)
   claim if result is some(span) {
     will_shorten([span], backlog.rows, short, long_keys(backlog.rows, short))
   } else {
@@ -88,7 +89,7 @@ fn crowded_span(backlog: KeyedBacklog) -> Span? {
   }
 
   key = backlog.longest_key()
-  goal = short_size(backlog.rows.size)
+  goal = short_size(backlog.most_cards)
   if key.size <= goal { return none }
   span_around(backlog, key, goal)
 }
@@ -99,7 +100,7 @@ fn crowded_span(backlog: KeyedBacklog) -> Span? {
 fn Spreader.urgent_span(self, backlog: KeyedBacklog) -> Span? {
   current = try @pending.last()
   key = backlog.longest_key()
-  short = short_size(backlog.rows.size)
+  short = short_size(backlog.most_cards)
   if key.size <= max(short, @longest_left) { return none }
   span = span_around(backlog, key, (short + key.size) / 2)
   (_, count) = backlog.rows_in(span)
@@ -111,7 +112,7 @@ fn Spreader.urgent_span(self, backlog: KeyedBacklog) -> Span? {
 fn span_around(backlog: KeyedBacklog, key: Str, goal: Int) -> Span {
   proved require is_letters(key) and goal <= key.size
 
-  claim if goal >= short_size(backlog.rows.size) {
+  claim if goal >= short_size(backlog.most_cards) {
     result.holds(key) and result.fits(rows_held(backlog.rows, result), goal)
   }
 
@@ -129,13 +130,13 @@ fn span_around(backlog: KeyedBacklog, key: Str, goal: Int) -> Span {
   }
 
   all_keys = Span.under("")
-  prove if goal >= short_size(backlog.rows.size) {
+  prove if goal >= short_size(backlog.most_cards) {
     all_keys.holds(key) and all_keys.fits(rows_held(backlog.rows, all_keys), goal)
   } by {
     spans.fits_under(
       all_keys,
       rows_held(backlog.rows, all_keys),
-      letters_for(backlog.rows.size),
+      letters_for(backlog.most_cards),
       goal,
     )
   }
@@ -146,12 +147,12 @@ fn span_around(backlog: KeyedBacklog, key: Str, goal: Int) -> Span {
 // Gives one of a span's cards its evenly spaced key, and leaves the cards on either side of it for
 // later. Returns whether a key was rewritten.
 fn Spreader.place_one(edit self, edit backlog: KeyedBacklog, span: Span) -> Bool {
-  claim backlog.order() == old backlog.order()
+  claim backlog.order() == old backlog.order() and backlog.most_cards == old backlog.most_cards
   claim changed_rows(old backlog.rows, backlog.rows) == if result { 1 } else { 0 }
   claim KeyedBacklog.rekey.calls.size == if result { 1 } else { 0 }
   claim result or backlog.rows == old backlog.rows
   claim work_in(@pending) < work_in(old @pending + [span])
-  spec short = short_size(old backlog.rows.size)
+  spec short = short_size(old backlog.most_cards)
   claim keeps_plan(old @pending + [span], old backlog.rows, @pending, backlog.rows, short)
   claim never panics
   claim terminates

@@ -6,6 +6,7 @@ type Trial {
   spreader: Spreader,
   everything: Set<CardId>,
   model: List<CardId>,
+  most_cards: Size,
 }
 
 fn Trial.new(card_count: Size) -> Trial {
@@ -15,6 +16,7 @@ fn Trial.new(card_count: Size) -> Trial {
     spreader: Spreader(),
     everything: Set.of(model),
     model,
+    most_cards: card_count,
   }
 }
 
@@ -22,6 +24,12 @@ fn Trial.move(edit self, from: Int, to: Int) {
   card = @model.remove(from)
   _ = @backlog.drag(@everything, card, if to == 0 { :top } else { :after(@model[to - 1]) })
   @model.insert(to, card)
+  expect @backlog.view(@everything) == @model
+}
+
+fn Trial.delete(edit self, at: Int) {
+  // The card stays in `everything`, so it would be seen if it came back.
+  @backlog.delete(@model.remove(at))
   expect @backlog.view(@everything) == @model
 }
 
@@ -51,7 +59,7 @@ fn Trial.settle(edit self) -> Int {
     expect turns <= 4 * @model.size
   }
 
-  expect @longest() <= short_size(@model.size)
+  expect @longest() <= short_size(@most_cards)
   turns
 }
 
@@ -82,6 +90,27 @@ test "any drag can interrupt renumbering after any write" {
       _ = interrupted.settle()
     }
   }
+}
+
+test "any run of cards can be deleted after any write of a renumbering" {
+  var trial = Trial(8)
+  trial.pile_up(each(0, 4), 60)
+  _ = trial.spread(each(0..8))
+  for first in 0..8 {
+    for count in 1..=8 - first {
+      var interrupted = copy trial
+      for _ in 0..count { interrupted.delete(first) }
+      _ = interrupted.settle()
+    }
+  }
+}
+
+test "deleting cards makes no key long" {
+  var trial = Trial(30)
+  while trial.longest() < short_size(30) { trial.pile_up(1, 1) }
+  for _ in 0..28 { trial.delete(2) }
+  expect trial.longest() > short_size(2)
+  expect trial.spread(100) == 0
 }
 
 test "a span that has no room for its cards gives way to a new one" {
