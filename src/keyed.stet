@@ -168,6 +168,35 @@ pub fn KeyedBacklog.drag(edit self, shown: Set<CardId>, card: CardId, place: Pla
   key
 }
 
+// Adds a card on the board of a squad that sees `shown`, and returns its key. On an empty board it
+// goes last in the whole backlog.
+pub fn KeyedBacklog.create(edit self, shown: Set<CardId>, card: CardId, place: Place) -> OrderKey {
+  require not @has(card)
+  require if place is :before(anchor) | :after(anchor) { shown.has(anchor) and @has(anchor) }
+
+  // All other cards keep their order and their keys, whether they're shown or not.
+  claim @rows.filter(row => row.card != card) == old @rows
+  claim @rows.size == old @rows.size + 1 and @rows.has(Row { card, key: result })
+  claim @most_cards == max(old @most_cards, @rows.size)
+
+  // No hidden card is left between it and the card that it was dropped on.
+  spec board = (old self).view(shown)
+  claim if board.size == 0 {
+    is_at(@order(), card, :bottom)
+  } else {
+    is_at_among(@order(), board, card, place)
+  }
+
+  claim never panics
+  claim terminates
+
+  slot = @slot_for(shown, place)
+  @most_cards = max(@most_cards, @rows.size + 1)  // The key's size goes by the new count.
+  key = @key_for(slot)
+  @rows.insert(slot, Row { card, key })
+  key
+}
+
 pub fn KeyedBacklog.delete(edit self, card: CardId) {
   require @has(card)
 
@@ -235,13 +264,14 @@ fn KeyedBacklog.index_of(self, card: CardId) -> Size {
   @rows.find_where(row => row.card == card) else panic("card {card} isn't in the backlog")
 }
 
-// Slot n is the space just above row n.
+// Slot n is the space just above row n. Both ends of an empty board are the last slot.
 fn KeyedBacklog.slot_for(self, shown: Set<CardId>, place: Place) -> Int {
   claim is_slot_for(@order(), shown, place, result)
+    or (result == @rows.size and are_hidden(@order(), shown, 0, result))
 
   match place {
-    :top => @rows.find_where(row => shown.has(row.card)) else empty_board()
-    :bottom => (@rows.find_last_where(row => shown.has(row.card)) else empty_board()) + 1
+    :top => @rows.find_where(row => shown.has(row.card)) else @rows.size
+    :bottom => @rows.find_last_where(row => shown.has(row.card)).map(at => at + 1) else @rows.size
     :before(anchor) => @index_of(anchor)
     :after(anchor) => @index_of(anchor) + 1
   }
@@ -285,8 +315,4 @@ fn KeyedBacklog.key_for(self, slot: Int) -> OrderKey {
   }
 
   stepped else order_keys.between(above, below)
-}
-
-fn empty_board() -> never {
-  panic("a board shows at least the card that's dragged on it")
 }

@@ -79,3 +79,37 @@ test "cards get their first keys in the order that they're listed" {
   expect KeyedBacklog.from_order([7, 2]).rows
     == [Row { card: 7, key: "j" }, Row { card: 2, key: "r" }]
 }
+
+test "a card that's created on any view of six cards lands where it was dropped" {
+  mask = each(1..64)
+  board = all_cards(six_cards()).filter(card => ((mask >> card) & 1) == 1)
+  var places: List<Place> = [:top, :bottom]
+  for anchor in board { places.extend([:before(anchor), :after(anchor)]) }
+
+  for place in places {
+    var backlog = six_cards()
+    _ = backlog.create(Set.of(board), 6, place)
+    expect backlog.view(Set.of(board + [6])) == expected_board(board, 6, place)
+    expect backlog.rows.filter(row => row.card != 6) == six_cards().rows
+  }
+}
+
+test "a card that's created on an empty board goes last in the whole backlog" {
+  var backlog = six_cards()
+  _ = backlog.create(Set(), 6, each(Place.top, Place.bottom))
+  expect all_cards(backlog) == [0, 1, 2, 3, 4, 5, 6]
+}
+
+test "a card that's created in an empty backlog gets the middle key" {
+  var backlog = six_cards()
+  for card in 0..6 { backlog.delete(card) }
+  expect backlog.create(Set(), 6, each(Place.top, Place.bottom)) == "n"
+}
+
+test "a step at an end counts the card that's being created, and those held before" {
+  var backlog = KeyedBacklog.from_order([0, 1, 2])
+  expect backlog.rows[2].key == "u" and backlog.create(Set(), 3, :bottom) == "uab"
+
+  for card in 0..3 { backlog.delete(card) }
+  expect backlog.create(Set(), 4, :bottom) == "uac"
+}

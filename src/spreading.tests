@@ -27,6 +27,15 @@ fn Trial.move(edit self, from: Int, to: Int) {
   expect @backlog.view(@everything) == @model
 }
 
+fn Trial.create(edit self, to: Int) {
+  card = @everything.size
+  _ = @backlog.create(@everything, card, if to == 0 { :top } else { :after(@model[to - 1]) })
+  @everything.add(card)
+  @model.insert(to, card)
+  @most_cards = max(@most_cards, @model.size)
+  expect @backlog.view(@everything) == @model
+}
+
 fn Trial.delete(edit self, at: Int) {
   // The card stays in `everything`, so it would be seen if it came back.
   @backlog.delete(@model.remove(at))
@@ -89,6 +98,19 @@ test "any drag can interrupt renumbering after any write" {
       interrupted.move(from, to)
       _ = interrupted.settle()
     }
+  }
+}
+
+test "a card can be created anywhere after any write of a renumbering" {
+  // The tenth card raises the short size.
+  cards = each(8, 9)
+  var trial = Trial(cards)
+  trial.pile_up(each(0, 4), 60)
+  _ = trial.spread(each(0..8))
+  for to in 0..=cards {
+    var interrupted = copy trial
+    interrupted.create(to)
+    _ = interrupted.settle()
   }
 }
 
@@ -200,6 +222,22 @@ test "the first end drops start no renumbering, and leave room between all neigh
     for at in 1..cards {
       expect order_keys.between(rows[at - 1].key, rows[at].key).size <= short_size(cards)
     }
+  }
+}
+
+test "the first cards that are created at the ends start no renumbering" {
+  (cards, drops) = each((0, 100), (1, 100), (2, 100), (29, 100), (30, 5000))
+  (percent_to_top, growth) = (each(0, 50, 100), each(1, 100))
+  var trial = Trial(cards), rng = random.new(1)
+  for _ in 0..drops {
+    is_top = rng.below(100) < percent_to_top
+    if trial.model.size == cards + growth {
+      trial.delete(if is_top { trial.model.size - 1 } else { 0 })
+    }
+
+    trial.create(if is_top { 0 } else { trial.model.size })
+    expect trial.longest() < short_size(trial.most_cards)
+    expect trial.spread(8) == 0
   }
 }
 
