@@ -1,7 +1,7 @@
 // Package legacy is the older backlog, which orders its cards by integer positions.
 //
-// A dragged card takes the position halfway between its new neighbors. When no integer is left
-// between them, the whole list is renumbered.
+// A dragged or created card takes the position halfway between its new neighbors. When no integer
+// is left between them, the whole list is renumbered.
 package legacy
 
 import (
@@ -30,6 +30,12 @@ func (f Filter) shows(c card) bool {
 	return !slices.ContainsFunc(f.Required, lacks) && !slices.ContainsFunc(f.Excluded, has)
 }
 
+// A LabelEdit adds a label to a card, or removes it.
+type LabelEdit struct {
+	Label     string
+	IsRemoval bool
+}
+
 // A Side says whether a card is dropped above or below another.
 type Side int
 
@@ -38,9 +44,10 @@ const (
 	After
 )
 
-// Writes is what the drags have cost.
+// Writes is what the drags and the created cards have cost.
 type Writes struct {
 	Dragged      int // Records rewritten because their card moved.
+	Created      int // Records written because their card was created.
 	Renumbered   int // Records rewritten by renumbering.
 	Renumberings int // Times that the whole list was renumbered.
 }
@@ -48,13 +55,15 @@ type Writes struct {
 // A Backlog is the one list that all squads share. Its zero value is an empty list.
 type Backlog struct {
 	cards  []card // Sorted by position, as a database's index would be.
+	nextID int    // Every id below this is taken, even if its card was deleted.
 	writes Writes
 }
 
 // Add puts a new card at the bottom, and returns its id. Ids count up from 0.
 func (b *Backlog) Add(labels []string) int {
-	id := len(b.cards)
-	position, _ := b.freePosition(id) // There is always room at the bottom.
+	id := b.nextID
+	b.nextID++
+	position, _ := b.freePosition(len(b.cards)) // There is always room at the bottom.
 	b.cards = append(b.cards, card{id, slices.Clone(labels), position})
 	return id
 }
@@ -70,7 +79,7 @@ func (b *Backlog) View(filter Filter) []int {
 	return ids
 }
 
-// Writes returns what the drags have cost so far.
+// Writes returns what the drags and the created cards have cost so far.
 func (b *Backlog) Writes() Writes { return b.writes }
 
 // Drag puts a card right beside the anchor. The filter has to show both. A card that is dropped
@@ -108,6 +117,79 @@ func (b *Backlog) DragToBottom(filter Filter, id int) error {
 	return b.Drag(filter, id, After, view[len(view)-1])
 }
 
+// Create makes a card right beside the anchor, with the given labels and those that the filter
+// requires. The filter has to show both cards, and the id has to be above all earlier ones.
+func (b *Backlog) Create(filter Filter, id int, labels []string, side Side, anchor int) error {
+	index := b.indexOf(anchor)
+	if index < 0 || !filter.shows(b.cards[index]) {
+		return notShown(anchor)
+	}
+	return b.createIn(side.slotAt(index), filter, id, labels)
+}
+
+// CreateAtTop makes a card right above the first one that the filter shows, or else last of all.
+func (b *Backlog) CreateAtTop(filter Filter, id int, labels []string) error {
+	view := b.View(filter)
+	if len(view) == 0 {
+		return b.createIn(len(b.cards), filter, id, labels)
+	}
+	return b.Create(filter, id, labels, Before, view[0])
+}
+
+// CreateAtBottom makes a card right below the last one that the filter shows, or else last of all.
+func (b *Backlog) CreateAtBottom(filter Filter, id int, labels []string) error {
+	view := b.View(filter)
+	if len(view) == 0 {
+		return b.createIn(len(b.cards), filter, id, labels)
+	}
+	return b.Create(filter, id, labels, After, view[len(view)-1])
+}
+
+func (b *Backlog) createIn(slot int, filter Filter, id int, labels []string) error {
+	if id < b.nextID {
+		return fmt.Errorf("id %d is taken", id)
+	}
+	created := card{id: id, labels: slices.Concat(filter.Required, labels)}
+	if !filter.shows(created) {
+		return fmt.Errorf("card %d wouldn't be on this board", id)
+	}
+
+	created.position = b.makeRoom(slot)
+	b.insert(created)
+	b.nextID = id + 1
+	b.writes.Created++
+	return nil
+}
+
+// Delete removes a card for good.
+func (b *Backlog) Delete(id int) error {
+	index := b.indexOf(id)
+	if index < 0 {
+		return notFound(id)
+	}
+	b.cards = slices.Delete(b.cards, index, index+1)
+	return nil
+}
+
+// Relabel edits a card's labels, from the first edit to the last. The card keeps its position.
+func (b *Backlog) Relabel(id int, edits []LabelEdit) error {
+	index := b.indexOf(id)
+	if index < 0 {
+		return notFound(id)
+	}
+
+	c := &b.cards[index]
+	for _, edit := range edits {
+		c.labels = slices.DeleteFunc(c.labels, func(label string) bool { return label == edit.Label })
+		if !edit.IsRemoval {
+			c.labels = append(c.labels, edit.Label)
+		}
+	}
+	return nil
+}
+
+func notFound(id int) error { return fmt.Errorf("card %d isn't in the backlog", id) }
+
 func notShown(id int) error { return fmt.Errorf("card %d isn't on this board", id) }
 
 // slotAt returns the slot on this side of an index. Slot n is the space just above index n.
@@ -135,23 +217,31 @@ func (b *Backlog) freePosition(slot int) (int64, bool) {
 	return above + room/2, room > 1
 }
 
-func (b *Backlog) move(index, slot int) {
+// makeRoom returns a position for a card in the slot, and renumbers first if it has to.
+func (b *Backlog) makeRoom(slot int) int64 {
 	position, found := b.freePosition(slot)
 	if !found {
 		b.renumber()
 		position, _ = b.freePosition(slot)
 	}
+	return position
+}
 
-	// The position alone decides where the card goes, so a wrong one would show on the boards.
+func (b *Backlog) move(index, slot int) {
 	moved := b.cards[index]
-	moved.position = position
+	moved.position = b.makeRoom(slot)
 	b.cards = slices.Delete(b.cards, index, index+1)
-	next := slices.IndexFunc(b.cards, func(c card) bool { return c.position > position })
+	b.insert(moved)
+	b.writes.Dragged++
+}
+
+// insert goes by the card's position alone, so a wrong one would show on the boards.
+func (b *Backlog) insert(placed card) {
+	next := slices.IndexFunc(b.cards, func(c card) bool { return c.position > placed.position })
 	if next < 0 {
 		next = len(b.cards)
 	}
-	b.cards = slices.Insert(b.cards, next, moved)
-	b.writes.Dragged++
+	b.cards = slices.Insert(b.cards, next, placed)
 }
 
 func (b *Backlog) renumber() {

@@ -28,6 +28,31 @@ func (o *OldBacklog) Drag(filter Filter, card Int, place Place) error {
 	panic(fmt.Sprintf("unknown place %T", place))
 }
 
+func (o *OldBacklog) Create(filter Filter, card Int, place Place, labels []string) error {
+	board := legacy.Filter(filter)
+	switch place := place.(type) {
+	case PlaceTop:
+		return o.backlog.CreateAtTop(board, card, labels)
+	case PlaceBottom:
+		return o.backlog.CreateAtBottom(board, card, labels)
+	case PlaceBefore:
+		return o.backlog.Create(board, card, labels, legacy.Before, place.Value)
+	case PlaceAfter:
+		return o.backlog.Create(board, card, labels, legacy.After, place.Value)
+	}
+	panic(fmt.Sprintf("unknown place %T", place))
+}
+
+func (o *OldBacklog) Delete(card Int) error { return o.backlog.Delete(card) }
+
+func (o *OldBacklog) Relabel(card Int, edits []LabelEdit) error {
+	converted := make([]legacy.LabelEdit, len(edits))
+	for i, edit := range edits {
+		converted[i] = legacy.LabelEdit(edit)
+	}
+	return o.backlog.Relabel(card, converted)
+}
+
 func (o *OldBacklog) View(filter Filter) []Int { return o.backlog.View(legacy.Filter(filter)) }
 
 func (o *OldBacklog) Writes() Writes { return Writes(o.backlog.Writes()) }

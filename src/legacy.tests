@@ -79,52 +79,98 @@ test "the gap at the very bottom never runs out" {
   expect backlog.writes() == Writes { dragged: 100, renumbered: 0, renumberings: 0 }
 }
 
+test "a created card gets the labels that its board requires, and those that are listed" {
+  var backlog = six_cards()
+  backlog.create(web, 6, :top, ["bug"])
+  expect backlog.view(everything) == [0, 6, 1, 2, 3, 4, 5]
+  expect backlog.view(Filter { required: ["web", "bug"] }) == [6, 3]
+}
+
+test "the first card in an empty backlog leaves room for just ten above it" {
+  var backlog = OldBacklog.new()
+  for card in 0..11 { backlog.create(everything, card, :top, []) }
+  expect backlog.writes().renumberings == 0
+
+  backlog.create(everything, 11, :top, [])
+  expect backlog.writes() == Writes { dragged: 0, created: 12, renumbered: 11, renumberings: 1 }
+}
+
+test "a deleted card's id stays taken" {
+  var backlog = six_cards()
+  backlog.delete(5)
+  expect backlog.create(everything, 5, :top, []) fails glue.LibraryError { .. }
+  expect backlog.add([]) == 6
+}
+
 // The rules in NOTES.md, on a table that's indexed by card and sorted whenever it's read.
 type Table {
   labels: List<List<Text>> = [],
-  positions: List<Int> = [],
+  positions: Map<CardId, Int> = Map(),  // A deleted card has none.
   writes: Writes = Writes { dragged: 0, renumbered: 0, renumberings: 0 },
 }
 
 fn Table.add(edit self, labels: [Text]) -> CardId {
   @labels.push(labels)
-  @positions.push(1024 * @labels.size)
+  @positions[@labels.size - 1] = 1024 * @labels.size
   @labels.size - 1
 }
 
 fn Table.view(self, filter: Filter) -> List<CardId> {
-  List
-    .filled_by(@labels.size, card => CardId(card))
-    .filter(card => filter.shows(@labels[card]))
-    .sorted_by(card => @positions[card])
+  @positions.keys().filter(card => filter.shows(@labels[card])).sorted_by(card => @positions[card])
 }
 
 // Returns false if the drag is refused.
 fn Table.drag(edit self, filter: Filter, card: CardId, place: Place) -> Bool {
   board = @view(filter)
   row = board.find(card) else return false
-  (anchor, is_above) = match place {
+  (anchor, is_above) = anchor_of(place, board)
+  if not board.has(anchor) { return false }
+  if anchor == card or board.get(if is_above { row + 1 } else { row - 1 }) == anchor { return true }
+
+  @put_beside(card, anchor, is_above)
+  @writes.dragged += 1
+  true
+}
+
+// Returns false if the card is refused.
+fn Table.create(edit self, filter: Filter, place: Place, labels: [Text]) -> Bool {
+  if not filter.shows(filter.required + labels) { return false }
+
+  board = @view(filter)
+  if board.is_empty() and place is :top | :bottom {
+    @positions[@labels.size] = (@positions.values().max() else 0) + 1024
+  } else {
+    (anchor, is_above) = anchor_of(place, board)
+    if not board.has(anchor) { return false }
+    @put_beside(@labels.size, anchor, is_above)
+  }
+
+  @labels.push(filter.required + labels)
+  @writes.created += 1
+  true
+}
+
+// The card that a place is beside, and whether the place is above it.
+fn anchor_of(place: Place, board: [CardId]) -> (CardId, Bool) {
+  match place {
     :top => (board[0], true)
     :bottom => (board[board.size - 1], false)
     :before(other) => (other, true)
     :after(other) => (other, false)
   }
+}
 
-  if not board.has(anchor) { return false }
-  if anchor == card or board.get(if is_above { row + 1 } else { row - 1 }) == anchor { return true }
-
+fn Table.put_beside(edit self, card: CardId, anchor: CardId, is_above: Bool) {
   if @position_beside(anchor, is_above) is none { @renumber() }
   @positions[card] = @position_beside(anchor, is_above) else panic("renumbering leaves gaps")
-  @writes.dragged += 1
-  true
 }
 
 fn Table.position_beside(self, anchor: CardId, is_above: Bool) -> Int? {
   here = @positions[anchor]
   neighbor = if is_above {
-    @positions.filter(position => position < here).max() else 0
+    @positions.values().filter(position => position < here).max() else 0
   } else {
-    @positions.filter(position => position > here).min() else return here + 1024
+    @positions.values().filter(position => position > here).min() else return here + 1024
   }
 
   if (here - neighbor).abs() > 1 { (here + neighbor) / 2 } else { none }
@@ -168,6 +214,49 @@ test "Go's order, refusals and counts agree with a plain table" (cards: CardCoun
 
       expect backlog.view(everything) == model.view(everything)
       expect backlog.view(filter) == model.view(filter)
+      expect backlog.writes() == model.writes
+    }
+  }
+}
+
+fn is_accepted(call: fn() fails glue.LibraryError) -> Bool {
+  call() catch _ { return false }
+  true
+}
+
+test "Go and the table still agree while cards come, change and go" (seed: Int) {
+  var backlog = OldBacklog.new(), model = Table {}, rng = random.new(seed)
+  for _ in 0..6 {
+    // Any card that's named may be deleted, hidden or not yet created.
+    anchor = CardId(rng.below(model.labels.size + 1))
+    places: List<Place> = [:top, :bottom, :before(anchor), :after(anchor)]
+    (filter, place) = (filters[rng.below(filters.size)], places[rng.below(places.size)])
+    for _ in 0..rng.below(50) {
+      card = CardId(rng.below(model.labels.size + 1))
+      labels = label_sets[rng.below(label_sets.size)]
+      match rng.below(5) {
+        0 => {
+          expect is_accepted(() => backlog.delete(card)) == model.positions.has(card)
+          _ = model.positions.swap_remove(card)
+        }
+        1 => {
+          // These remove every label, and then add some back.
+          edits = label_sets[1].map(label => LabelEdit { label, is_removal: true })
+            + labels.map(label => LabelEdit { label })
+          expect is_accepted(() => backlog.relabel(card, edits)) == model.positions.has(card)
+          if model.positions.has(card) { model.labels[card] = labels }
+        }
+        2 => {
+          expect is_accepted(() => backlog.drag(filter, card, place))
+            == model.drag(filter, card, place)
+        }
+        else => {
+          expect is_accepted(() => backlog.create(filter, model.labels.size, place, labels))
+            == model.create(filter, place, labels)
+        }
+      }
+
+      for any_filter in filters { expect backlog.view(any_filter) == model.view(any_filter) }
       expect backlog.writes() == model.writes
     }
   }
