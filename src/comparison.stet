@@ -1,6 +1,7 @@
 // Plays a script on both backlogs, and compares every squad's two boards after each operation.
 import io
 import ./backlog { CardId, Place }
+import ./catalog { Catalog }
 import ./keyed { KeyedBacklog }
 import ./legacy { Legacy, OldBacklog }
 import ./mismatches { Difference, Finding, Mismatch, Operation }
@@ -18,7 +19,7 @@ fn Cost.add(edit self, dragged: Size, renumbered: Size) {
 
 pub data Outcome {
   backlog: KeyedBacklog,
-  shown: List<Set<CardId>>,  // The cards that each squad sees.
+  catalog: Catalog,
   mismatches: List<Mismatch> = [],
   boards_compared: Size = 0,
   position_cost: Cost = Cost {},
@@ -125,20 +126,23 @@ fn Run.start(script: Script) -> Run {
   // squad sees just those that its filter shows.
   claim result.outcome.backlog.rows.size == script.cards.size
   claim every at, row in result.outcome.backlog.rows { row.card == at }
-  claim result.outcome.shown.size == script.squads.size
+  claim result.outcome.catalog.shown.size == script.squads.size
   claim every at, squad in script.squads {
     every id, card in script.cards {
-      result.outcome.shown[at].has(id) == squad.filter.shows(card.labels)
+      result.outcome.catalog.shown[at].has(id) == squad.filter.shows(card.labels)
     }
   }
 
   var old_backlog = OldBacklog.new()
   for card in script.cards { _ = old_backlog.add(card.labels) }
 
+  var catalog = Catalog()
+  for card in script.cards { _ = catalog.add_card(card.labels) }
+  for squad in script.squads { catalog.add_squad(squad.filter) }
+
   ids = List.filled_by(script.cards.size, id => CardId(id))
   migrated = KeyedBacklog.from_order(ids)
-  shown = script.squads.map(squad => script.cards_shown(squad.filter))
-  Run { script, old_backlog, spreader: Spreader(), outcome: Outcome { backlog: migrated, shown } }
+  Run { script, old_backlog, spreader: Spreader(), outcome: Outcome { backlog: migrated, catalog } }
 }
 
 fn Run.play(edit self, step: Step, pace: Size) {
@@ -151,13 +155,13 @@ fn Run.play(edit self, step: Step, pace: Size) {
   claim before Legacy.drag(_, filter, card, place) {
     step.action is :drag(squad, _, _)
       and step.action == :drag(squad, card, place)
-      and (old @script).squads.get(squad)?.filter == filter
+      and (old @outcome.catalog.filters).get(squad) == filter
   }
 
   claim before KeyedBacklog.drag(_, shown, card, place) {
     step.action is :drag(squad, _, _)
       and step.action == :drag(squad, card, place)
-      and (old @outcome.shown).get(squad) == shown
+      and (old @outcome.catalog.shown).get(squad) == shown
   }
 
   // A step has one turn, whose allowance is the one that was asked for.
@@ -201,7 +205,7 @@ fn Run.drag(edit self, line_number: Size, squad: Size, card: CardId, place: Plac
   claim @outcome.key_cost.by_renumbering == old @outcome.key_cost.by_renumbering
 
   before = @old_backlog.writes()
-  @old_backlog.drag(@script.squads[squad].filter, card, place) catch refusal {
+  @old_backlog.drag(@outcome.catalog.filters[squad], card, place) catch refusal {
     finding = Finding.drag_refused(refusal.message)
     @report(Mismatch { after: :drag(line_number), squad, finding })
   }
@@ -212,7 +216,7 @@ fn Run.drag(edit self, line_number: Size, squad: Size, card: CardId, place: Plac
 
   // The parser isn't proved, so the drag checks that the backlog has the cards that it names.
   // allow(slow-guard): that's far less work than comparing the boards afterward.
-  if @outcome.backlog.drag(@outcome.shown[squad], card, place) is not none {
+  if @outcome.backlog.drag(@outcome.catalog.shown[squad], card, place) is not none {
     @outcome.key_cost.add(dragged: 1, renumbered: 0)
   }
 }
@@ -230,12 +234,14 @@ fn Run.spread(edit self, allowance: Size) -> Size {
 fn Run.compare(edit self, after: Operation) {
   // Go is asked for each squad's board in turn, by that squad's filter.
   claim if succeeds { Legacy.view.calls.size == @script.squads.size }
-  claim every squad, call in Legacy.view.calls { call.args.filter == @script.squads[squad].filter }
+  claim every squad, call in Legacy.view.calls {
+    call.args.filter == @outcome.catalog.filters[squad]
+  }
 
   // A mismatch is added for just the squads whose two boards differ.
   claim (old @outcome.mismatches).is_prefix_of(@outcome.mismatches)
   claim every squad, call in Legacy.view.calls {
-    (call.result != @outcome.backlog.view(@outcome.shown[squad]))
+    (call.result != @outcome.backlog.view(@outcome.catalog.shown[squad]))
       == @outcome.mismatches[old @outcome.mismatches.size..].any(added => added.squad == squad)
   }
 
@@ -257,7 +263,7 @@ fn Run.compare(edit self, after: Operation) {
 
   spec earlier = @outcome.mismatches
   @outcome.longest_key_ever = max(@outcome.longest_key_ever, @outcome.backlog.longest_key().size)
-  for at, squad in @script.squads {
+  for at in 0..@script.squads.size {
     invariant Legacy.view.calls.size == at and earlier.is_prefix_of(@outcome.mismatches)
     invariant every added in @outcome.mismatches[earlier.size..] {
       added.squad < at and added.after == after
@@ -268,12 +274,12 @@ fn Run.compare(edit self, after: Operation) {
 
     // Of the squads that are done, those whose boards differed have a new mismatch.
     invariant every done, call in Legacy.view.calls {
-      (call.result != @outcome.backlog.view(@outcome.shown[done]))
+      (call.result != @outcome.backlog.view(@outcome.catalog.shown[done]))
         == @outcome.mismatches[earlier.size..].any(added => added.squad == done)
     }
 
-    by_position = @old_backlog.view(squad.filter)
-    by_key = @outcome.backlog.view(@outcome.shown[at])
+    by_position = @old_backlog.view(@outcome.catalog.filters[at])
+    by_key = @outcome.backlog.view(@outcome.catalog.shown[at])
     @outcome.boards_compared += 1
     if first_difference(by_position, by_key) is some(difference) {
       @report(Mismatch { after, squad: at, finding: :boards_differ(difference) })

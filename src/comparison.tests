@@ -98,9 +98,9 @@ test "wrong boards are caught in any squads at once, after a drag and after its 
 test "a card that's misplaced by key is reported for the squads that can tell" {
   script = scripts.parse(setup)
   var run = Run.start(script)
-  _ = run.outcome.backlog.drag(run.outcome.shown[1], 2, :top)
+  _ = run.outcome.backlog.drag(run.outcome.catalog.shown[1], 2, :top)
   run.compare(:drag(8))
-  _ = run.outcome.backlog.drag(run.outcome.shown[0], 2, :top)
+  _ = run.outcome.backlog.drag(run.outcome.catalog.shown[0], 2, :top)
   run.compare(:spread(8))
 
   front = Difference { row: 0, by_position: 0, by_key: 2 }
@@ -144,6 +144,7 @@ test "each of a squad's terms counts, from its line to both boards" {
   outcome = replay(scripts.parse(text), 8)
   expect outcome.mismatches == []
   for card in 0..8 {
-    expect outcome.shown[0].has(card) == ((card & required) == required and (card & excluded) == 0)
+    expect outcome.catalog.shown[0].has(card)
+      == ((card & required) == required and (card & excluded) == 0)
   }
 }

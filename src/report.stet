@@ -10,7 +10,7 @@ pub fn boards(script: Script, outcome: Outcome) -> Text {
   for at, squad in script.squads {
     text.add("Squad {squad.name}\n")
     for row in outcome.backlog.rows {
-      if outcome.shown[at].has(row.card) {
+      if outcome.catalog.shown[at].has(row.card) {
         text.add("  {row.key.pad_end(width)}  {script.cards[row.card].name}\n")
       }
     }

@@ -1,6 +1,7 @@
 // Reads a script, which has a backlog's cards, its squads and what they do. README.md has the
 // format.
 import ./backlog { CardId, Filter, Place }
+import ./catalog { Catalog }
 
 pub data Card { name: Text, labels: List<Text> }
 pub data Squad { name: Text, filter: Filter }
@@ -16,17 +17,6 @@ pub type Script {
   pub readonly steps: List<Step> = [],
 }
 
-pub fn Script.cards_shown(self, filter: Filter) -> Set<CardId> {
-  claim every id, card in @cards { result.has(id) == filter.shows(card.labels) }
-
-  var shown = Set<CardId>()
-  for id, card in @cards {
-    if filter.shows(card.labels) { shown.add(id) }
-  }
-
-  shown
-}
-
 pub data BadLine { line_number: Size, message: Text }
 
 pub fn parse(input: [u8]) -> Script {
@@ -37,6 +27,7 @@ pub fn parse(input: [u8]) -> Script {
 
 type Parser {
   script: Script = Script {},
+  catalog: Catalog = Catalog(),  // The cards, labels and filters as they stand at this line.
   card_ids: Map<Text, CardId> = Map(),
   squad_indexes: Map<Text, Size> = Map(),
   line_number: Size = 0,
@@ -79,11 +70,12 @@ fn Parser.words_of(self, line: [u8]) -> List<Text> {
 // An editor may show a new line after one of these, which would be lost in labels or a comment.
 fn is_line_end(char: Char) -> Bool { char is '\n'..='\r' | '\u{85}' | '\u{2028}' | '\u{2029}' }
 
-fn Parser.add_card(edit self, name: Str, labels: [Text]) {
+fn Parser.add_card(edit self, name: Str, words: [Text]) {
   if not @script.steps.is_empty() { fail @error("cards have to come before any drag or spread") }
   if @card_ids.has(name) { fail @error("there's already a card called {name}") }
-  @card_ids[name] = @script.cards.size
-  @script.cards.push(Card { name, labels: labels.map(label => @label(label)) })
+  labels = words.map(word => @label(word))
+  @card_ids[name] = @catalog.add_card(labels)
+  @script.cards.push(Card { name, labels })
 }
 
 fn Parser.add_squad(edit self, name: Str, terms: [Text]) {
@@ -98,6 +90,7 @@ fn Parser.add_squad(edit self, name: Str, terms: [Text]) {
   }
 
   @squad_indexes[name] = @script.squads.size
+  @catalog.add_squad(filter)
   @script.squads.push(Squad { name, filter })
 }
 
@@ -114,8 +107,7 @@ fn Parser.add_step(edit self, action: Action) {
 }
 
 fn Parser.drag(self, squad_name: Str, card_name: Str, place_words: [Text]) -> Action {
-  index = @squad_indexes.get(squad_name) else fail @error("there's no squad called {squad_name}")
-  squad = @script.squads[index]
+  squad = @squad_indexes.get(squad_name) else fail @error("there's no squad called {squad_name}")
   card = @card_seen_by(squad, card_name)
   place: Place = match place_words {
     ["top"] => :top
@@ -125,13 +117,13 @@ fn Parser.drag(self, squad_name: Str, card_name: Str, place_words: [Text]) -> Ac
     else => fail @error("expected top, bottom, before CARD or after CARD")
   }
 
-  :drag(index, card, place)
+  :drag(squad, card, place)
 }
 
-fn Parser.card_seen_by(self, squad: Squad, name: Str) -> CardId {
+fn Parser.card_seen_by(self, squad: Size, name: Str) -> CardId {
   card = @card_ids.get(name) else fail @error("there's no card called {name}")
-  if not squad.filter.shows(@script.cards[card].labels) {
-    fail @error("squad {squad.name} can't see {name}")
+  if not @catalog.shown[squad].has(card) {
+    fail @error("squad {@script.squads[squad].name} can't see {name}")
   }
 
   card
