@@ -5,7 +5,7 @@ import ./catalog { Catalog }
 import ./keyed { KeyedBacklog }
 import ./legacy { Legacy, OldBacklog }
 import ./mismatches { Difference, Finding, Mismatch, Operation }
-import ./scripts { Script, Step }
+import ./scripts { Change, Script, Step }
 import ./spreading { Spreader }
 
 // The records that one backlog rewrote.
@@ -186,6 +186,10 @@ fn Run.play(edit self, step: Step, pace: Size) {
       prove is_all_printed()
       if @spread(pace) > 0 { @compare(:spread(step.line_number)) }
     }
+    :change(change) => {
+      @change(step.line_number, change)
+      @compare(:change(step.line_number))
+    }
     :spread(allowance) => {
       _ = @spread(allowance)
       @compare(:spread(step.line_number))
@@ -206,8 +210,7 @@ fn Run.drag(edit self, line_number: Size, squad: Size, card: CardId, place: Plac
 
   before = @old_backlog.writes()
   @old_backlog.drag(@outcome.catalog.filters[squad], card, place) catch refusal {
-    finding = Finding.drag_refused(refusal.message)
-    @report(Mismatch { after: :drag(line_number), squad, finding })
+    @report(Mismatch { after: :drag(line_number), squad, finding: :refused(refusal.message) })
   }
 
   after = @old_backlog.writes()
@@ -218,6 +221,37 @@ fn Run.drag(edit self, line_number: Size, squad: Size, card: CardId, place: Plac
   // allow(slow-guard): that's far less work than comparing the boards afterward.
   if @outcome.backlog.drag(@outcome.catalog.shown[squad], card, place) is not none {
     @outcome.key_cost.add(dragged: 1, renumbered: 0)
+  }
+}
+
+fn Run.change(edit self, line_number: Size, change: Change) {
+  @change_positions(change) catch refusal {
+    @report(Mismatch {
+      after: :change(line_number),
+      squad: none,
+      finding: :refused(refusal.message),
+    })
+  }
+
+  @change_keys(change)
+}
+
+fn Run.change_positions(edit self, change: Change) {
+  match change {
+    :delete(card) => @old_backlog.delete(card)
+    :label(card, edits) => @old_backlog.relabel(card, edits)
+    :filter(_, _) => {}  // Go is given the squad's filter with each call.
+  }
+}
+
+fn Run.change_keys(edit self, change: Change) {
+  match change {
+    :delete(card) => {
+      @outcome.backlog.delete(card)
+      @outcome.catalog.delete(card)
+    }
+    :label(card, edits) => @outcome.catalog.relabel(card, edits)
+    :filter(squad, filter) => @outcome.catalog.set_filter(squad, filter)
   }
 }
 
@@ -266,7 +300,7 @@ fn Run.compare(edit self, after: Operation) {
   for at in 0..@script.squads.size {
     invariant Legacy.view.calls.size == at and earlier.is_prefix_of(@outcome.mismatches)
     invariant every added in @outcome.mismatches[earlier.size..] {
-      added.squad < at and added.after == after
+      added.squad is some(squad) and squad < at and added.after == after
     }
 
     invariant io.write_stdout.calls.size == differences_found()

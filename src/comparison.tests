@@ -115,7 +115,7 @@ test "a card that's misplaced by key is reported for the squads that can tell" {
 test "a refused drag is a mismatch, even if it would have moved nothing" {
   Legacy.drag.answer_next(glue.LibraryError { message: "no" })
   expect replay_lines("drag back b top", 8).mismatches
-    == [Mismatch { after: :drag(8), squad: 1, finding: :drag_refused("no") }]
+    == [Mismatch { after: :drag(8), squad: 1, finding: :refused("no") }]
 }
 
 expect first_difference([4, 5], [4]) == Difference { row: 1, by_position: 5, by_key: none }
@@ -147,4 +147,23 @@ test "each of a squad's terms counts, from its line to both boards" {
     expect outcome.catalog.shown[0].has(card)
       == ((card & required) == required and (card & excluded) == 0)
   }
+}
+
+test "deleting, labeling and filtering are each compared, and take no turn and no write" {
+  line = each("delete b", "label b web", "filter back")
+  script = scripts.parse("{setup}\n{forty_drops}{line}")
+  var run = Run.start(script)
+  for step in script.steps[..40] { run.play(step, 0) }
+
+  before = run.outcome
+  run.play(script.steps[40], 8)
+  expect run.outcome.mismatches == [] and run.outcome.boards_compared == before.boards_compared + 2
+  expect run.outcome.key_cost == before.key_cost
+  expect run.outcome.position_cost == before.position_cost
+}
+
+test "a squad that's declared late is compared by that filter until it's replaced" {
+  _ = replay_lines("delete a\nsquad late api\nfilter late web", 8)
+  boards = Legacy.view.calls.map(call => call.result)
+  expect boards[2] == [1, 2] and boards[5] == [1, 2] and boards[8] == [2, 3]
 }

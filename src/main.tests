@@ -360,3 +360,22 @@ test "a script with no squads passes" with scenarios {
       """,
   )
 }
+
+test "a change that Go refuses is reported with its line, and played on the keys" with scenarios {
+  Legacy.relabel.answer_next(glue.LibraryError { message: "locked" })
+  Legacy.delete.answer_next(glue.LibraryError { message: "in use" })
+  with_tool(() => {
+    ended = run_command("replay", input: "card a\nsquad open -done\nlabel a done\ndelete a")
+    expect ended.exit_code == 1
+    expect ended.stdout.starts_with("""
+      Mismatch after the change on line 3: Go refused it: locked
+      Mismatch after the change on line 3: squad open, row 1 has a by position and no card by key
+      Mismatch after the change on line 4: Go refused it: in use
+      Mismatch after the change on line 4: squad open, row 1 has a by position and no card by key
+      1 card, 1 squad, 0 drags
+      Created: 0, deleted: 1, relabeled: 1, filters changed: 0
+      Boards compared: 3
+      Mismatches: 4
+      """)
+  })
+}

@@ -1,7 +1,7 @@
 // Puts the outcome of a replay into words.
 import unicode
 import ./comparison { Cost, Outcome }
-import ./scripts { Script }
+import ./scripts { Change, Script }
 
 // Each squad's final board, with the cards' keys.
 pub fn boards(script: Script, outcome: Outcome) -> Text {
@@ -25,16 +25,28 @@ pub fn summary(script: Script, outcome: Outcome) -> Text {
   cards = script.cards.size.with_noun("card", "cards")
   squads = script.squads.size.with_noun("squad", "squads")
   drags = script.steps.count(step => step.action is :drag(_, _, _)).with_noun("drag", "drags")
+  changes =
+    script.steps.filter_map(step => if step.action is :change(change) { change } else { none })
+  var heading = "{cards}, {squads}, {drags}"
+  if not changes.is_empty() { heading.add("\n{change_counts(changes)}") }
+
   """
-    {cards}, {squads}, {drags}
+    {heading}
     Boards compared: {outcome.boards_compared.with_commas()}
     Mismatches: {outcome.mismatches.size.with_commas()}
 
-    {cost_table(outcome.position_cost, outcome.key_cost, outcome.backlog.rows.size)}
+    {cost_table(outcome.position_cost, outcome.key_cost, script.cards.size)}
     Whole-list renumberings in Go: {outcome.full_renumberings.with_commas()}
     Letters in the longest key: {outcome.longest_key_ever} at most, {outcome.backlog.longest_key().size} at the end
 
     """
+}
+
+fn change_counts(changes: [Change]) -> Text {
+  deleted = changes.count(change => change is :delete(_)).with_commas()
+  relabeled = changes.count(change => change is :label(_, _)).with_commas()
+  filters = changes.count(change => change is :filter(_, _)).with_commas()
+  "Created: 0, deleted: {deleted}, relabeled: {relabeled}, filters changed: {filters}"
 }
 
 fn cost_table(positions: Cost, keys: Cost, card_count: Size) -> Text {

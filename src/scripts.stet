@@ -1,13 +1,22 @@
 // Reads a script, which has a backlog's cards, its squads and what they do. README.md has the
 // format.
-import ./backlog { CardId, Filter, Place }
+import ./backlog { CardId, Filter, LabelEdit, Place }
 import ./catalog { Catalog }
 
 pub data Card { name: Text, labels: List<Text> }
 pub data Squad { name: Text, filter: Filter }
 
 // A squad is given by its index in `Script.squads`.
-pub type Action = drag(squad: Size, card: CardId, place: Place) | spread(allowance: Size)
+pub type Action =
+  | drag(squad: Size, card: CardId, place: Place)
+  | spread(allowance: Size)
+  | change(Change)
+
+pub type Change =
+  | delete(card: CardId)
+  | label(card: CardId, edits: List<LabelEdit>)
+  | filter(squad: Size, filter: Filter)
+
 pub data Step { line_number: Size, action: Action }
 
 // Only `parse` makes one, so each drag names cards that its squad can see.
@@ -44,6 +53,9 @@ fn Parser.read_line(edit self, line: [u8]) {
     ["squad", name, ..] => @add_squad(name, words[2..])
     ["drag", squad, card, ..] => @add_step(@drag(squad, card, words[3..]))
     ["spread", count] => @add_step(@spread(count))
+    ["delete", ..] => @add_step(:change(@delete(words[1..])))
+    ["label", ..] => @add_step(:change(@relabel(words[1..])))
+    ["filter", ..] => @add_step(:change(@set_filter(words[1..])))
     else => fail @error("expected card NAME, squad NAME, drag SQUAD CARD PLACE or spread COUNT")
   }
 }
@@ -71,7 +83,11 @@ fn Parser.words_of(self, line: [u8]) -> List<Text> {
 fn is_line_end(char: Char) -> Bool { char is '\n'..='\r' | '\u{85}' | '\u{2028}' | '\u{2029}' }
 
 fn Parser.add_card(edit self, name: Str, words: [Text]) {
-  if not @script.steps.is_empty() { fail @error("cards have to come before any drag or spread") }
+  if @script.steps.first() is some(first) {
+    earlier = if first.action is :change(_) { "change" } else { "drag or spread" }
+    fail @error("cards have to come before any {earlier}")
+  }
+
   if @card_ids.has(name) { fail @error("there's already a card called {name}") }
   labels = words.map(word => @label(word))
   @card_ids[name] = @catalog.add_card(labels)
@@ -80,6 +96,13 @@ fn Parser.add_card(edit self, name: Str, words: [Text]) {
 
 fn Parser.add_squad(edit self, name: Str, terms: [Text]) {
   if @squad_indexes.has(name) { fail @error("there's already a squad called {name}") }
+  filter = @filter(terms)
+  @squad_indexes[name] = @script.squads.size
+  @catalog.add_squad(filter)
+  @script.squads.push(Squad { name, filter })
+}
+
+fn Parser.filter(self, terms: [Text]) -> Filter {
   var filter = Filter {}
   for term in terms {
     if term.strip_prefix("-") is some(excluded) {
@@ -89,9 +112,7 @@ fn Parser.add_squad(edit self, name: Str, terms: [Text]) {
     }
   }
 
-  @squad_indexes[name] = @script.squads.size
-  @catalog.add_squad(filter)
-  @script.squads.push(Squad { name, filter })
+  filter
 }
 
 fn Parser.label(self, word: Str) -> Text {
@@ -107,7 +128,7 @@ fn Parser.add_step(edit self, action: Action) {
 }
 
 fn Parser.drag(self, squad_name: Str, card_name: Str, place_words: [Text]) -> Action {
-  squad = @squad_indexes.get(squad_name) else fail @error("there's no squad called {squad_name}")
+  squad = @squad(squad_name)
   card = @card_seen_by(squad, card_name)
   place: Place = match place_words {
     ["top"] => :top
@@ -120,8 +141,44 @@ fn Parser.drag(self, squad_name: Str, card_name: Str, place_words: [Text]) -> Ac
   :drag(squad, card, place)
 }
 
-fn Parser.card_seen_by(self, squad: Size, name: Str) -> CardId {
+fn Parser.delete(edit self, words: [Text]) -> Change {
+  [name] = words else fail @error("expected delete CARD")
+  card = @card(name)
+  @catalog.delete(card)
+  :delete(card)
+}
+
+fn Parser.relabel(edit self, words: [Text]) -> Change {
+  [name, _, ..] = words else fail @error("expected label CARD and at least one label")
+  card = @card(name)
+  edits = words[1..].map(word => LabelEdit {
+    label: @label(word.strip_prefix("-") else word),
+    is_removal: word.starts_with("-"),
+  })
+
+  @catalog.relabel(card, edits)
+  :label(card, edits)
+}
+
+fn Parser.set_filter(edit self, words: [Text]) -> Change {
+  [name, ..] = words else fail @error("expected filter SQUAD")
+  (squad, filter) = (@squad(name), @filter(words[1..]))
+  @catalog.set_filter(squad, filter)
+  :filter(squad, filter)
+}
+
+fn Parser.squad(self, name: Str) -> Size {
+  @squad_indexes.get(name) else fail @error("there's no squad called {name}")
+}
+
+fn Parser.card(self, name: Str) -> CardId {
   card = @card_ids.get(name) else fail @error("there's no card called {name}")
+  if not @catalog.has(card) { fail @error("{name} has been deleted") }
+  card
+}
+
+fn Parser.card_seen_by(self, squad: Size, name: Str) -> CardId {
+  card = @card(name)
   if not @catalog.shown[squad].has(card) {
     fail @error("squad {@script.squads[squad].name} can't see {name}")
   }

@@ -81,3 +81,51 @@ test "whatever character separates two lines, the second is never silently lost"
     expect parse(text) fails BadLine { line_number: 1, .. }
   }
 }
+
+test "changes are read, and leave the declared cards and squads as they were" {
+  script = parse("card a web\nsquad front web\nlabel a done -web\nfilter front -done\ndelete a")
+  expect script.cards == [Card { name: "a", labels: ["web"] }]
+  expect script.squads == [Squad { name: "front", filter: Filter { required: ["web"] } }]
+  expect script.steps.map(step => step.action) == [
+    :change(:label(0, [LabelEdit { label: "done" }, LabelEdit { label: "web", is_removal: true }])),
+    :change(:filter(0, Filter { excluded: ["done"] })),
+    :change(:delete(0)),
+  ]
+}
+
+// After these nine lines, the squad sees only a.
+const changed = """
+  card a
+  card b web
+  card c web api
+  card gone web
+  squad front web
+  label a web
+  label b -web
+  filter front web -api
+  delete gone
+  """
+
+expect parse("{changed}\ndrag front a top").steps.size == 5
+
+test "a line is judged by the cards, labels and filters as they then stand" {
+  (line, message) = each(
+    ("card late", "cards have to come before any change"),
+    ("drag front b top", "squad front can't see b"),
+    ("drag front a after c", "squad front can't see c"),
+    ("drag front gone top", "gone has been deleted"),
+    ("drag front a before gone", "gone has been deleted"),
+    ("delete gone", "gone has been deleted"),
+    ("delete d", "there's no card called d"),
+    ("delete", "expected delete CARD"),
+    ("delete a b", "expected delete CARD"),
+    ("label gone web", "gone has been deleted"),
+    ("label a # web", "expected label CARD and at least one label"),
+    ("label a -", "a label can't be empty or begin with -"),
+    ("label a --web", "a label can't be empty or begin with -"),
+    ("filter", "expected filter SQUAD"),
+    ("filter back\nsquad back", "there's no squad called back"),
+    ("filter front -", "a label can't be empty or begin with -"),
+  )
+  expect parse("{changed}\n{line}") fails BadLine { line_number: 10, message }
+}
