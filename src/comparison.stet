@@ -3,18 +3,24 @@ import io
 import ./backlog { CardId, Place }
 import ./catalog { Catalog }
 import ./keyed { KeyedBacklog }
-import ./legacy { Legacy, OldBacklog }
+import ./legacy { Legacy, OldBacklog, Writes }
 import ./mismatches { Difference, Finding, Mismatch, Operation }
 import ./scripts { Change, Script, Step }
 import ./spreading { Spreader }
 
 // The records that one backlog rewrote.
-pub data Cost { by_drags: Size = 0, by_renumbering: Size = 0, most_at_once: Size = 0 }
+pub data Cost {
+  by_drags: Size = 0,
+  by_new_cards: Size = 0,
+  by_renumbering: Size = 0,
+  most_at_once: Size = 0,
+}
 
-fn Cost.add(edit self, dragged: Size, renumbered: Size) {
+fn Cost.add(edit self, dragged: Size = 0, created: Size = 0, renumbered: Size = 0) {
   @by_drags += dragged
+  @by_new_cards += created
   @by_renumbering += renumbered
-  @most_at_once = max(@most_at_once, dragged + renumbered)
+  @most_at_once = max(@most_at_once, dragged + created + renumbered)
 }
 
 pub data Outcome {
@@ -29,7 +35,7 @@ pub data Outcome {
 }
 
 // Prints each mismatch as it's found.
-// Each drag is followed by a turn of renumbering, which may rewrite up to `pace` keys.
+// Each drag or create is followed by a turn of renumbering, which may rewrite up to `pace` keys.
 pub fn replay(script: Script, pace: Size) -> Outcome {
   // Every step is played once, in order, and at this pace.
   claim before Run.play(_, step, given) {
@@ -189,6 +195,7 @@ fn Run.play(edit self, step: Step, pace: Size) {
     :change(change) => {
       @change(step.line_number, change)
       @compare(:change(step.line_number))
+      if change is :create(_, _, _) and @spread(pace) > 0 { @compare(:spread(step.line_number)) }
     }
     :spread(allowance) => {
       _ = @spread(allowance)
@@ -213,31 +220,42 @@ fn Run.drag(edit self, line_number: Size, squad: Size, card: CardId, place: Plac
     @report(Mismatch { after: :drag(line_number), squad, finding: :refused(refusal.message) })
   }
 
-  after = @old_backlog.writes()
-  @outcome.position_cost.add(after.dragged - before.dragged, after.renumbered - before.renumbered)
-  @outcome.full_renumberings = after.renumberings
+  @count_positions_since(before)
 
   // The parser isn't proved, so the drag checks that the backlog has the cards that it names.
   // allow(slow-guard): that's far less work than comparing the boards afterward.
   if @outcome.backlog.drag(@outcome.catalog.shown[squad], card, place) is not none {
-    @outcome.key_cost.add(dragged: 1, renumbered: 0)
+    @outcome.key_cost.add(dragged: 1)
   }
 }
 
 fn Run.change(edit self, line_number: Size, change: Change) {
+  before = @old_backlog.writes()
   @change_positions(change) catch refusal {
-    @report(Mismatch {
-      after: :change(line_number),
-      squad: none,
-      finding: :refused(refusal.message),
-    })
+    squad: Size? = if change is :create(creator, _, _) { creator } else { none }
+    @report(Mismatch { after: :change(line_number), squad, finding: :refused(refusal.message) })
   }
 
+  @count_positions_since(before)
   @change_keys(change)
+}
+
+fn Run.count_positions_since(edit self, before: Writes) {
+  after = @old_backlog.writes()
+  @outcome.position_cost.add(
+    dragged: after.dragged - before.dragged,
+    created: after.created - before.created,
+    renumbered: after.renumbered - before.renumbered,
+  )
+  @outcome.full_renumberings = after.renumberings
 }
 
 fn Run.change_positions(edit self, change: Change) {
   match change {
+    :create(squad, place, listed) => {
+      card = @outcome.catalog.labels.size
+      @old_backlog.create(@outcome.catalog.filters[squad], card, place, listed)
+    }
     :delete(card) => @old_backlog.delete(card)
     :label(card, edits) => @old_backlog.relabel(card, edits)
     :filter(_, _) => {}  // Go is given the squad's filter with each call.
@@ -246,6 +264,11 @@ fn Run.change_positions(edit self, change: Change) {
 
 fn Run.change_keys(edit self, change: Change) {
   match change {
+    :create(squad, place, listed) => {
+      card = @outcome.catalog.create(squad, listed)
+      _ = @outcome.backlog.create(@outcome.catalog.shown[squad], card, place)
+      @outcome.key_cost.add(created: 1)
+    }
     :delete(card) => {
       @outcome.backlog.delete(card)
       @outcome.catalog.delete(card)
@@ -261,7 +284,7 @@ fn Run.spread(edit self, allowance: Size) -> Size {
   claim result == KeyedBacklog.rekey.calls.size
 
   rewritten = @spreader.spread(edit @outcome.backlog, allowance)
-  @outcome.key_cost.add(dragged: 0, renumbered: rewritten)
+  @outcome.key_cost.add(renumbered: rewritten)
   rewritten
 }
 

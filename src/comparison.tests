@@ -167,3 +167,11 @@ test "a squad that's declared late is compared by that filter until it's replace
   boards = Legacy.view.calls.map(call => call.result)
   expect boards[2] == [1, 2] and boards[5] == [1, 2] and boards[8] == [2, 3]
 }
+
+test "a create is followed by a turn, and the boards are compared again if that wrote" {
+  lines = List.filled_by(40, at => "create front n{at} after a").join("\n")
+  outcome = replay_lines(lines, 1)
+  expect outcome.mismatches == [] and outcome.key_cost.by_renumbering > 0
+  expect outcome.key_cost.by_new_cards == 40 and outcome.key_cost.most_at_once == 1
+  expect outcome.boards_compared == 2 * (1 + 40 + outcome.key_cost.by_renumbering)
+}

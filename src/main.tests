@@ -379,3 +379,18 @@ test "a change that Go refuses is reported with its line, and played on the keys
       """)
   })
 }
+
+test "a create that Go refuses doesn't put later cards out of step" with scenarios {
+  Legacy.create.answer_next(glue.LibraryError { message: "full" })
+  with_tool(() => {
+    ended = run_command("replay", input: "squad all\ncreate all a top\ncreate all b top\ndelete a")
+    expect ended.exit_code == 1
+    expect ended.stdout.starts_with("""
+      Mismatch after the change on line 2: squad all, Go refused it: full
+      Mismatch after the change on line 2: squad all, row 1 has no card by position and a by key
+      Mismatch after the change on line 3: squad all, row 2 has no card by position and a by key
+      Mismatch after the change on line 4: Go refused it: card 0 isn't in the backlog
+      0 cards, 1 squad, 0 drags
+      """)
+  })
+}

@@ -41,5 +41,5 @@ pub fn Mismatch.line(self, script: Script) -> Text {
 
 fn card_name(script: Script, card: CardId?) -> Text {
   id = card else return "no card"
-  script.cards.get(id)?.name else "unknown card {id}"
+  script.card_name(id)
 }

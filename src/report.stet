@@ -11,7 +11,7 @@ pub fn boards(script: Script, outcome: Outcome) -> Text {
     text.add("Squad {squad.name}\n")
     for row in outcome.backlog.rows {
       if outcome.catalog.shown[at].has(row.card) {
-        text.add("  {row.key.pad_end(width)}  {script.cards[row.card].name}\n")
+        text.add("  {row.key.pad_end(width)}  {script.card_name(row.card)}\n")
       }
     }
 
@@ -27,15 +27,16 @@ pub fn summary(script: Script, outcome: Outcome) -> Text {
   drags = script.steps.count(step => step.action is :drag(_, _, _)).with_noun("drag", "drags")
   changes =
     script.steps.filter_map(step => if step.action is :change(change) { change } else { none })
+  has_changes = not changes.is_empty()
   var heading = "{cards}, {squads}, {drags}"
-  if not changes.is_empty() { heading.add("\n{change_counts(changes)}") }
+  if has_changes { heading.add("\n{change_counts(changes)}") }
 
   """
     {heading}
     Boards compared: {outcome.boards_compared.with_commas()}
     Mismatches: {outcome.mismatches.size.with_commas()}
 
-    {cost_table(outcome.position_cost, outcome.key_cost, script.cards.size)}
+    {cost_table(outcome.position_cost, outcome.key_cost, script.cards.size, has_changes)}
     Whole-list renumberings in Go: {outcome.full_renumberings.with_commas()}
     Letters in the longest key: {outcome.longest_key_ever} at most, {outcome.backlog.longest_key().size} at the end
 
@@ -43,25 +44,32 @@ pub fn summary(script: Script, outcome: Outcome) -> Text {
 }
 
 fn change_counts(changes: [Change]) -> Text {
+  created = changes.count(change => change is :create(_, _, _)).with_commas()
   deleted = changes.count(change => change is :delete(_)).with_commas()
   relabeled = changes.count(change => change is :label(_, _)).with_commas()
   filters = changes.count(change => change is :filter(_, _)).with_commas()
-  "Created: 0, deleted: {deleted}, relabeled: {relabeled}, filters changed: {filters}"
+  "Created: {created}, deleted: {deleted}, relabeled: {relabeled}, filters changed: {filters}"
 }
 
-fn cost_table(positions: Cost, keys: Cost, card_count: Size) -> Text {
-  rows: List<List<Text>> = [
+fn cost_table(positions: Cost, keys: Cost, card_count: Size, has_changes: Bool) -> Text {
+  var rows: List<List<Text>> = [
     ["Records rewritten", "Positions", "Keys"],
     cost_row("to give the first keys", 0, card_count),
     cost_row("by drags", positions.by_drags, keys.by_drags),
+  ]
+  if has_changes {
+    rows.push(cost_row("by new cards", positions.by_new_cards, keys.by_new_cards))
+  }
+
+  rows.extend([
     cost_row("by renumbering", positions.by_renumbering, keys.by_renumbering),
     cost_row("in all", total(positions), card_count + total(keys)),
     cost_row("most in one drag or turn", positions.most_at_once, keys.most_at_once),
-  ]
+  ])
   unicode.format_table(rows, [:left, :right, :right])
 }
 
-fn total(cost: Cost) -> Int { cost.by_drags + cost.by_renumbering }
+fn total(cost: Cost) -> Int { cost.by_drags + cost.by_new_cards + cost.by_renumbering }
 
 fn cost_row(title: Str, positions: Int, keys: Int) -> List<Text> {
   ["  {title}", positions.with_commas(), keys.with_commas()]

@@ -13,6 +13,7 @@ pub type Action =
   | change(Change)
 
 pub type Change =
+  | create(squad: Size, place: Place, listed: List<Text>)  // The card gets the next number.
   | delete(card: CardId)
   | label(card: CardId, edits: List<LabelEdit>)
   | filter(squad: Size, filter: Filter)
@@ -21,9 +22,14 @@ pub data Step { line_number: Size, action: Action }
 
 // Only `parse` makes one, so each drag names cards that its squad can see.
 pub type Script {
-  pub readonly cards: List<Card> = [],
+  pub readonly cards: List<Card> = [],  // Just those from `card` lines.
+  created_names: List<Text> = [],
   pub readonly squads: List<Squad> = [],
   pub readonly steps: List<Step> = [],
+}
+
+pub fn Script.card_name(self, card: CardId) -> Text {
+  @cards.get(card)?.name else @created_names.get(card - @cards.size) else "unknown card {card}"
 }
 
 pub data BadLine { line_number: Size, message: Text }
@@ -53,6 +59,7 @@ fn Parser.read_line(edit self, line: [u8]) {
     ["squad", name, ..] => @add_squad(name, words[2..])
     ["drag", squad, card, ..] => @add_step(@drag(squad, card, words[3..]))
     ["spread", count] => @add_step(@spread(count))
+    ["create", ..] => @add_step(:change(@create(words[1..])))
     ["delete", ..] => @add_step(:change(@delete(words[1..])))
     ["label", ..] => @add_step(:change(@relabel(words[1..])))
     ["filter", ..] => @add_step(:change(@set_filter(words[1..])))
@@ -88,10 +95,17 @@ fn Parser.add_card(edit self, name: Str, words: [Text]) {
     fail @error("cards have to come before any {earlier}")
   }
 
-  if @card_ids.has(name) { fail @error("there's already a card called {name}") }
+  @check_unused(name)
   labels = words.map(word => @label(word))
   @card_ids[name] = @catalog.add_card(labels)
   @script.cards.push(Card { name, labels })
+}
+
+// A deleted card's name stays taken.
+fn Parser.check_unused(self, name: Str) {
+  card = @card_ids.get(name) else return
+  if @catalog.has(card) { fail @error("there's already a card called {name}") }
+  fail @error("a deleted card was already called {name}")
 }
 
 fn Parser.add_squad(edit self, name: Str, terms: [Text]) {
@@ -130,15 +144,32 @@ fn Parser.add_step(edit self, action: Action) {
 fn Parser.drag(self, squad_name: Str, card_name: Str, place_words: [Text]) -> Action {
   squad = @squad(squad_name)
   card = @card_seen_by(squad, card_name)
-  place: Place = match place_words {
+  :drag(squad, card, @place(squad, place_words))
+}
+
+fn Parser.place(self, squad: Size, words: [Text]) -> Place {
+  match words {
     ["top"] => :top
     ["bottom"] => :bottom
     ["before", anchor] => :before(@card_seen_by(squad, anchor))
     ["after", anchor] => :after(@card_seen_by(squad, anchor))
     else => fail @error("expected top, bottom, before CARD or after CARD")
   }
+}
 
-  :drag(squad, card, place)
+fn Parser.create(edit self, words: [Text]) -> Change {
+  [squad_name, name, side, ..] = words else fail @error("expected create SQUAD NAME PLACE")
+  squad = @squad(squad_name)
+  @check_unused(name)
+  place_words = words[2..].first_items(if side is "before" | "after" { 2 } else { 1 })
+  place = @place(squad, place_words)
+  listed = words[2 + place_words.size..].map(word => @label(word))
+
+  card = @catalog.create(squad, listed)
+  if not @catalog.shown[squad].has(card) { fail @error("squad {squad_name} couldn't see {name}") }
+  @card_ids[name] = card
+  @script.created_names.push(name)
+  :create(squad, place, listed)
 }
 
 fn Parser.delete(edit self, words: [Text]) -> Change {

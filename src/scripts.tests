@@ -115,6 +115,18 @@ test "a line is judged by the cards, labels and filters as they then stand" {
     ("drag front a after c", "squad front can't see c"),
     ("drag front gone top", "gone has been deleted"),
     ("drag front a before gone", "gone has been deleted"),
+    ("create front a top", "there's already a card called a"),
+    ("create front gone top", "a deleted card was already called gone"),
+    ("create front d top api", "squad front couldn't see d"),
+    ("create front d top -api", "a label can't be empty or begin with -"),
+    ("create front d after d", "there's no card called d"),
+    ("create front d after b", "squad front can't see b"),
+    ("create front d before gone", "gone has been deleted"),
+    ("create front d before", unknown_place),
+    ("create front d web", unknown_place),
+    ("create front d", "expected create SQUAD NAME PLACE"),
+    ("create back d top", "there's no squad called back"),
+    ("label d web\ncreate front d top", "there's no card called d"),
     ("delete gone", "gone has been deleted"),
     ("delete d", "there's no card called d"),
     ("delete", "expected delete CARD"),
@@ -128,4 +140,11 @@ test "a line is judged by the cards, labels and filters as they then stand" {
     ("filter front -", "a label can't be empty or begin with -"),
   )
   expect parse("{changed}\n{line}") fails BadLine { line_number: 10, message }
+}
+
+test "created cards are numbered after the others, and their labels follow the place" {
+  script = parse("card a\nsquad all\ncreate all b top after a\ncreate all c after b top")
+  expect script.steps.map(step => step.action)
+    == [:change(:create(0, :top, ["after", "a"])), :change(:create(0, :after(1), ["top"]))]
+  expect script.cards.size == 1 and script.card_name(2) == "c"
 }
