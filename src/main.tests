@@ -394,3 +394,252 @@ test "a create that Go refuses doesn't put later cards out of step" with scenari
       """)
   })
 }
+
+test "cards come, change and go among drags" with scenarios {
+  script = """
+    card login web
+    card billing api
+    card search web api
+    card banner web done
+    card export api
+    squad front web -done
+    squad back api
+    squad leads
+    create front outage top urgent
+    drag back export before billing
+    label login done
+    label billing -api web
+    drag front billing bottom
+    delete banner
+    create back audit after export
+    filter leads -done
+    """
+  expect_replay("--boards", script, """
+    Squad front
+      dzz  outage
+      n    search
+      p    billing
+
+    Squad back
+      g    export
+      j    audit
+      n    search
+
+    Squad leads
+      dzz  outage
+      g    export
+      j    audit
+      n    search
+      p    billing
+
+    5 cards, 3 squads, 2 drags
+    Created: 2, deleted: 1, relabeled: 2, filters changed: 1
+    Boards compared: 27
+    Mismatches: 0
+
+    Records rewritten           Positions  Keys
+      to give the first keys            0     5
+      by drags                          2     2
+      by new cards                      2     2
+      by renumbering                    0     0
+      in all                            4     9
+      most in one drag or turn          1     1
+
+    Whole-list renumberings in Go: 0
+    Letters in the longest key: 3 at most, 3 at the end
+
+    """)
+}
+
+test "a card keeps its key while no squad sees it" with scenarios {
+  script = """
+    card a web
+    card b web
+    card c web
+    card d web
+    squad front web -done
+    label b done
+    drag front d before c
+    delete a
+    label b done -done -gone web
+    label c -done done
+    squad late done
+    filter front
+    drag front c after b
+    filter late web -done
+    """
+  expect_replay("--boards", script, """
+    Squad front
+      k  b
+      l  c
+      n  d
+
+    Squad late
+      k  b
+      n  d
+
+    4 cards, 2 squads, 2 drags
+    Created: 0, deleted: 1, relabeled: 3, filters changed: 2
+    Boards compared: 18
+    Mismatches: 0
+
+    Records rewritten           Positions  Keys
+      to give the first keys            0     4
+      by drags                          2     2
+      by new cards                      0     0
+      by renumbering                    0     0
+      in all                            2     6
+      most in one drag or turn          1     1
+
+    Whole-list renumberings in Go: 0
+    Letters in the longest key: 1 at most, 1 at the end
+
+    """)
+}
+
+test "cards are created on empty boards and in an empty backlog" with scenarios {
+  script = """
+    squad front web
+    squad back api
+    squad leads
+    create leads first top
+    delete first
+    create front a top
+    create back b top
+    create front c bottom
+    create leads d top api
+    create back e bottom web
+    """
+  expect_replay("--boards", script, """
+    Squad front
+      n    a
+      nan  c
+      nbb  e
+
+    Squad back
+      mzz  d
+      nb   b
+      nbb  e
+
+    Squad leads
+      mzz  d
+      n    a
+      nan  c
+      nb   b
+      nbb  e
+
+    0 cards, 3 squads, 0 drags
+    Created: 6, deleted: 1, relabeled: 0, filters changed: 0
+    Boards compared: 24
+    Mismatches: 0
+
+    Records rewritten           Positions  Keys
+      to give the first keys            0     0
+      by drags                          0     0
+      by new cards                      6     6
+      by renumbering                    0     0
+      in all                            6     6
+      most in one drag or turn          1     1
+
+    Whole-list renumberings in Go: 0
+    Letters in the longest key: 3 at most, 3 at the end
+
+    """)
+}
+
+test "a create that finds no gap renumbers the cards already there" with scenarios {
+  script = "card a\ncard b\nsquad all\n"
+    + numbers(1, 11).map(card => "create all n{card} after a\n").join("")
+  expect_replay("--boards", script, """
+    Squad all
+      j    a
+      jab  n11
+      jad  n10
+      jag  n9
+      jan  n8
+      jb   n7
+      jd   n6
+      jg   n5
+      jn   n4
+      k    n3
+      l    n2
+      n    n1
+      r    b
+
+    2 cards, 1 squad, 0 drags
+    Created: 11, deleted: 0, relabeled: 0, filters changed: 0
+    Boards compared: 12
+    Mismatches: 0
+
+    Records rewritten           Positions  Keys
+      to give the first keys            0     2
+      by drags                          0     0
+      by new cards                     11    11
+      by renumbering                   12     0
+      in all                           23    13
+      most in one drag or turn         13     1
+
+    Whole-list renumberings in Go: 1
+    Letters in the longest key: 3 at most, 3 at the end
+
+    """)
+}
+
+test "a key that was short stays so when a card is deleted" with scenarios {
+  script = lines_for(numbers(1, 10), "card CARD")
+    + "squad all\n"
+    + lines_for([9, 10], "drag all CARD after c1").repeat(9)
+    + "delete c10\nspread 100\n"
+  expect_replay("--boards --pace 0", script, """
+    Squad all
+      c      c1
+      caaab  c9
+      f      c2
+      h      c3
+      j      c4
+      m      c5
+      o      c6
+      r      c7
+      t      c8
+
+    10 cards, 1 squad, 18 drags
+    Created: 0, deleted: 1, relabeled: 0, filters changed: 0
+    Boards compared: 21
+    Mismatches: 0
+
+    Records rewritten           Positions  Keys
+      to give the first keys            0    10
+      by drags                         18    18
+      by new cards                      0     0
+      by renumbering                   10     0
+      in all                           28    28
+      most in one drag or turn         11     1
+
+    Whole-list renumberings in Go: 1
+    Letters in the longest key: 6 at most, 5 at the end
+
+    """)
+}
+
+test "a script with changes is refused whole at its first mistake" with scenarios {
+  (input, message) = each(
+    (
+      "card a web\ncard b api\nsquad front web\nlabel b web\ndrag front b top\n"
+        + "filter front web -api\ndrag front a before b\ndelete nobody\n",
+      "line 7: squad front can't see b",
+    ),
+    (
+      "card a\nsquad all\ncreate all b after a\n" + "delete b\ncreate all b top\n",
+      "line 5: a deleted card was already called b",
+    ),
+    (
+      "squad front web\ncreate front a top done\nfilter front web -done\n"
+        + "create front b top\ncreate front c after b done\n",
+      "line 5: squad front couldn't see c",
+    ),
+  )
+  with_tool(() => {
+    expect run_command("replay", input: input)
+      == CommandResult { exit_code: 2, stderr: "cards: {message}\n" }
+  })
+}
