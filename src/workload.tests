@@ -58,3 +58,55 @@ test "crowding is the share of a squad's drags that land on one spot" {
 
   expect drops.values().max() is some(busiest) and least <= busiest <= most
 }
+
+type FewLines = Int where 0 <= it <= 120
+
+test "a made-up script has the changes asked for, and both backlogs play it alike" (
+  cards: FewCards,
+  squads: FewSquads,
+  drags: FewLines,
+  changes: FewLines,
+  crowding: Percent,
+  seed: Int,
+  pace: Pace,
+) {
+  text = Workload { cards, squads, drags, changes, crowding, seed }.script()
+  counts = ["create ", "delete ", "label ", "filter "].map(word => text.count(word))
+  expect counts.sum() == changes and counts.count(count => count > 0) == min(changes, 4)
+  expect text.count("drag ") == drags
+
+  outcome = comparison.replay(scripts.parse(text), pace)
+  expect outcome.mismatches == []
+  expect outcome.backlog.rows.size == cards + counts[0] - counts[1]
+  expect outcome.catalog.shown[0].size == outcome.backlog.rows.size
+  expect outcome.key_cost.by_new_cards == counts[0]
+  expect outcome.position_cost.by_new_cards == counts[0]
+  expect outcome.key_cost.by_drags == outcome.position_cost.by_drags
+}
+
+test "changes are spread among the drags" {
+  steps = scripts.parse(Workload { cards: 1, drags: 900, changes: 900 }.script()).steps
+  for third in steps.chunks(600) {
+    expect 250 < third.count(step => step.action is :change(_)) < 350
+  }
+}
+
+test "a script without changes is the one that earlier versions made" {
+  expect Workload { cards: 5, squads: 3, drags: 6, seed: 3 }.script() == """
+    card c1 area2
+    card c2
+    card c3
+    card c4
+    card c5
+    squad squad0
+    squad squad1 area1 -done
+    squad squad2 area2 -done
+    drag squad0 c3 after c4
+    drag squad2 c1 bottom
+    drag squad2 c1 after c1
+    drag squad0 c5 after c2
+    drag squad2 c1 bottom
+    drag squad0 c2 bottom
+
+    """
+}
