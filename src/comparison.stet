@@ -266,10 +266,13 @@ fn Run.change_keys(edit self, change: Change) {
   match change {
     :create(squad, place, listed) => {
       card = @outcome.catalog.create(squad, listed)
+
+      // allow(slow-guard): as for a drag, it's less work than the comparison that follows.
       _ = @outcome.backlog.create(@outcome.catalog.shown[squad], card, place)
       @outcome.key_cost.add(created: 1)
     }
     :delete(card) => {
+      // allow(slow-guard): as above.
       @outcome.backlog.delete(card)
       @outcome.catalog.delete(card)
     }

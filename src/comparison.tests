@@ -1,6 +1,8 @@
 import glue
 import system { FakeStdout }
 import ./legacy { Legacy }
+import ./order_keys
+import ./workload { Workload }
 
 with Stdout = FakeStdout.new()
 
@@ -174,4 +176,109 @@ test "a create is followed by a turn, and the boards are compared again if that 
   expect outcome.mismatches == [] and outcome.key_cost.by_renumbering > 0
   expect outcome.key_cost.by_new_cards == 40 and outcome.key_cost.most_at_once == 1
   expect outcome.boards_compared == 2 * (1 + 40 + outcome.key_cost.by_renumbering)
+}
+
+// The rules for scripts on a plain list of names, with no keys, positions, numbers or parser.
+type Model {
+  order: List<Text> = [],
+  labels: Map<Text, Set<Text>> = Map(),
+  filters: Map<Text, List<Text>> = Map(),
+}
+
+fn Model.board(self, squad: Str) -> List<Text> {
+  @order.filter(card => @filters[squad].all(term => {
+    @labels[card].has(term.trim_prefix("-")) != term.starts_with("-")
+  }))
+}
+
+fn Model.play(edit self, line: Str) {
+  words = line.words().map(word => copy word)
+  match words {
+    ["card", card, ..] => {
+      @order.push(card)
+      @labels[card] = Set.of(words[2..])
+    }
+    ["squad" | "filter", squad, ..] => @filters[squad] = words[2..]
+    ["drag", squad, card, ..] => @put(squad, card, words[3..])
+    ["create", squad, card, side, ..] => {
+      @put(squad, card, words[3..])
+      listed = if side is "top" | "bottom" { words[4..] } else { words[5..] }
+      @labels[card] = Set.of(@filters[squad].filter(term => not term.starts_with("-")) + listed)
+    }
+    ["delete", card] => @order.retain(other => other != card)
+    ["label", card, ..] => for term in words[2..] {
+      if term.starts_with("-") {
+        @labels[card].swap_remove(term[1..])
+      } else {
+        @labels[card].add(term)
+      }
+    }
+    else => expect words[0] == "spread"
+  }
+}
+
+fn Model.put(edit self, squad: Str, card: Str, place: [Text]) {
+  board = @board(squad)
+  if board.is_empty() { return @order.push(card) }
+
+  (anchor, is_above) = match place[0] {
+    "top" => (board[0], true)
+    "bottom" => (board[board.size - 1], false)
+    else => (place[1], place[0] == "before")
+  }
+
+  row = board.find(anchor) else panic("the script is valid")
+  if anchor == card or board.get(if is_above { row - 1 } else { row + 1 }) == card { return }
+  @order.retain(other => other != card)
+  at = @order.find(anchor) else panic("the anchor is still there")
+  @order.insert(if is_above { at } else { at + 1 }, card)
+}
+
+// Checks every board after every step. The script's cards and squads have to come first.
+fn play_beside_model(text: Str, pace: Size) -> Outcome {
+  script = scripts.parse(text)
+  lines = text.lines()
+  var run = Run.start(script), model = Model {}
+  for line in lines[..lines.size - script.steps.size] { model.play(line) }
+  for step in script.steps {
+    run.play(step, pace)
+    model.play(lines[step.line_number - 1])
+    for at, squad in script.squads {
+      board = run.outcome.backlog.view(run.outcome.catalog.shown[at])
+      expect board.map(card => script.card_name(card)) == model.board(squad.name)
+    }
+  }
+
+  expect run.outcome.mismatches == []
+  run.outcome
+}
+
+type Few = Int where 1 <= it <= 4
+
+test "at each line of a made-up script, both sides' boards are a plain list's" (
+  cards: Few,
+  squads: Few,
+  pace: Few,
+  seed: Int,
+) {
+  var text = ""
+  Workload { cards, squads, drags: 100, changes: 60, seed }.write(line => text.add(line))
+  _ = play_beside_model(text, pace - 1)
+}
+
+test "any change can interrupt a renumbering after any write" {
+  crowd = List.filled_by(40, at => "create front n{at} after a\n").join("")
+  interrupted = "{setup}\n{crowd}spread {each(1..8)}\n"
+  expect play_beside_model(interrupted, 0).backlog.longest_key().size > order_keys.short_size(45)
+
+  change = each(
+    "create front new before n35 api",
+    "create back new top web",
+    List.filled_by(20, at => "delete n{20 + at}").join("\n"),
+    "delete n35\nfilter back",
+    "label n35 -web\nspread 2\nlabel n35 api",
+    "filter front api\nspread 2\nfilter front web",
+  )
+  outcome = play_beside_model("{interrupted}{change}\nspread 1\nspread 1000", 0)
+  expect outcome.backlog.longest_key().size <= order_keys.short_size(45)
 }
