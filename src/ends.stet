@@ -15,15 +15,18 @@ pub fn end_key_size(card_count: Size) -> EndKeySize {
   min(short_size(card_count) - 1, point_letters)
 }
 
+// The size by which steps are counted. There are two cards by the time that one takes a step.
+pub spec fn step_letters(card_count: Size) -> Int { end_key_size(max(card_count, 2)) }
+
 // How many steps there are from a key to the nearer end.
 pub spec fn steps_left(key: [u8], size: Int) -> Int {
   min(number_of(key, size), base.power(size) - number_of(key, size)) - 1
 }
 
-// How many end drops the first keys must leave steps for. A lone card can't move, and the proof
-// stops at a trillion cards, since a point has only twelve letters.
+// How many end drops the first keys must leave steps for. The proof stops at a trillion cards,
+// since a point has only twelve letters.
 pub spec fn promised_drops(card_count: Int) -> Int {
-  if card_count < 2 or card_count > 1_000_000_000_000 { return 0 }
+  if card_count > 1_000_000_000_000 { return 0 }
   if card_count < 30 { 100 } else { 5000 }
 }
 

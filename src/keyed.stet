@@ -49,21 +49,23 @@ pub fn KeyedBacklog.from_order(cards: [CardId]) -> KeyedBacklog {
   }
 
   prove every at in 0..rows.size {
-    spans.steps_left(rows[at].key, spans.end_key_size(cards.size))
+    spans.steps_left(rows[at].key, spans.step_letters(cards.size))
         >= spans.promised_drops(cards.size)
       and rows[at].key.size < short_size(cards.size)
   } by {
     spans.first_key_leaves_room(at, cards.size)
   }
 
+  proof spans.middle_key_leaves_room(cards.size)
   KeyedBacklog(rows)
 }
 
-// Whether every key is at least this many steps from both ends.
+// Whether every key is at least this many steps from both ends. That includes the key that a card
+// would get if all the others were deleted.
 pub spec fn KeyedBacklog.has_steps(self, steps: Int) -> Bool {
-  every row in @rows {
-    spans.steps_left(row.key, spans.end_key_size(@most_cards)) >= steps
-  }
+  letters = spans.step_letters(@most_cards)
+  spans.steps_left("n", letters) >= steps
+    and every row in @rows { spans.steps_left(row.key, letters) >= steps }
 }
 
 pub spec fn KeyedBacklog.keys_fit(self, size: Int) -> Bool {
@@ -80,7 +82,7 @@ pub fn KeyedBacklog.view(self, shown: Set<CardId>) -> List<CardId> {
   @rows.map(row => row.card).filter(card => shown.has(card))
 }
 
-fn KeyedBacklog.has(self, card: CardId) -> Bool { @rows.any(row => row.card == card) }
+pub fn KeyedBacklog.has(self, card: CardId) -> Bool { @rows.any(row => row.card == card) }
 
 pub fn KeyedBacklog.is_at_end(self, card: CardId) -> Bool {
   @rows.first()?.card == card or @rows.last()?.card == card
@@ -187,13 +189,35 @@ pub fn KeyedBacklog.create(edit self, shown: Set<CardId>, card: CardId, place: P
     is_at_among(@order(), board, card, place)
   }
 
+  // It uses up steps and letters as a drag does, and no other key becomes long.
+  claim every steps: Int {
+    if (old self).has_steps(steps) {
+      if @is_at_end(card) {
+        if steps > 0 {
+          result.size <= spans.end_key_size(@most_cards) and @has_steps(steps - 1)
+        }
+      } else {
+        @has_steps(steps)
+      }
+    }
+  }
+
+  claim short_size(old @most_cards) <= short_size(@most_cards)
+  claim if (old self).keys_fit(short_size(@most_cards) - 1) {
+    result.size <= short_size(@most_cards)
+  }
+
   claim never panics
   claim terminates
 
   slot = @slot_for(shown, place)
   @most_cards = max(@most_cards, @rows.size + 1)  // The key's size goes by the new count.
+  proof growing_keeps_steps(old self, self)
   key = @key_for(slot)
   @rows.insert(slot, Row { card, key })
+  proof others_stay(@rows, slot, card)
+  prove is_inserted(old @order(), @order(), slot, card)
+  proof inserted_in_slot(old @order(), @order(), shown, slot, card, place)
   key
 }
 
@@ -205,6 +229,10 @@ pub fn KeyedBacklog.delete(edit self, card: CardId) {
 
   // The short size stays as it was, so no key becomes long.
   claim @most_cards == old @most_cards
+  claim every steps: Int {
+    if (old self).has_steps(steps) { @has_steps(steps) }
+  }
+
   claim never panics
   claim terminates
 
@@ -267,7 +295,7 @@ fn KeyedBacklog.index_of(self, card: CardId) -> Size {
 // Slot n is the space just above row n. Both ends of an empty board are the last slot.
 fn KeyedBacklog.slot_for(self, shown: Set<CardId>, place: Place) -> Int {
   claim is_slot_for(@order(), shown, place, result)
-    or (result == @rows.size and are_hidden(@order(), shown, 0, result))
+    or (place is :top | :bottom and result == @rows.size and are_hidden(@order(), shown, 0, result))
 
   match place {
     :top => @rows.find_where(row => shown.has(row.card)) else @rows.size
@@ -286,9 +314,11 @@ fn KeyedBacklog.key_for(self, slot: Int) -> OrderKey {
   claim if slot < @rows.size { result < @rows[slot].key }
   claim if @keys_fit(short_size(@most_cards) - 1) { result.size <= short_size(@most_cards) }
 
-  spec letters = spans.end_key_size(@most_cards)
+  claim if @rows.size == 0 { result == "n" }
+
+  spec letters = spans.step_letters(@most_cards)
   claim every steps: Int {
-    if @rows.size > 0 and @has_steps(steps) {
+    if @rows.size > 0 and @most_cards >= 2 and @has_steps(steps) {
       if slot == 0 or slot == @rows.size {
         if steps > 0 {
           result.size <= letters and spans.steps_left(result, letters) >= steps - 1

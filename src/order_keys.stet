@@ -20,6 +20,7 @@ pub fn between(low: OrderKey?, high: OrderKey?) -> OrderKey {
 
   claim if low is some(above) { above < result }
   claim if high is some(below) { result < below }
+  claim if low is none and high is none { result == "n" }
   claim result.size <= max(low?.size else 0, high?.size else 0) + 1
 
   // There is always room.
@@ -36,6 +37,7 @@ fn midpoint(low: Str, high: Str) -> OrderKey {
 
   claim low < result
   claim high.is_empty() or result < high
+  claim if low.is_empty() and high.is_empty() { result == "n" }
   claim result.size <= max(low.size, high.size) + 1
   claim never panics
   claim terminates
@@ -78,6 +80,16 @@ pub fn short_size(card_count: Size) -> Int {
   claim result == 2 or Int(3).power(result - 3) < card_count
 
   letters_for(card_count) + 2
+}
+
+pub proof fn short_size_grows(fewer: Size, more: Size) {
+  require fewer <= more
+
+  claim short_size(fewer) <= short_size(more)
+
+  if short_size(more) < short_size(fewer) {
+    power_grows_with_exponent(3, short_size(more) - 2, short_size(fewer) - 3)
+  }
 }
 
 // A letter could tell 26 cards apart. Counting on only 3 leaves room for later drops.

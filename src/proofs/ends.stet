@@ -71,9 +71,28 @@ pub proof fn steps_between(low: [u8], key: [u8], high: [u8], size: Int) {
   numbers_ascend(high, key, size)
 }
 
+// When the backlog grows, the steps get smaller, so a key has at least as many left.
+pub proof fn steps_grow(key: [u8], size: Int, larger: Int) {
+  require 0 <= size <= larger
+  decreases larger
+
+  claim steps_left(key, size) <= steps_left(key, larger)
+
+  if size < larger {
+    steps_grow(key, size, larger - 1)
+    one_more_letter(key, larger - 1)
+  }
+}
+
+pub proof fn middle_key_leaves_room(count: Size) {
+  claim steps_left("n", step_letters(count)) >= promised_drops(count)
+
+  steps_grow("n", if count < 30 { 2 } else { 3 }, step_letters(count))
+}
+
 // Three quarters of a gap between first keys hold all the promised steps.
 proof fn gap_holds_steps(count: Size, size: Int) {
-  require 1 <= count <= 1 << 48, 1 <= size <= point_letters
+  require 1 <= count <= 1 << 48, 2 <= size <= point_letters
   require size == point_letters or count <= Int(3).power(size - 1)
 
   claim 4 * (promised_drops(count) + 1) * base.power(point_letters - size)
@@ -98,11 +117,11 @@ pub proof fn first_key_leaves_room(rank: Size, count: Size) {
 
   spec all_keys = Span.under("")
   spec key = all_keys.target(rank, count)
-  claim steps_left(key, end_key_size(count)) >= promised_drops(count)
+  claim steps_left(key, step_letters(count)) >= promised_drops(count)
   claim key.size < short_size(count)
 
-  gap_holds_steps(count, end_key_size(count))
-  point_has_steps(all_keys.even_point(rank, count), end_key_size(count), promised_drops(count))
+  gap_holds_steps(count, step_letters(count))
+  point_has_steps(all_keys.even_point(rank, count), step_letters(count), promised_drops(count))
   fits_under(all_keys, count, short_size(count) - 2, short_size(count) - 1)
   parts_fit(all_keys, rank, count, short_size(count) - 1)
 }

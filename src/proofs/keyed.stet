@@ -1,4 +1,4 @@
-// Why a drag puts its card where it was dropped, and leaves the others alone.
+// Why a drag or a create puts its card where it was dropped, and leaves the others alone.
 part of keyed
 
 proof fn others_stay(rows: [Row], at: Int, card: CardId) {
@@ -137,4 +137,69 @@ proof fn lands_in_slot(
   }
 
   stays_if_none_passed(after, shown, to, if place is :top | :after(_) { to } else { to + 1 }, place)
+}
+
+spec fn is_inserted(before: [CardId], after: [CardId], slot: Int, card: CardId) -> Bool {
+  after.size == before.size + 1
+    and 0 <= slot <= before.size
+    and after[slot] == card
+    and every at in 0..after.size {
+      at == slot or after[at] == before[if at < slot { at } else { at - 1 }]
+    }
+}
+
+proof fn inserted_in_slot(
+  before: [CardId],
+  after: [CardId],
+  shown: Set<CardId>,
+  slot: Int,
+  card: CardId,
+  place: Place,
+) {
+  require before.all_distinct(other => other), not before.has(card)
+  require if place is :before(anchor) | :after(anchor) { shown.has(anchor) }
+  require is_slot_for(before, shown, place, slot)
+    or (place is :top | :bottom and slot == before.size and are_hidden(before, shown, 0, slot))
+  require is_inserted(before, after, slot, card)
+
+  spec board = board_of(before, shown)
+  claim after.all_distinct(other => other)
+  claim if board.size == 0 {
+    is_at(after, card, :bottom)
+  } else {
+    is_at_among(after, board, card, place)
+  }
+
+  counts_board(before, shown, before.size)
+  hidden_add_nothing(before, shown, 0, slot)
+  hidden_add_nothing(before, shown, slot, before.size)
+  prove after.find(card) == slot
+  if is_slot_for(before, shown, place, slot) {
+    if place is :top | :before(_) {
+      row_on_board(before, shown, slot)
+      prove after[slot + 1] == before[slot]
+    } else {
+      row_on_board(before, shown, slot - 1)
+      prove after[slot - 1] == before[slot - 1]
+    }
+  }
+}
+
+proof fn growing_keeps_steps(before: KeyedBacklog, after: KeyedBacklog) {
+  require after.rows == before.rows, before.most_cards <= after.most_cards
+
+  claim short_size(before.most_cards) <= short_size(after.most_cards)
+  claim every steps: Int {
+    if before.has_steps(steps) { after.has_steps(steps) }
+  }
+
+  order_keys.short_size_grows(before.most_cards, after.most_cards)
+  order_keys.short_size_grows(max(before.most_cards, 2), max(after.most_cards, 2))
+  (size, larger) = (spans.step_letters(before.most_cards), spans.step_letters(after.most_cards))
+  spans.steps_grow("n", size, larger)
+  prove every row in before.rows {
+    spans.steps_left(row.key, size) <= spans.steps_left(row.key, larger)
+  } by {
+    spans.steps_grow(row.key, size, larger)
+  }
 }
