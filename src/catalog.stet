@@ -25,9 +25,17 @@ pub fn Catalog.new() -> Catalog { Catalog { labels: [], filters: [], shown: [] }
 
 pub fn Catalog.has(self, card: CardId) -> Bool { card < @labels.size and @labels[card] is not none }
 
+// Whether there's one more card, with these labels, and the others are as they were.
+pub spec fn Catalog.is_added_to(self, earlier: Catalog, labels: [Text]) -> Bool {
+  card = earlier.labels.size
+  @labels.size == card + 1
+    and @labels[..card] == earlier.labels
+    and @labels[card] is some(added)
+    and added == labels
+}
+
 pub fn Catalog.add_card(edit self, labels: [Text]) -> CardId {
-  claim result == old @labels.size and @labels.size == result + 1
-  claim @labels[..result] == old @labels and @labels[result] == labels
+  claim result == old @labels.size and @is_added_to(old self, labels)
   claim @filters == old @filters
 
   card = @labels.size
@@ -41,8 +49,6 @@ pub fn Catalog.add_card(edit self, labels: [Text]) -> CardId {
 
 // Adds a card with the labels that the squad's filter requires, and those that are listed.
 pub fn Catalog.create(edit self, squad: Size, listed: [Text]) -> CardId {
-  claim @labels[result] == @filters[squad].required + listed
-
   @add_card(@filters[squad].required + listed)
 }
 
@@ -53,10 +59,16 @@ pub fn Catalog.delete(edit self, card: CardId) {
   for edit cards in @shown { cards.swap_remove(card) }
 }
 
+// Whether one card's labels have had these edits, and the other cards are as they were.
+pub spec fn Catalog.is_relabeled(self, earlier: Catalog, card: CardId, edits: [LabelEdit]) -> Bool {
+  earlier.labels.get(card) is some(some(had))
+    and @labels.get(card) is some(some(now))
+    and @labels == earlier.labels.with_item_at(card, now)
+    and every label: Text { now.has(label) == has_label_after(had, edits, label) }
+}
+
 pub fn Catalog.relabel(edit self, card: CardId, edits: [LabelEdit]) {
-  claim (old @labels)[card] is some(earlier)
-    and @labels == (old @labels).with_item_at(card, edited(earlier, edits))
-  claim @filters == old @filters
+  claim @is_relabeled(old self, card, edits) and @filters == old @filters
 
   labels = edited(@labels[card] else panic("card {card} was deleted"), edits)
   for squad, filter in @filters {
@@ -66,9 +78,22 @@ pub fn Catalog.relabel(edit self, card: CardId, edits: [LabelEdit]) {
   @labels[card] = labels
 }
 
+// The last edit that names a label decides whether the card has it.
+spec fn has_label_after(labels: [Text], edits: [LabelEdit], label: Text) -> Bool {
+  last = edits.last() else return labels.has(label)
+  if last.label == label { return not last.is_removal }
+  has_label_after(labels, edits[..edits.size - 1], label)
+}
+
 fn edited(labels: [Text], edits: [LabelEdit]) -> List<Text> {
+  claim every label: Text { result.has(label) == has_label_after(labels, edits, label) }
+
   var kept = copy labels
-  for change in edits {
+  for at, change in edits {
+    invariant every label: Text {
+      kept.has(label) == has_label_after(labels, edits[..at], label)
+    }
+
     kept.retain(label => label != change.label)
     if not change.is_removal { kept.push(change.label) }
   }

@@ -1,7 +1,7 @@
 // Plays a script on both backlogs, and compares every squad's two boards after each operation.
 import io
 import ./backlog { CardId, Place }
-import ./catalog { Catalog }
+import ./catalog { Catalog, matches }
 import ./keyed { KeyedBacklog }
 import ./legacy { Legacy, OldBacklog, Writes }
 import ./mismatches { Difference, Finding, Mismatch, Operation }
@@ -44,6 +44,7 @@ pub fn replay(script: Script, pace: Size) -> Outcome {
 
   claim if succeeds { Run.play.calls.size == script.steps.size }
   claim never uses Run.drag except [Run.play]
+  claim never uses Run.change except [Run.play]
   claim never uses Run.spread except [Run.play]
 
   // No answer from Go can cut the replay short.
@@ -52,13 +53,17 @@ pub fn replay(script: Script, pace: Size) -> Outcome {
   // Any call of Go may be the last, so every mismatch is printed before the next one.
   claim before Legacy.view { is_all_printed() }
   claim before Legacy.drag { is_all_printed() }
+  claim before Legacy.create { is_all_printed() }
+  claim before Legacy.delete { is_all_printed() }
+  claim before Legacy.relabel { is_all_printed() }
   claim before Legacy.writes { is_all_printed() }
 
   // What's printed is each mismatch's line.
   claim if succeeds { has_printed(script, result.mismatches) }
 
-  // The boards are compared after each change, before the next one and before the end.
+  // The boards are compared after each operation, before the next one and before the end.
   claim before Run.drag { is_compared() }
+  claim before Run.change { is_compared() }
   claim before Run.spread { is_compared() }
   claim if succeeds { is_compared() }
 
@@ -67,9 +72,7 @@ pub fn replay(script: Script, pace: Size) -> Outcome {
     result.boards_compared == Run.compare.calls.size * script.squads.size
   }
 
-  claim if succeeds {
-    result.mismatches.size == differences_found() + drags_refused()
-  }
+  claim if succeeds { result.mismatches.size == differences_found() + refusals() }
 
   // The keys' costs are exactly the writes that were made.
   claim if succeeds {
@@ -77,6 +80,13 @@ pub fn replay(script: Script, pace: Size) -> Outcome {
   }
 
   claim if succeeds { result.key_cost.by_drags == cards_moved() }
+  claim if succeeds {
+    result.key_cost.by_new_cards == KeyedBacklog.create.calls.size
+  }
+
+  // Between any two steps, and at the end, no board has lost a card or has one that it shouldn't.
+  claim before Run.play(current, _, _) { current.outcome.has_exact_boards() }
+  claim if succeeds { result.has_exact_boards() }
 
   var run = Run.start(script)
   run.compare(:migration)
@@ -89,11 +99,34 @@ pub fn replay(script: Script, pace: Size) -> Outcome {
     invariant is_all_printed()
     invariant run.outcome.key_cost.by_renumbering == KeyedBacklog.rekey.calls.size
     invariant run.outcome.key_cost.by_drags == cards_moved()
+    invariant run.outcome.key_cost.by_new_cards == KeyedBacklog.create.calls.size
+    invariant have_same_cards(run.outcome.backlog, run.outcome.catalog)
 
+    proof boards_are_exact(run.outcome)
     run.play(step, pace)
   }
 
+  proof boards_are_exact(run.outcome)
   run.outcome
+}
+
+// Whether each keyed board has just the cards that exist and match its squad's filter.
+spec fn Outcome.has_exact_boards(self) -> Bool {
+  every squad, filter in @catalog.filters {
+    every card: CardId {
+      @backlog.view(@catalog.shown[squad]).has(card) == matches(@catalog.labels, card, filter)
+    }
+  }
+}
+
+spec fn have_same_cards(keys: KeyedBacklog, cards: Catalog) -> Bool {
+  every card: CardId { keys.order().has(card) == cards.has(card) }
+}
+
+proof fn boards_are_exact(outcome: Outcome) {
+  require have_same_cards(outcome.backlog, outcome.catalog)
+
+  claim outcome.has_exact_boards()
 }
 
 // Whether the boards have been compared since either backlog last changed.
@@ -101,11 +134,12 @@ spec fn is_compared() -> Bool {
   Run.compare called
     and (after Legacy.drag returned _ { Run.compare called })
     and (after KeyedBacklog.drag returned _ { Run.compare called })
+    and (after Run.change returned _ { Run.compare called })
     and (after KeyedBacklog.rekey returned _ { Run.compare called })
 }
 
 spec fn is_all_printed() -> Bool {
-  io.write_stdout.calls.size == differences_found() + drags_refused()
+  io.write_stdout.calls.size == differences_found() + refusals()
 }
 
 spec fn has_printed(script: Script, found: [Mismatch]) -> Bool {
@@ -118,10 +152,20 @@ spec fn differences_found() -> Int {
   first_difference.calls.count(call => call.result is some(some(_)))
 }
 
-spec fn drags_refused() -> Int { Legacy.drag.calls.count(call => call.result is none) }
+spec fn refusals() -> Int {
+  Legacy.drag.calls.count(call => call.result is none)
+    + Run.change_positions.calls.count(call => call.result is none)
+}
 
 spec fn cards_moved() -> Int {
   KeyedBacklog.drag.calls.count(call => call.result is some(some(_)))
+}
+
+// Whether the keys' cost has grown by just the writes that were made.
+spec fn counts_writes(earlier: Cost, cost: Cost) -> Bool {
+  cost.by_drags == earlier.by_drags + cards_moved()
+    and cost.by_new_cards == earlier.by_new_cards + KeyedBacklog.create.calls.size
+    and cost.by_renumbering == earlier.by_renumbering + KeyedBacklog.rekey.calls.size
 }
 
 type Run { script: read Script, old_backlog: OldBacklog, spreader: Spreader, outcome: Outcome }
@@ -139,12 +183,28 @@ fn Run.start(script: Script) -> Run {
     }
   }
 
+  claim result.outcome.catalog.filters == script.squads.map(squad => squad.filter)
+  claim every id, card in script.cards { result.outcome.catalog.labels[id] == card.labels }
+  claim have_same_cards(result.outcome.backlog, result.outcome.catalog)
+
   var old_backlog = OldBacklog.new()
   for card in script.cards { _ = old_backlog.add(card.labels) }
 
   var catalog = Catalog()
-  for card in script.cards { _ = catalog.add_card(card.labels) }
-  for squad in script.squads { catalog.add_squad(squad.filter) }
+  for id, card in script.cards {
+    invariant catalog.labels.size == id and catalog.filters.size == 0
+    invariant every done in 0..id { catalog.labels[done] == script.cards[done].labels }
+
+    _ = catalog.add_card(card.labels)
+  }
+
+  spec labels = catalog.labels
+  for at, squad in script.squads {
+    invariant catalog.labels == labels
+    invariant catalog.filters == script.squads[..at].map(done => done.filter)
+
+    catalog.add_squad(squad.filter)
+  }
 
   ids = List.filled_by(script.cards.size, id => CardId(id))
   migrated = KeyedBacklog.from_order(ids)
@@ -170,8 +230,26 @@ fn Run.play(edit self, step: Step, pace: Size) {
       and (old @outcome.catalog.shown).get(squad) == shown
   }
 
-  // A step has one turn, whose allowance is the one that was asked for.
-  claim if succeeds { Spreader.spread.calls.size == 1 }
+  // A change is played once, and nothing else alters a label or a filter.
+  claim if succeeds {
+    Run.change.calls.size == if step.action is :change(_) { 1 } else { 0 }
+  }
+
+  claim before Run.change(_, line_number, change) {
+    step == Step { line_number, action: :change(change) }
+  }
+
+  claim step.action is :change(_) or identical(@outcome.catalog, old @outcome.catalog)
+  claim if succeeds and have_same_cards(old @outcome.backlog, old @outcome.catalog) {
+    have_same_cards(@outcome.backlog, @outcome.catalog)
+  }
+
+  // A drag, a create or a spread has one turn, whose allowance is the one that was asked for.
+  spec has_turn = step.action is :drag(_, _, _) | :change(:create(_, _, _)) | :spread(_)
+  claim if succeeds {
+    Spreader.spread.calls.size == if has_turn { 1 } else { 0 }
+  }
+
   claim before Spreader.spread(_, _, allowance) {
     allowance == if step.action is :spread(count) { count } else { pace }
   }
@@ -181,8 +259,22 @@ fn Run.play(edit self, step: Step, pace: Size) {
     @outcome.mismatches.size == old @outcome.mismatches.size + io.write_stdout.calls.size
   }
 
+  claim @script == old @script and (old @outcome.mismatches).is_prefix_of(@outcome.mismatches)
+  claim if succeeds {
+    has_printed(@script, @outcome.mismatches[old @outcome.mismatches.size..])
+  }
+
+  claim before Legacy.view { is_all_printed() }
+  claim before Legacy.drag { is_all_printed() }
   claim if succeeds { is_all_printed() }
   claim if succeeds { is_compared() }
+  claim if fails { io.write_stdout failed }
+  claim if succeeds {
+    @outcome.boards_compared
+      == old @outcome.boards_compared + Run.compare.calls.size * @script.squads.size
+  }
+
+  claim if succeeds { counts_writes(old @outcome.key_cost, @outcome.key_cost) }
 
   match step.action {
     :drag(squad, card, place) => {
@@ -190,11 +282,15 @@ fn Run.play(edit self, step: Step, pace: Size) {
       prove is_all_printed()
       @compare(:drag(step.line_number))
       prove is_all_printed()
+      prove is_compared()
       if @spread(pace) > 0 { @compare(:spread(step.line_number)) }
     }
     :change(change) => {
       @change(step.line_number, change)
+      prove is_all_printed()
       @compare(:change(step.line_number))
+      prove is_all_printed()
+      prove is_compared()
       if change is :create(_, _, _) and @spread(pace) > 0 { @compare(:spread(step.line_number)) }
     }
     :spread(allowance) => {
@@ -205,15 +301,14 @@ fn Run.play(edit self, step: Step, pace: Size) {
 }
 
 fn Run.drag(edit self, line_number: Size, squad: Size, card: CardId, place: Place) {
-  claim @outcome.mismatches.size == old @outcome.mismatches.size + drags_refused()
-  claim io.write_stdout.calls.size == drags_refused()
+  claim @outcome.mismatches.size == old @outcome.mismatches.size + refusals()
+  claim io.write_stdout.calls.size == refusals()
   claim (old @outcome.mismatches).is_prefix_of(@outcome.mismatches)
   claim if succeeds {
     has_printed(@script, @outcome.mismatches[old @outcome.mismatches.size..])
   }
 
-  claim @outcome.key_cost.by_drags == old @outcome.key_cost.by_drags + cards_moved()
-  claim @outcome.key_cost.by_renumbering == old @outcome.key_cost.by_renumbering
+  claim counts_writes(old @outcome.key_cost, @outcome.key_cost)
 
   before = @old_backlog.writes()
   @old_backlog.drag(@outcome.catalog.filters[squad], card, place) catch refusal {
@@ -230,6 +325,24 @@ fn Run.drag(edit self, line_number: Size, squad: Size, card: CardId, place: Plac
 }
 
 fn Run.change(edit self, line_number: Size, change: Change) {
+  // Both backlogs get the change, even if Go refuses it.
+  claim if succeeds {
+    Run.change_positions.calls.size == 1 and Run.change_keys.calls.size == 1
+  }
+
+  claim before Run.change_positions(_, given) { given == change and Run.change_keys never called }
+  claim before Run.change_keys(_, given) { given == change }
+
+  claim @outcome.mismatches.size == old @outcome.mismatches.size + refusals()
+  claim io.write_stdout.calls.size == refusals()
+  claim (old @outcome.mismatches).is_prefix_of(@outcome.mismatches)
+  claim if succeeds {
+    has_printed(@script, @outcome.mismatches[old @outcome.mismatches.size..])
+  }
+
+  claim if fails { io.write_stdout failed }
+  claim if succeeds { counts_writes(old @outcome.key_cost, @outcome.key_cost) }
+
   before = @old_backlog.writes()
   @change_positions(change) catch refusal {
     squad: Size? = if change is :create(creator, _, _) { creator } else { none }
@@ -251,6 +364,18 @@ fn Run.count_positions_since(edit self, before: Writes) {
 }
 
 fn Run.change_positions(edit self, change: Change) {
+  claim Legacy.create.calls.size + Legacy.delete.calls.size + Legacy.relabel.calls.size
+    == if change is :filter(_, _) { 0 } else { 1 }
+  claim fails == (Legacy.create failed or Legacy.delete failed or Legacy.relabel failed)
+  claim before Legacy.delete(_, card) { change == :delete(card) }
+  claim before Legacy.relabel(_, card, edits) { change == :label(card, edits) }
+  claim before Legacy.create(_, filter, card, place, listed) {
+    change is :create(squad, _, _)
+      and change == :create(squad, place, listed)
+      and (old @outcome.catalog.filters).get(squad) == filter
+      and card == old @outcome.catalog.labels.size
+  }
+
   match change {
     :create(squad, place, listed) => {
       card = @outcome.catalog.labels.size
@@ -263,6 +388,45 @@ fn Run.change_positions(edit self, change: Change) {
 }
 
 fn Run.change_keys(edit self, change: Change) {
+  // All other cards keep their order and their keys, and so does one that's relabeled.
+  spec rows = old @outcome.backlog.rows
+  spec earlier = old @outcome.catalog
+  claim match change {
+    :create(_, _, _) => @outcome.backlog.rows.filter(row => row.card != earlier.labels.size) == rows
+    :delete(card) => @outcome.backlog.rows == rows.filter(row => row.card != card)
+    :label(_, _) | :filter(_, _) => @outcome.backlog.rows == rows
+  }
+
+  // The cards, labels and filters change just as the line says.
+  claim @outcome.catalog.filters
+    == if change is :filter(squad, filter) {
+      earlier.filters.with_item_at(squad, filter)
+    } else {
+      earlier.filters
+    }
+
+  claim match change {
+    :create(squad, _, listed) =>
+      @outcome.catalog.is_added_to(earlier, earlier.filters[squad].required + listed)
+    :delete(card) => @outcome.catalog.labels == earlier.labels.with_item_at(card, none)
+    :label(card, edits) => @outcome.catalog.is_relabeled(earlier, card, edits)
+    :filter(_, _) => @outcome.catalog.labels == earlier.labels
+  }
+
+  // A new card is dropped as it's written, on the board of its squad.
+  claim before KeyedBacklog.create(_, shown, card, place) {
+    change is :create(squad, written, _)
+      and place == written
+      and (old @outcome.catalog.shown).get(squad) is some(board)
+      and every other in 0..card { shown.has(other) == board.has(other) }
+  }
+
+  claim if have_same_cards(old @outcome.backlog, earlier) {
+    have_same_cards(@outcome.backlog, @outcome.catalog)
+  }
+
+  claim counts_writes(old @outcome.key_cost, @outcome.key_cost)
+
   match change {
     :create(squad, place, listed) => {
       card = @outcome.catalog.create(squad, listed)
@@ -282,8 +446,7 @@ fn Run.change_keys(edit self, change: Change) {
 }
 
 fn Run.spread(edit self, allowance: Size) -> Size {
-  claim @outcome.key_cost.by_drags == old @outcome.key_cost.by_drags
-  claim @outcome.key_cost.by_renumbering == old @outcome.key_cost.by_renumbering + result
+  claim counts_writes(old @outcome.key_cost, @outcome.key_cost)
   claim result == KeyedBacklog.rekey.calls.size
 
   rewritten = @spreader.spread(edit @outcome.backlog, allowance)
@@ -314,12 +477,13 @@ fn Run.compare(edit self, after: Operation) {
     has_printed(@script, @outcome.mismatches[old @outcome.mismatches.size..])
   }
 
+  claim if fails { io.write_stdout failed }
   claim io.write_stdout.calls.size == differences_found()
   claim before Legacy.view { io.write_stdout.calls.size == differences_found() }
 
   // Comparing changes neither the keyed backlog nor its cost.
   claim @outcome.backlog == old @outcome.backlog and @outcome.key_cost == old @outcome.key_cost
-  claim @script == old @script
+  claim @script == old @script and identical(@outcome.catalog, old @outcome.catalog)
 
   spec earlier = @outcome.mismatches
   @outcome.longest_key_ever = max(@outcome.longest_key_ever, @outcome.backlog.longest_key().size)

@@ -120,6 +120,7 @@ pub fn KeyedBacklog.drag(edit self, shown: Set<CardId>, card: CardId, place: Pla
 
   // The dragged card is neither lost nor doubled.
   claim @rows.size == old @rows.size and @most_cards == old @most_cards
+  claim every other: CardId { @order().has(other) == (old @order()).has(other) }
   claim if result is some(key) { @rows.has(Row { card, key }) } else { @rows == old @rows }
 
   // It ends up where it was dropped on the squad's board, and stays put only if it's there already.
@@ -166,6 +167,7 @@ pub fn KeyedBacklog.drag(edit self, shown: Set<CardId>, card: CardId, place: Pla
   proof others_stay(@rows, stale, card)
   _ = @rows.remove(stale)
   prove is_moved(before, @order(), from, slot)
+  proof moving_keeps_cards(before, @order(), from, slot)
   proof lands_in_slot(before, @order(), shown, from, slot, place)
   key
 }
@@ -179,6 +181,10 @@ pub fn KeyedBacklog.create(edit self, shown: Set<CardId>, card: CardId, place: P
   // All other cards keep their order and their keys, whether they're shown or not.
   claim @rows.filter(row => row.card != card) == old @rows
   claim @rows.size == old @rows.size + 1 and @rows.has(Row { card, key: result })
+  claim every other: CardId {
+    @order().has(other) == (other == card or (old @order()).has(other))
+  }
+
   claim @most_cards == max(old @most_cards, @rows.size)
 
   // No hidden card is left between it and the card that it was dropped on.
@@ -226,6 +232,9 @@ pub fn KeyedBacklog.delete(edit self, card: CardId) {
 
   // The card is gone, and all others keep their order and their keys.
   claim @rows == (old @rows).filter(row => row.card != card)
+  claim every other: CardId {
+    @order().has(other) == (other != card and (old @order()).has(other))
+  }
 
   // The short size stays as it was, so no key becomes long.
   claim @most_cards == old @most_cards

@@ -45,6 +45,19 @@ spec fn is_moved(before: [CardId], after: [CardId], from: Int, slot: Int) -> Boo
     }
 }
 
+proof fn moving_keeps_cards(before: [CardId], after: [CardId], from: Int, slot: Int) {
+  require is_moved(before, after, from, slot)
+
+  claim every card: CardId { after.has(card) == before.has(card) }
+
+  prove every card in after { before.has(card) }
+  prove every at in 0..before.size { after.has(before[at]) } by {
+    prove at == from
+      or before[at]
+        == after[if slot <= at < from { at + 1 } else if from < at < slot { at - 1 } else { at }]
+  }
+}
+
 // A card's row on a board is the number of shown cards above it.
 spec fn shown_above(cards: [CardId], shown: Set<CardId>, at: Int) -> Int {
   if at <= 0 or at > cards.size { return 0 }
