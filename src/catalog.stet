@@ -89,11 +89,7 @@ fn edited(labels: [Text], edits: [LabelEdit]) -> List<Text> {
   claim every label: Text { result.has(label) == has_label_after(labels, edits, label) }
 
   var kept = copy labels
-  for at, change in edits {
-    invariant every label: Text {
-      kept.has(label) == has_label_after(labels, edits[..at], label)
-    }
-
+  for change in edits {
     kept.retain(label => label != change.label)
     if not change.is_removal { kept.push(change.label) }
   }

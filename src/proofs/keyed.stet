@@ -50,7 +50,6 @@ proof fn moving_keeps_cards(before: [CardId], after: [CardId], from: Int, slot: 
 
   claim every card: CardId { after.has(card) == before.has(card) }
 
-  prove every card in after { before.has(card) }
   prove every at in 0..before.size { after.has(before[at]) } by {
     prove at == from
       or before[at]
@@ -183,16 +182,10 @@ proof fn inserted_in_slot(
     is_at_among(after, board, card, place)
   }
 
-  counts_board(before, shown, before.size)
-  hidden_add_nothing(before, shown, 0, slot)
-  hidden_add_nothing(before, shown, slot, before.size)
-  prove after.find(card) == slot
   if is_slot_for(before, shown, place, slot) {
     if place is :top | :before(_) {
-      row_on_board(before, shown, slot)
       prove after[slot + 1] == before[slot]
     } else {
-      row_on_board(before, shown, slot - 1)
       prove after[slot - 1] == before[slot - 1]
     }
   }
@@ -207,7 +200,6 @@ proof fn growing_keeps_steps(before: KeyedBacklog, after: KeyedBacklog) {
   }
 
   order_keys.short_size_grows(before.most_cards, after.most_cards)
-  order_keys.short_size_grows(max(before.most_cards, 2), max(after.most_cards, 2))
   (size, larger) = (spans.step_letters(before.most_cards), spans.step_letters(after.most_cards))
   spans.steps_grow("n", size, larger)
   prove every row in before.rows {
