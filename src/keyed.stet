@@ -82,7 +82,7 @@ pub fn KeyedBacklog.view(self, shown: Set<CardId>) -> List<CardId> {
   @rows.map(row => row.card).filter(card => shown.has(card))
 }
 
-pub fn KeyedBacklog.has(self, card: CardId) -> Bool { @rows.any(row => row.card == card) }
+fn KeyedBacklog.has(self, card: CardId) -> Bool { @rows.any(row => row.card == card) }
 
 pub fn KeyedBacklog.is_at_end(self, card: CardId) -> Bool {
   @rows.first()?.card == card or @rows.last()?.card == card
