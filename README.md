@@ -1,6 +1,6 @@
 # Cards in the Same Order
 
-Several squads drag cards around filtered views of one backlog. The older backlog, the Go package in legacy/, orders cards by integer positions, and renumbers the whole list when a gap runs out. This command gives the cards short text keys instead, and spreads those out a few at a time while the drags continue. It plays the same drags on both, compares every squad's board after each operation, and reports the mismatches and the records rewritten.
+Several squads drag cards around filtered views of one backlog. The older backlog, the Go package in legacy/, orders cards by integer positions, and renumbers the whole list when a gap runs out. This command gives the cards short text keys instead, and spreads those out a few at a time while the drags continue. It plays the same drags and changes on both, compares every squad's board after each operation, and reports the mismatches and the records rewritten.
 
 ## Running it
 
@@ -26,32 +26,46 @@ The last one prints:
     Whole-list renumberings in Go: 81
     Letters in the longest key: 10 at most, 8 at the end
 
-`replay [SCRIPT]` exits with 0 if the backlogs always agreed, 1 if they didn't, and 2 if it couldn't run. Each mismatch is printed as soon as it's found, with its script line, its squad and the first row that differs. A drag that Go refuses is a mismatch too, and is printed with Go's reason, which numbers the cards from 0. If Go panics, the replay stops there with 101, and has no summary.
+`replay [SCRIPT]` exits with 0 if the backlogs always agreed, 1 if they didn't, and 2 if it couldn't run. Each mismatch is printed as soon as it's found, with its script line, its squad and the first row that differs. A drag or a change that Go refuses is a mismatch too, and is printed with Go's reason, which numbers the cards from 0 in the order that they were made. If Go panics, the replay stops there with 101, and has no summary.
 
 Only the squads' boards are compared. So a difference that no squad can see isn't reported, and a script with no squads passes. To check the whole backlog, add a squad with no labels.
 
-- `--pace N` is how many keys the turn of renumbering after each drag may rewrite. It's 8 by default, and with 0 only `spread` lines renumber.
-- `--boards` also prints each squad's final board, with its keys.
+- `--pace N` is how many keys the turn of renumbering after each drag or `create` may rewrite. It's 8 by default, and with 0 only `spread` lines renumber.
+- `--boards` also prints each squad's final board, by its final filter and with its keys.
 
-`generate` prints a random script. It takes `--cards`, `--squads`, `--drags`, `--seed` and `--crowding`, the percentage of a squad's drags that land on its favorite spot.
+If a script has any change, its summary gains a second line, such as `Created: 2, deleted: 1, relabeled: 3, filters changed: 0`, and a row `by new cards`. A `create` is one write on each side, and counts toward `in all` and `most in one drag or turn`. If Go has to renumber first, that rewrites each card already there. The other changes count no writes. The first line and `to give the first keys` count only `card` lines.
+
+`generate` prints a random script. It takes `--cards`, `--squads`, `--drags`, `--seed` and `--crowding`, the percentage of a squad's drags that land on its favorite spot. `--changes N` mixes N changes among the drags, and is 0 by default. Four or more include every kind.
 
 ## Scripts
 
 | Line | Meaning |
 |-|-|
-| `card NAME LABEL...` | Adds a card at the bottom. Cards come before any drag or spread. |
+| `card NAME LABEL...` | Adds a card at the bottom. Cards come before any drag, spread or change. |
 | `squad NAME LABEL... -LABEL...` | A squad sees the cards that have all of its labels, and none of those with a `-`. |
 | `drag SQUAD CARD PLACE` | PLACE is `top`, `bottom`, `before CARD` or `after CARD`, on that squad's board. |
 | `spread COUNT` | An extra turn of renumbering, which rewrites at most COUNT keys. |
+| `create SQUAD NAME PLACE LABEL...` | Makes a card on that squad's board, with the labels that its filter now requires and any that are listed. |
+| `delete CARD` | Removes a card. Its name stays taken. |
+| `label CARD LABEL... -LABEL...` | Adds labels, and removes those with a `-`, from left to right. It needs at least one, but needn't alter anything. |
+| `filter SQUAD LABEL... -LABEL...` | Replaces that squad's filter from this line on. With no labels, the squad sees everything. |
 | `# ...` | A comment. |
+
+`create`, `delete`, `label` and `filter` are the *changes*. Every squad's boards are compared after each, and only `create` is followed by a turn of renumbering.
+
+- A created card gets the key and position that one dragged to PLACE would. On an empty board, `top` and `bottom` both put it last in the whole backlog. In an empty backlog it gets `n` and 1,024.
+- A relabeled card keeps its key and position, even while no squad sees it.
+- A squad that's declared late is compared from the start, by its declared filter.
+
+A script is refused whole at its first mistake, with each line judged by the cards, labels and filters as they then stand. It's a mistake to name a card that's deleted or not yet created, to reuse a name, to name an undeclared squad, or to drag, drop on or create a card that the squad can't see.
 
 ## How the keys work
 
 A key is lower-case letters, read as a fraction, so there's always another between two: `cn` is between `c` and `d`. A dragged card gets a key between its neighbors' in the whole backlog, hidden or not.
 
-A card that's sent to the very top or bottom of the backlog, an *end drop*, takes one small step past its neighbor: among five cards, `w` is followed by `wab`, and then `wac`. These keys stay at least a letter under the short size, which leaves room for a drop between them. There are steps for at least 5,000 end drops, or 100 in a backlog of fewer than 30 cards, so long as no other drag has made a long key. Once they run out, the key goes halfway to the end, and is renumbered like any other.
+A card that's sent to the very top or bottom of the backlog or created there, an *end drop*, takes one small step past its neighbor: among five cards, `w` is followed by `wab`, and then `wac`. These keys stay at least a letter under the short size, which leaves room for a drop between them. There are steps for at least 5,000 end drops, or 100 in a script with fewer than 30 `card` lines, so long as no other drag or `create` has made a long key. Once they run out, the key goes halfway to the end, and is renumbered like any other.
 
-Many drops on one spot make long keys. Renumbering then picks the narrowest range of keys around the spot that has room, and spaces its cards evenly. It writes one card at a time, and always one that needn't pass a neighbor. All that it plans ahead is which ranges are left, so a drag can come between any two writes.
+Many drops on one spot make long keys. Renumbering then picks the narrowest range of keys around the spot that has room, and spaces its cards evenly. It writes one card at a time, and always one that needn't pass a neighbor. All that it plans ahead is which ranges are left, so a drag or a change can come between any two writes. What counts as long goes by the most cards that the backlog has held at once, so deleting never makes a key long.
 
 With two squads crowding 20,000 drags onto 2,000 cards, the longest key had 13 letters at the default pace, and 446 at `--pace 1`. The saving in writes grows with the backlog, and is almost gone at 20 cards. Comparing whole boards takes most of the time: 10,000 cards, 8 squads and 10,000 drags take about a minute.
 
@@ -70,12 +84,18 @@ Among 2,000 cards, 5,000 drops at either end take no renumbering, and no key has
 - A card that moves lands right beside the one that it was dropped on, with no hidden card between them. For `top` and `bottom`, that's the board's first or last card.
 - If the squad can see the cards that it names, it always ends, and never stops the program.
 
-**The first 5,000 end drops after the first keys, or the first 100 among fewer than 30 cards**
-- Each gets a short key, and no turn rewrites a key. That holds for any mix of ends, boards, other drags and turns, until another drag makes a long key.
-- After any run of them alone, a card that's dropped between any two neighbors gets a short key.
-- Both are proved on the keyed backlog, for up to a trillion cards. What's proved of any drag, above, also holds past these counts.
+**A change, on the keyed backlog**
+- It leaves every other card, hidden or not, in the same order and with the same key. `label` and `filter` alter no key at all.
+- A created card lands right beside the one that it was dropped on, or last in the whole backlog if its board is empty. There's always a key for it.
+- A created card has the labels that its squad's filter requires and those listed. In a `label` line, the last mention of a label decides. No other card's labels change, and only a `filter` line changes a filter.
+- A deleted card never comes back, and deleting it makes no key long.
 
-**A turn of renumbering, whatever drags came before it**
+**The first 5,000 end drops, dragged or created, or the first 100 after fewer than 30 `card` lines**
+- Each gets a short key, and no turn rewrites a key. That holds for any mix of ends, boards, other drags, changes and turns, until another drag or `create` makes a long key.
+- After any run of them alone, a card that's dropped between any two neighbors gets a short key.
+- Both are proved on the keyed backlog, for up to a trillion `card` lines. What's proved of any drag or change, above, also holds past these counts.
+
+**A turn of renumbering, whatever drags and changes came before it**
 - It changes no board, whatever the filter.
 - It always ends, and never stops the program: the card that it picks is always free to move.
 - It reports exactly the writes that it made, each of which changed a key, and makes no more than it's allowed. A card that's written twice counts twice.
@@ -84,28 +104,30 @@ Among 2,000 cards, 5,000 drops at either end take no renumbering, and no key has
 
 **Any replay**
 - It prints once for each mismatch before it calls Go again, so a later crash or hang in Go can't lose one. That it prints the right line is only tested, unless the replay runs to its end.
+- Between any two lines, and at the end, each keyed board has exactly the cards that exist and match its squad's filter as it then stands, even if a renumbering is unfinished.
 
 **A replay that runs to its end**
 - Whatever Go answers, the keyed backlog starts with the script's cards in the script's order, and each squad starts with just those that its filter accepts.
-- Each step is played once, in order. Both backlogs get each drag as it's written, and each turn gets the allowance that `--pace` or its `spread` line asked for.
-- The boards are compared at the start, after each drag, and after each turn that rewrote a key, always before the next drag or turn.
-- Each comparison asks Go for every squad's board, by that squad's filter. It records a mismatch for exactly the squads whose two boards differ, and none is dropped later.
-- A drag that Go refuses adds a mismatch, and doesn't end the replay.
+- Each step is played once, in order. Both backlogs get each drag, `create`, `delete` and `label` as it's written. Only a drag, a `create` or a `spread` has a turn, which gets the allowance that `--pace` or its `spread` line asked for.
+- The boards are compared at the start, after each drag or change, and after each turn that rewrote a key, always before the next drag, change or turn.
+- Each comparison asks Go for every squad's board, by that squad's filter as it then stands. It records a mismatch for exactly the squads whose two boards differ, and none is dropped later.
+- A drag or a change that Go refuses adds a mismatch, and doesn't end the replay.
 - Comparing two boards finds the first row at which they differ.
 - Each mismatch's line is printed, and so is the summary. The replay gives the code 1 if there are any, and 0 if not. The lines' wording, and that main exits with that code, are only tested.
-- The keys' totals of records rewritten, by drags and by renumbering, are exactly the writes that were made. Putting them in the table is only tested.
+- The keys' totals of records rewritten, by drags, by new cards and by renumbering, are exactly the writes that were made. Putting them in the table is only tested.
 
 The proofs take a filter's answer for a card as given, and assume nothing about Go's answers. They don't cover running out of memory, or how long anything takes. `stet prove --list-claims` lists the claims, and most of their lemmas are in src/proofs/.
 
 ## What's checked at run time
 
-The program would stop if a drag named a card that isn't in the keyed backlog, or that its squad can't see. A script that does so is refused beforehand, which is only tested. It would also stop if one of Go's counts of records rewritten went down.
+The program would stop if a drag or a change named a card that isn't in the keyed backlog, or if a squad dragged or dropped on one that it can't see. A script that does so is refused beforehand, which is only tested. It would also stop if one of Go's counts of records rewritten went down.
 
 ## What's only tested
 
-- All of the Go code. Its order, refusals and counts are compared with a plain table's on random drags, and its gaps are run out in the middle and at the very top.
+- All of the Go code. Its order, refusals and counts are compared with a plain table's on random drags and changes, and its gaps are run out in the middle and at the very top.
 - That many small turns finish the renumbering as one large turn does, once the drags stop.
 - That renumbering keeps keys near their short size while drags continue.
 - How many writes end drops take past their counts, and how many the default generated script takes.
+- That a created card's key is the very one that a dragged card would get.
 - The filters, and reading and generating scripts.
 - The report's wording and line numbers, and its other figures: Go's costs, the most in one drag or turn, and the longest key.

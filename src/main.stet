@@ -9,11 +9,11 @@ import ./workload { Workload }
 // Checks that text keys keep a backlog's cards in the same order as its old integer positions.
 type Command =
   | replay(Replay)      // play a script on both backlogs, and compare every squad's board
-  | generate(Workload)  // print a script of random drags
+  | generate(Workload)  // print a script of random drags and changes
 
 data Replay {
   script: cli.FileOrDash?,  // standard input, if it's left out
-  pace: Size = 8,           // how many keys renumbering may rewrite after each drag
+  pace: Size = 8,           // how many keys renumbering may rewrite after each drag or create
   boards: Bool,             // also print each squad's final board, with its keys
 }
 
