@@ -1,7 +1,7 @@
 # Notes
 
 ## Open questions
-- **Should the message for an unknown kind of line list the four changes?** It doesn't, since a script without changes has to print exactly what it did. So a misspelled `delet a` is told only of `card`, `squad`, `drag` and `spread`. A line that does begin with a change's word is told that change's form.
+- **Is it right that a restored card gets a new key or position when its old one no longer fits?** The ticket asks for the old ones. But another card may since have taken the key, or a drop or a renumbering may have put a neighbor on the wrong side of it. Using it then would break rule 2, 3 or 14, so the card keeps its place, and gets the key that a card created there would. The same goes for its position. Reserving the old ones would change what scripts without `restore` print.
 
 ## Rules that must always hold
 1. Dragging one card never changes the relative order of any others, including hidden ones.
@@ -13,18 +13,21 @@
 7. A turn of renumbering always ends, and never stops the program.
 8. The records that are reported as rewritten are exactly the writes that were made.
 9. A card that I send to an end lands there with a key of its own, however many went before it, and that drag rewrites no other card's key.
-10. Within the counts below, and so long as no other drag or `create` has made a long key, sending cards to the ends or creating them there never starts a renumbering.
+10. Within the counts below, and so long as no other drag, `create` or `restore` has made a long key, sending cards to the ends, or creating or restoring them there, never starts a renumbering.
 11. No change alters another card's key or the order of the other cards, hidden or not.
-12. Each board shows exactly the cards that exist and match its filter at that line, even when a change interrupts a renumbering. A deleted card never comes back.
+12. Each board shows exactly the cards that exist and match its filter at that line, even when a change interrupts a renumbering. A deleted card comes back only by `restore`.
 13. Deleting a card never makes a key long.
+14. A restored card has the labels that it had, and is where it would be had it only been hidden from every board since it was deleted.
 
 ## Other rules
-- An end drop is a drag that moves a card to the first or last place of the whole backlog, or a `create` that puts one there, however it's written and on any board. The top or bottom of a board with hidden cards beyond it isn't an end.
-- Each of the first 5,000 end drops gets a short key, or of the first 100 in a script with fewer than 30 `card` lines. That holds for any mix of the two ends, at any pace and among other drags and changes, so long as no other drag or `create` has made a long key.
+- An end drop is a drag that moves a card to the first or last place of the whole backlog, or a `create` or `restore` that puts one there, however it's written and on any board. The top or bottom of a board with hidden cards beyond it isn't an end.
+- Each of the first 5,000 end drops gets a short key, or of the first 100 in a script with fewer than 30 `card` lines. That holds for any mix of the two ends, at any pace and among other drags and changes, so long as no other drag, `create` or `restore` has made a long key.
 - After any run of those drops alone, one card dropped between any two neighbors still gets a short key.
 - Past those counts an end drop still lands, and renumbering makes room as it does anywhere else. Among 10 cards, 100,000 drops take at most 84,601 writes of renumbering at the bottom, and 123,511 at the top.
 - The default generated script takes fewer than 12,500 key writes in all.
 - A card lands right beside the one that it was dropped on. So the top of a board is just above that board's first card, and below any hidden cards above that.
+- A deleted card keeps its place as a hidden one does, but reserves no key or position. Other cards get theirs as if it were gone, and renumbering doesn't write it.
+- A restored card gets its old key exactly when that lies strictly between its neighbors' keys, even if it's long. Go decides the same for its position, by itself, and renumbers first if it needs a new one and has no gap.
 - Cards are stored in memory only. Each run starts from a script, and counts the records that a database would have had to write.
 - Each side keeps the cards' labels and applies the filters with its own code, so that a mistake in either shows as a mismatch.
 - The first keys follow the script's order, so that a card that Go loses or misplaces from the start shows as a mismatch.
@@ -33,14 +36,15 @@
 - A card that's dropped on itself, or where it already appears on the squad's board, stays put. It passes no hidden card, and no record is rewritten.
 - A script is refused whole, with the line of its first mistake. Dragging a card that the squad can't see, or dropping on one, is a mistake.
 - Lines end with LF or CR LF. Any other kind of line end inside a line is a mistake, even in a comment.
+- A line that begins with an unknown word is told every kind of line. A `card`, `squad`, `drag` or `spread` line with the wrong number of words is told only of those four.
 - A card can't be created beside itself, since it doesn't exist yet.
 - A card has a label or doesn't, so one `-LABEL` removes it however often it was given.
 - Names and labels are single words, and case matters. No two cards, and no two squads, share a name. A label can't begin with `-`.
 - After a line's first word, only a `#` that stands alone begins a comment, so a card can be called `#12`.
 - Go numbers its cards 1,024 apart, and gives a dragged card the position halfway between its neighbors. Its renumbering counts as a write of every card.
 - A card whose key is rewritten twice counts as two records, even within one turn.
-- A key is short if it has at most 2 + log₃(cards) letters, rounded up: 8 for 500 cards, and 11 for 10,000. That goes by the most cards held at once so far, counting one that's being created. Renumbering only starts when a key is longer.
-- The boards are compared once the first keys are given, after each drag, change and `spread` line, and after each turn that follows a drag or a `create` and rewrites a key.
-- A replay goes on after a mismatch, and reports it again at each comparison for as long as it lasts. A drag or a change that Go refuses is still played on the keys, and later cards keep their numbers. A refused `delete` or `label` is one mismatch, which names no squad.
+- A key is short if it has at most 2 + log₃(cards) letters, rounded up: 8 for 500 cards, and 11 for 10,000. That goes by the most cards held at once so far, counting one that's being created or restored. Renumbering only starts when a key is longer.
+- The boards are compared once the first keys are given, after each drag, change and `spread` line, and after each turn that follows a drag, a `create` or a `restore` and rewrites a key.
+- A replay goes on after a mismatch, and reports it again at each comparison for as long as it lasts. A drag or a change that Go refuses is still played on the keys, and later cards keep their numbers. A refused `delete`, `restore` or `label` is one mismatch, which names no squad.
 - Renumbering that's unfinished when the script ends stays so. A last `spread` with a large count finishes it.
-- A generated script's first four changes are one of each kind. It never deletes the only card, and its first squad always sees every card, so with `--squads 1` its `filter` lines alter nothing.
+- A generated script has no `restore`, and its first four changes are one of each other kind. It never deletes the only card, and its first squad always sees every card, so with `--squads 1` its `filter` lines alter nothing.
