@@ -1,10 +1,12 @@
 // Package legacy is the older backlog, which orders its cards by integer positions.
 //
 // A dragged or created card takes the position halfway between its new neighbors. When no integer
-// is left between them, the whole list is renumbered.
+// is left between them, the whole list is renumbered. A deleted card holds no position against the
+// others, but keeps its place among them, so that it can be restored there.
 package legacy
 
 import (
+	"container/list"
 	"fmt"
 	"slices"
 )
@@ -16,6 +18,7 @@ type card struct {
 	id       int
 	labels   []string
 	position int64
+	place    *list.Element // In the backlog's lineup.
 }
 
 // A Filter shows the cards that have every required label and no excluded one.
@@ -47,16 +50,18 @@ const (
 // Writes is what the drags and the created cards have cost.
 type Writes struct {
 	Dragged      int // Records rewritten because their card moved.
-	Created      int // Records written because their card was created.
+	Created      int // Records written because their card was created or restored.
 	Renumbered   int // Records rewritten by renumbering.
 	Renumberings int // Times that the whole list was renumbered.
 }
 
 // A Backlog is the one list that all squads share. Its zero value is an empty list.
 type Backlog struct {
-	cards  []card // Sorted by position, as a database's index would be.
-	nextID int    // Every id below this is taken, even if its card was deleted.
-	writes Writes
+	cards   []card       // Sorted by position, as a database's index would be.
+	deleted map[int]card // Each as it was when it was deleted.
+	lineup  list.List    // Every card's id, in the order they'd have if deleting only hid a card.
+	nextID  int          // Every id below this is taken, even if its card was deleted.
+	writes  Writes
 }
 
 // Add puts a new card at the bottom, and returns its id. Ids count up from 0.
@@ -64,7 +69,7 @@ func (b *Backlog) Add(labels []string) int {
 	id := b.nextID
 	b.nextID++
 	position, _ := b.freePosition(len(b.cards)) // There is always room at the bottom.
-	b.cards = append(b.cards, card{id, slices.Clone(labels), position})
+	b.cards = append(b.cards, card{id, slices.Clone(labels), position, b.lineup.PushBack(id)})
 	return id
 }
 
@@ -95,6 +100,7 @@ func (b *Backlog) Drag(filter Filter, id int, side Side, anchor int) error {
 	row, dropRow := slices.Index(view, id), side.slotAt(slices.Index(view, anchor))
 	if dropRow != row && dropRow != row+1 {
 		b.move(b.indexOf(id), side.slotAt(b.indexOf(anchor)))
+		b.lineUp(id, side, anchor)
 	}
 	return nil
 }
@@ -124,7 +130,11 @@ func (b *Backlog) Create(filter Filter, id int, labels []string, side Side, anch
 	if index < 0 || !filter.shows(b.cards[index]) {
 		return notShown(anchor)
 	}
-	return b.createIn(side.slotAt(index), filter, id, labels)
+	if err := b.createIn(side.slotAt(index), filter, id, labels); err != nil {
+		return err
+	}
+	b.lineUp(id, side, anchor)
+	return nil
 }
 
 // CreateAtTop makes a card right above the first one that the filter shows, or else last of all.
@@ -145,6 +155,7 @@ func (b *Backlog) CreateAtBottom(filter Filter, id int, labels []string) error {
 	return b.Create(filter, id, labels, After, view[len(view)-1])
 }
 
+// createIn leaves the new card last in the lineup.
 func (b *Backlog) createIn(slot int, filter Filter, id int, labels []string) error {
 	if id < b.nextID {
 		return fmt.Errorf("id %d is taken", id)
@@ -155,19 +166,41 @@ func (b *Backlog) createIn(slot int, filter Filter, id int, labels []string) err
 	}
 
 	created.position = b.makeRoom(slot)
+	created.place = b.lineup.PushBack(id)
 	b.insert(created)
 	b.nextID = id + 1
 	b.writes.Created++
 	return nil
 }
 
-// Delete removes a card for good.
+// Delete removes a card, until it is restored.
 func (b *Backlog) Delete(id int) error {
 	index := b.indexOf(id)
 	if index < 0 {
 		return notFound(id)
 	}
+	if b.deleted == nil {
+		b.deleted = map[int]card{}
+	}
+	b.deleted[id] = b.cards[index]
 	b.cards = slices.Delete(b.cards, index, index+1)
+	return nil
+}
+
+// Restore brings a deleted card back to where it would be had it only been hidden. It gets its old
+// position, unless that is no longer between its neighbors'.
+func (b *Backlog) Restore(id int) error {
+	restored, found := b.deleted[id]
+	if !found {
+		return fmt.Errorf("card %d isn't deleted", id)
+	}
+
+	if slot := b.slotOf(restored); !b.fits(slot, restored.position) {
+		restored.position = b.makeRoom(slot)
+	}
+	b.insert(restored)
+	delete(b.deleted, id)
+	b.writes.Created++
 	return nil
 }
 
@@ -202,6 +235,42 @@ func (s Side) slotAt(index int) int {
 
 func (b *Backlog) indexOf(id int) int {
 	return slices.IndexFunc(b.cards, func(c card) bool { return c.id == id })
+}
+
+// lineUp puts a card right beside the anchor, with no deleted card between them.
+func (b *Backlog) lineUp(id int, side Side, anchor int) {
+	place, anchorPlace := b.cards[b.indexOf(id)].place, b.cards[b.indexOf(anchor)].place
+	if side == After {
+		b.lineup.MoveAfter(place, anchorPlace)
+	} else {
+		b.lineup.MoveBefore(place, anchorPlace)
+	}
+}
+
+// slotOf returns a deleted card's slot. It looks both ways, since deleted cards can pile up on one.
+func (b *Backlog) slotOf(gone card) int {
+	exists := func(place *list.Element) bool {
+		_, isDeleted := b.deleted[place.Value.(int)]
+		return !isDeleted
+	}
+	for above, below := gone.place.Prev(), gone.place.Next(); ; above, below = above.Prev(), below.Next() {
+		switch {
+		case above == nil:
+			return 0
+		case below == nil:
+			return len(b.cards)
+		case exists(above):
+			return b.indexOf(above.Value.(int)) + 1
+		case exists(below):
+			return b.indexOf(below.Value.(int))
+		}
+	}
+}
+
+// fits reports whether a position is strictly between those on each side of the slot.
+func (b *Backlog) fits(slot int, position int64) bool {
+	return (slot == 0 || b.cards[slot-1].position < position) &&
+		(slot == len(b.cards) || position < b.cards[slot].position)
 }
 
 // freePosition returns a position for a card in the slot, or false if there is no gap left.

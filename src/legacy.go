@@ -45,6 +45,8 @@ func (o *OldBacklog) Create(filter Filter, card Int, place Place, labels []strin
 
 func (o *OldBacklog) Delete(card Int) error { return o.backlog.Delete(card) }
 
+func (o *OldBacklog) Restore(card Int) error { return o.backlog.Restore(card) }
+
 func (o *OldBacklog) Relabel(card Int, edits []LabelEdit) error {
 	converted := make([]legacy.LabelEdit, len(edits))
 	for i, edit := range edits {

@@ -17,6 +17,7 @@ pub port Legacy {
     fails glue.LibraryError
 
   OldBacklog.delete(edit self, card: CardId) fails glue.LibraryError
+  OldBacklog.restore(edit self, card: CardId) fails glue.LibraryError
   OldBacklog.relabel(edit self, card: CardId, edits: [LabelEdit]) fails glue.LibraryError
   OldBacklog.view(self, filter: Filter) readonly -> List<CardId>
   OldBacklog.writes(self) readonly -> Writes

@@ -102,16 +102,64 @@ test "a deleted card's id stays taken" {
   expect backlog.add([]) == 6
 }
 
+test "only a deleted card can be restored, and it has its labels" {
+  var backlog = six_cards()
+  backlog.delete(3)
+  backlog.restore(3)
+  expect backlog.view(web) == [1, 3, 4]
+  expect backlog.restore(each(3, 4, 6)) fails glue.LibraryError { .. }
+  expect backlog.writes() == Writes { dragged: 0, created: 1, renumbered: 0, renumberings: 0 }
+}
+
+test "a restored card is on the far side of one that has taken its position" {
+  (place, order) = each((Place.after(0), [0, 6, 1, 2]), (Place.before(2), [0, 1, 6, 2]))
+  var backlog = six_cards()
+  backlog.delete(1)
+  backlog.create(everything, 6, place, [])
+  backlog.restore(1)
+  expect backlog.view(everything)[..4] == order
+}
+
+test "a restored card keeps its place through a renumbering" {
+  var backlog = six_cards()
+  backlog.delete(0)
+  backlog.delete(2)
+  for drag in 0..11 { backlog.drag(everything, 5 - drag % 2, :after(3)) }
+  expect backlog.writes().renumberings == 1
+
+  backlog.restore(2)
+  backlog.restore(0)
+  expect backlog.view(everything) == [0, 1, 2, 3, 5, 4]
+}
+
+test "a restore that finds no gap renumbers the cards already there" {
+  var backlog = six_cards()
+  backlog.create(everything, 6, :after(0), [])
+  backlog.delete(6)
+
+  // The last of these is one past card 0, and all are below the deleted card.
+  for card in 7..17 {
+    backlog.create(everything, card, :before(if card == 7 { 1 } else { card - 1 }), [])
+  }
+
+  backlog.restore(6)
+  expect backlog.view(everything)[..3] == [0, 6, 16]
+  expect backlog.writes() == Writes { dragged: 0, created: 12, renumbered: 16, renumberings: 1 }
+}
+
 // The rules in NOTES.md, on a table that's indexed by card and sorted whenever it's read.
 type Table {
   labels: List<List<Text>> = [],
   positions: Map<CardId, Int> = Map(),  // A deleted card has none.
+  old_positions: Map<CardId, Int> = Map(),  // Only the deleted cards have one.
+  all_cards: List<CardId> = [],  // The order that they'd have if deleting only hid a card.
   writes: Writes = Writes { dragged: 0, renumbered: 0, renumberings: 0 },
 }
 
 fn Table.add(edit self, labels: [Text]) -> CardId {
   @labels.push(labels)
   @positions[@labels.size - 1] = 1024 * @labels.size
+  @all_cards.push(@labels.size - 1)
   @labels.size - 1
 }
 
@@ -139,6 +187,7 @@ fn Table.create(edit self, filter: Filter, place: Place, labels: [Text]) -> Bool
   board = @view(filter)
   if board.is_empty() and place is :top | :bottom {
     @positions[@labels.size] = (@positions.values().max() else 0) + 1024
+    @all_cards.push(@labels.size)
   } else {
     (anchor, is_above) = anchor_of(place, board)
     if not board.has(anchor) { return false }
@@ -146,6 +195,29 @@ fn Table.create(edit self, filter: Filter, place: Place, labels: [Text]) -> Bool
   }
 
   @labels.push(filter.required + labels)
+  @writes.created += 1
+  true
+}
+
+// Returns false if there's no such card.
+fn Table.delete(edit self, card: CardId) -> Bool {
+  @old_positions[card] = @positions.swap_remove(card) else return false
+  true
+}
+
+// Returns false if the card isn't deleted.
+fn Table.restore(edit self, card: CardId) -> Bool {
+  position = @old_positions.swap_remove(card) else return false
+  order = @all_cards.filter(other => other == card or @positions.has(other))
+  row = order.find(card) else panic("no card is forgotten")
+  if order[..row].any(other => @positions[other] >= position) {
+    @give_position(card, order[row - 1], false)
+  } else if order[row + 1..].any(other => @positions[other] <= position) {
+    @give_position(card, order[row + 1], true)
+  } else {
+    @positions[card] = position
+  }
+
   @writes.created += 1
   true
 }
@@ -161,6 +233,13 @@ fn anchor_of(place: Place, board: [CardId]) -> (CardId, Bool) {
 }
 
 fn Table.put_beside(edit self, card: CardId, anchor: CardId, is_above: Bool) {
+  @all_cards.retain(other => other != card)
+  at = @all_cards.find(anchor) else panic("no card is forgotten")
+  @all_cards.insert(if is_above { at } else { at + 1 }, card)
+  @give_position(card, anchor, is_above)
+}
+
+fn Table.give_position(edit self, card: CardId, anchor: CardId, is_above: Bool) {
   if @position_beside(anchor, is_above) is none { @renumber() }
   @positions[card] = @position_beside(anchor, is_above) else panic("renumbering leaves gaps")
 }
@@ -224,9 +303,9 @@ fn is_accepted(call: fn() fails glue.LibraryError) -> Bool {
   true
 }
 
-test "Go and the table still agree while cards come, change and go" (seed: Int) {
+test "Go and the table still agree while cards come, change, go and come back" (seed: Int) {
   var backlog = OldBacklog.new(), model = Table {}, rng = random.new(seed)
-  for _ in 0..6 {
+  for _ in 0..8 {
     // Any card that's named may be deleted, hidden or not yet created.
     anchor = CardId(rng.below(model.labels.size + 1))
     places: List<Place> = [:top, :bottom, :before(anchor), :after(anchor)]
@@ -234,11 +313,8 @@ test "Go and the table still agree while cards come, change and go" (seed: Int) 
     for _ in 0..rng.below(50) {
       card = CardId(rng.below(model.labels.size + 1))
       labels = label_sets[rng.below(label_sets.size)]
-      match rng.below(5) {
-        0 => {
-          expect is_accepted(() => backlog.delete(card)) == model.positions.has(card)
-          _ = model.positions.swap_remove(card)
-        }
+      match rng.below(6) {
+        0 => expect is_accepted(() => backlog.delete(card)) == model.delete(card)
         1 => {
           // These remove every label, and then add some back.
           edits = label_sets[1].map(label => LabelEdit { label, is_removal: true })
@@ -250,6 +326,7 @@ test "Go and the table still agree while cards come, change and go" (seed: Int) 
           expect is_accepted(() => backlog.drag(filter, card, place))
             == model.drag(filter, card, place)
         }
+        3 => expect is_accepted(() => backlog.restore(card)) == model.restore(card)
         else => {
           expect is_accepted(() => backlog.create(filter, model.labels.size, place, labels))
             == model.create(filter, place, labels)
