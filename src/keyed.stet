@@ -2,6 +2,7 @@
 part proofs/keyed
 
 import ./backlog { CardId, Place }
+import ./lineup { Lineup }
 import ./order_keys { OrderKey, short_size }
 import ./spans { Span }
 
@@ -10,6 +11,8 @@ pub data Row { card: CardId, key: OrderKey }
 pub type KeyedBacklog {
   pub readonly rows: List<Row>,
   pub readonly most_cards: Size,  // The most that it has held at once, which sets the short size.
+  pub readonly deleted: Map<CardId, OrderKey>,  // The key that each had, which others may take.
+  pub readonly lineup: Lineup,  // The order of all the cards, including the deleted ones.
 }
   // No two cards share a key, and sorting by key gives the order of the rows.
   claim every i in 0..@rows.size {
@@ -25,7 +28,8 @@ pub fn KeyedBacklog.new(take rows: List<Row>) -> KeyedBacklog {
 
   claim result.rows == old rows and result.most_cards == result.rows.size
 
-  KeyedBacklog { most_cards: rows.size, rows }
+  lineup = Lineup(rows.map(row => row.card))
+  KeyedBacklog { most_cards: rows.size, rows, deleted: Map(), lineup }
 }
 
 // Gives evenly spaced keys to cards that are listed from the top down.
@@ -161,6 +165,9 @@ pub fn KeyedBacklog.drag(edit self, shown: Set<CardId>, card: CardId, place: Pla
   if not passed.any(row => shown.has(row.card)) { return none }
 
   key = @key_for(slot)
+  lineup_place = @place_in_lineup(shown, place)
+  @lineup.remove(card)
+  @lineup.add(card, lineup_place)
   @rows.insert(slot, Row { card, key })
   proof others_stay(@rows, slot, card)
   stale = if slot <= from { from + 1 } else { from }
@@ -175,7 +182,7 @@ pub fn KeyedBacklog.drag(edit self, shown: Set<CardId>, card: CardId, place: Pla
 // Adds a card on the board of a squad that sees `shown`, and returns its key. On an empty board it
 // goes last in the whole backlog.
 pub fn KeyedBacklog.create(edit self, shown: Set<CardId>, card: CardId, place: Place) -> OrderKey {
-  require not @has(card)
+  require not @has(card) and not @deleted.has(card)
   require if place is :before(anchor) | :after(anchor) { shown.has(anchor) and @has(anchor) }
 
   // All other cards keep their order and their keys, whether they're shown or not.
@@ -220,6 +227,8 @@ pub fn KeyedBacklog.create(edit self, shown: Set<CardId>, card: CardId, place: P
   @most_cards = max(@most_cards, @rows.size + 1)  // The key's size goes by the new count.
   proof growing_keeps_steps(old self, self)
   key = @key_for(slot)
+  lineup_place = @place_in_lineup(shown, place)
+  @lineup.add(card, lineup_place)
   @rows.insert(slot, Row { card, key })
   proof others_stay(@rows, slot, card)
   prove is_inserted(old @order(), @order(), slot, card)
@@ -245,7 +254,22 @@ pub fn KeyedBacklog.delete(edit self, card: CardId) {
   claim never panics
   claim terminates
 
+  @deleted[card] = @rows[@index_of(card)].key
   @rows.retain(row => row.card != card)
+}
+
+// Brings a deleted card back to where it would be had it only been hidden, and returns its key.
+// That's its old one, unless it would now tie with or pass a neighbor's.
+pub fn KeyedBacklog.restore(edit self, card: CardId) -> OrderKey {
+  require @deleted.has(card)
+
+  slot = @slot_of_deleted(card)
+  @most_cards = max(@most_cards, @rows.size + 1)
+  old_key = @deleted[card]
+  key = if @fits_in(slot, old_key) { old_key } else { @key_for(slot) }
+  @rows.insert(slot, Row { card, key })
+  @deleted.swap_remove(card)
+  key
 }
 
 // Whether a row could take this key, and stay strictly between its neighbors.
@@ -312,6 +336,28 @@ fn KeyedBacklog.slot_for(self, shown: Set<CardId>, place: Place) -> Int {
     :before(anchor) => @index_of(anchor)
     :after(anchor) => @index_of(anchor) + 1
   }
+}
+
+// A dropped card lands right beside one that its squad sees, so no deleted card is between them.
+fn KeyedBacklog.place_in_lineup(self, shown: Set<CardId>, place: Place) -> Place {
+  match place {
+    :top => :before(@rows.first_where(row => shown.has(row.card))?.card else return :bottom)
+    :bottom => :after(@rows.last_where(row => shown.has(row.card))?.card else return :bottom)
+    :before(_) | :after(_) => place
+  }
+}
+
+fn KeyedBacklog.slot_of_deleted(self, card: CardId) -> Int {
+  match @lineup.place_among(card, other => not @deleted.has(other)) {
+    :top => 0
+    :bottom => @rows.size
+    :before(anchor) => @index_of(anchor)
+    :after(anchor) => @index_of(anchor) + 1
+  }
+}
+
+fn KeyedBacklog.fits_in(self, slot: Int, key: OrderKey) -> Bool {
+  (slot == 0 or @rows[slot - 1].key < key) and (slot == @rows.size or key < @rows[slot].key)
 }
 
 // A card that's sent to an end takes one step past its neighbor. Elsewhere, or once the steps have

@@ -113,3 +113,75 @@ test "a step at an end counts the card that's being created, and those held befo
   for card in 0..3 { backlog.delete(card) }
   expect backlog.create(Set(), 4, :bottom) == "uac"
 }
+
+test "deleted cards get their keys back, in whatever order they're restored" {
+  (first, stride) = (each(0..6), each(1, 5))
+  var backlog = six_cards()
+  for card in 0..6 { backlog.delete(card) }
+  for turn in 0..6 { _ = backlog.restore((first + turn * stride) % 6) }
+  expect backlog.rows == six_cards().rows
+}
+
+test "a restored card is where a hidden one would be, after any two drags" {
+  gone = CardId(each(0..6))
+  shown = Set.of(all_cards(six_cards()).filter(card => card != gone))
+  var drags = List<(CardId, Place)>()
+  for card in shown {
+    drags.extend([(card, :top), (card, :bottom)])
+    for anchor in shown {
+      drags.extend([(card, :before(anchor)), (card, :after(anchor))])
+    }
+  }
+
+  for first in drags {
+    for second in drags {
+      var backlog = six_cards(), hiding = six_cards()
+      backlog.delete(gone)
+      for (card, place) in [first, second] {
+        _ = backlog.drag(shown, card, place)
+        _ = hiding.drag(shown, card, place)
+      }
+
+      others = backlog.rows
+      _ = backlog.restore(gone)
+      expect all_cards(backlog) == all_cards(hiding)
+      expect backlog.rows.filter(row => row.card != gone) == others
+    }
+  }
+}
+
+test "a restored card gets a new key only if its own was taken or passed" {
+  // A card that's created between "c" and "g" gets "e".
+  cases: List<(OrderKey, Place, OrderKey)> = [
+    ("d", :before(2), "d"),
+    ("e", :before(2), "d"),
+    ("f", :before(2), "d"),
+    ("dn", :before(2), "dn"),
+    ("d", :after(0), "f"),
+    ("e", :after(0), "f"),
+    ("fn", :after(0), "fn"),
+  ]
+  for (old_key, place, key) in cases {
+    keys: List<OrderKey> = ["c", old_key, "g"]
+    var backlog = KeyedBacklog(List.filled_by(3, card => Row { card, key: keys[card] }))
+    backlog.delete(1)
+    expect backlog.create(Set.of<CardId>([0, 2]), 3, place) == "e"
+    expect backlog.restore(1) == key
+  }
+}
+
+test "a card that's created on an empty board goes below the deleted cards too" {
+  var backlog = six_cards()
+  backlog.delete(5)
+  _ = backlog.create(Set(), 6, each(Place.top, Place.bottom))
+  _ = backlog.restore(5)
+  expect all_cards(backlog) == [0, 1, 2, 3, 4, 5, 6]
+}
+
+test "a restored card counts toward the most held, and takes a step if it needs a key at an end" {
+  var backlog = KeyedBacklog.from_order([0, 1, 2])
+  backlog.delete(2)
+  expect backlog.create(Set.of<CardId>([1]), 3, :bottom) == "nb"
+  expect backlog.rekey(2, "v") and backlog.most_cards == 3
+  expect backlog.restore(2) == "vab" and backlog.most_cards == 4
+}

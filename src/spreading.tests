@@ -42,6 +42,13 @@ fn Trial.delete(edit self, at: Int) {
   expect @backlog.view(@everything) == @model
 }
 
+fn Trial.restore(edit self, card: CardId, to: Int) {
+  _ = @backlog.restore(card)
+  @model.insert(to, card)
+  @most_cards = max(@most_cards, @model.size)
+  expect @backlog.view(@everything) == @model
+}
+
 // Makes long keys. At the top each card goes halfway, as it would if the steps had run out.
 fn Trial.pile_up(edit self, to: Int, drops: Int) {
   for _ in 0..drops {
@@ -123,6 +130,22 @@ test "any run of cards can be deleted after any write of a renumbering" {
       var interrupted = copy trial
       for _ in 0..count { interrupted.delete(first) }
       _ = interrupted.settle()
+    }
+  }
+}
+
+test "any run of deleted cards can be restored after any write of a renumbering" {
+  var trial = Trial(8)
+  trial.pile_up(each(0, 4), 60)
+  writes = each(0..8)
+  for first in 0..8 {
+    for count in 1..=8 - first {
+      var interrupted = copy trial
+      for _ in 0..count { interrupted.delete(first) }
+      _ = interrupted.spread(writes)
+      for card in reverse trial.model[first..first + count] { interrupted.restore(card, first) }
+      _ = interrupted.settle()
+      expect interrupted.model == trial.model
     }
   }
 }
@@ -237,6 +260,24 @@ test "the first cards that are created at the ends start no renumbering" {
 
     trial.create(if is_top { 0 } else { trial.model.size })
     expect trial.longest() < short_size(trial.most_cards)
+    expect trial.spread(8) == 0
+  }
+}
+
+test "the first cards that are restored at the ends start no renumbering" {
+  (cards, drops) = each((3, 100), (29, 100), (30, 5000))
+  (end, outermost) = each((spans.End.top, 0), (spans.End.bottom, cards - 1))
+  var trial = Trial(cards)
+  _ = trial.send_to(end)
+  for _ in 1..drops / 2 {
+    // Another card takes the deleted one's key, so restoring it takes a step.
+    deleted = trial.backlog.rows[outermost]
+    trial.delete(outermost)
+    _ = trial.send_to(end)
+    expect trial.backlog.rows.any(row => row.key == deleted.key)
+
+    trial.restore(deleted.card, outermost)
+    expect trial.longest() < short_size(cards)
     expect trial.spread(8) == 0
   }
 }
