@@ -2,16 +2,17 @@
 import ./backlog { CardId, Filter, LabelEdit }
 
 pub type Catalog {
-  pub readonly labels: List<List<Text>?>,  // Each card's labels, or none once it's deleted.
-  pub readonly filters: List<Filter>,      // Each squad's filter.
-  pub readonly shown: List<Set<CardId>>,   // The cards that each squad sees.
+  pub readonly labels: List<List<Text>?>,         // Each card's labels, or none while it's deleted.
+  pub readonly deleted: Map<CardId, List<Text>>,  // The labels that each deleted card had.
+  pub readonly filters: List<Filter>,             // Each squad's filter.
+  pub readonly shown: List<Set<CardId>>,          // The cards that each squad sees.
 }
   // Each squad sees exactly the cards that exist and match its filter.
   claim @shown.size == @filters.size and every squad, filter in @filters {
     every card: CardId { @shown[squad].has(card) == matches(@labels, card, filter) }
   }
-  // A deleted card never comes back, and its number is never used again.
-  claim every method {
+  // A deleted card comes back only by `restore`, and its number is never used again.
+  claim every method except [restore] {
     @labels.size >= old @labels.size and every card, labels in old @labels {
       if labels is none { @labels[card] is none }
     }
@@ -21,7 +22,9 @@ pub spec fn matches(labels: [List<Text>?], card: CardId, filter: Filter) -> Bool
   card < labels.size and labels[card] is some(current) and filter.shows(current)
 }
 
-pub fn Catalog.new() -> Catalog { Catalog { labels: [], filters: [], shown: [] } }
+pub fn Catalog.new() -> Catalog {
+  Catalog { labels: [], deleted: Map(), filters: [], shown: [] }
+}
 
 pub fn Catalog.has(self, card: CardId) -> Bool { card < @labels.size and @labels[card] is not none }
 
@@ -55,8 +58,17 @@ pub fn Catalog.create(edit self, squad: Size, listed: [Text]) -> CardId {
 pub fn Catalog.delete(edit self, card: CardId) {
   claim @labels == (old @labels).with_item_at(card, none) and @filters == old @filters
 
-  @labels[card] = none
+  @deleted[card] = @labels[card].take() else panic("card {card} was deleted")
   for edit cards in @shown { cards.swap_remove(card) }
+}
+
+pub fn Catalog.restore(edit self, card: CardId) {
+  labels = @deleted.swap_remove(card) else panic("card {card} isn't deleted")
+  for squad, filter in @filters {
+    if filter.shows(labels) { @shown[squad].add(card) }
+  }
+
+  @labels[card] = labels
 }
 
 // Whether one card's labels have had these edits, and the other cards are as they were.

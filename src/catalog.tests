@@ -42,3 +42,16 @@ test "labels are edited from left to right" {
   catalog.relabel(1, [done, undone])
   expect catalog.boards() == [[1], [0, 1, 2]]
 }
+
+test "a restored card has the labels that it last had, and shows by the filters as they now are" {
+  var catalog = three_cards()
+  catalog.delete(2)
+  catalog.restore(2)
+  catalog.relabel(2, [LabelEdit { label: "bug" }])
+  catalog.delete(2)
+  catalog.set_filter(0, Filter { required: ["bug"] })
+  catalog.set_filter(1, Filter { excluded: ["api"] })
+  catalog.restore(2)
+  expect catalog.labels[2] == ["api", "bug"]
+  expect catalog.boards() == [[2], [0, 1]]
+}

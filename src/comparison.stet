@@ -35,7 +35,7 @@ pub data Outcome {
 }
 
 // Prints each mismatch as it's found.
-// Each drag or create is followed by a turn of renumbering, which may rewrite up to `pace` keys.
+// A turn of renumbering follows each drag, create or restore, and may rewrite up to `pace` keys.
 pub fn replay(script: Script, pace: Size) -> Outcome {
   // Every step is played once, in order, and at this pace.
   claim before Run.play(_, step, given) {
@@ -55,6 +55,7 @@ pub fn replay(script: Script, pace: Size) -> Outcome {
   claim before Legacy.drag { is_all_printed() }
   claim before Legacy.create { is_all_printed() }
   claim before Legacy.delete { is_all_printed() }
+  claim before Legacy.restore { is_all_printed() }
   claim before Legacy.relabel { is_all_printed() }
   claim before Legacy.writes { is_all_printed() }
 
@@ -80,9 +81,7 @@ pub fn replay(script: Script, pace: Size) -> Outcome {
   }
 
   claim if succeeds { result.key_cost.by_drags == cards_moved() }
-  claim if succeeds {
-    result.key_cost.by_new_cards == KeyedBacklog.create.calls.size
-  }
+  claim if succeeds { result.key_cost.by_new_cards == cards_added() }
 
   // Between any two steps, and at the end, no board has lost a card or has one that it shouldn't.
   claim before Run.play(current, _, _) { current.outcome.has_exact_boards() }
@@ -99,7 +98,7 @@ pub fn replay(script: Script, pace: Size) -> Outcome {
     invariant is_all_printed()
     invariant run.outcome.key_cost.by_renumbering == KeyedBacklog.rekey.calls.size
     invariant run.outcome.key_cost.by_drags == cards_moved()
-    invariant run.outcome.key_cost.by_new_cards == KeyedBacklog.create.calls.size
+    invariant run.outcome.key_cost.by_new_cards == cards_added()
     invariant have_same_cards(run.outcome.backlog, run.outcome.catalog)
 
     proof boards_are_exact(run.outcome)
@@ -161,10 +160,14 @@ spec fn cards_moved() -> Int {
   KeyedBacklog.drag.calls.count(call => call.result is some(some(_)))
 }
 
+spec fn cards_added() -> Int {
+  KeyedBacklog.create.calls.size + KeyedBacklog.restore.calls.size
+}
+
 // Whether the keys' cost has grown by just the writes that were made.
 spec fn counts_writes(earlier: Cost, cost: Cost) -> Bool {
   cost.by_drags == earlier.by_drags + cards_moved()
-    and cost.by_new_cards == earlier.by_new_cards + KeyedBacklog.create.calls.size
+    and cost.by_new_cards == earlier.by_new_cards + cards_added()
     and cost.by_renumbering == earlier.by_renumbering + KeyedBacklog.rekey.calls.size
 }
 
@@ -244,8 +247,9 @@ fn Run.play(edit self, step: Step, pace: Size) {
     have_same_cards(@outcome.backlog, @outcome.catalog)
   }
 
-  // A drag, a create or a spread has one turn, whose allowance is the one that was asked for.
-  spec has_turn = step.action is :drag(_, _, _) | :change(:create(_, _, _)) | :spread(_)
+  // A drag, a create, a restore or a spread has one turn, with the allowance that was asked for.
+  spec has_turn =
+    step.action is :drag(_, _, _) | :change(:create(_, _, _) | :restore(_)) | :spread(_)
   claim if succeeds {
     Spreader.spread.calls.size == if has_turn { 1 } else { 0 }
   }
@@ -291,7 +295,9 @@ fn Run.play(edit self, step: Step, pace: Size) {
       @compare(:change(step.line_number))
       prove is_all_printed()
       prove is_compared()
-      if change is :create(_, _, _) and @spread(pace) > 0 { @compare(:spread(step.line_number)) }
+      if change is :create(_, _, _) | :restore(_) and @spread(pace) > 0 {
+        @compare(:spread(step.line_number))
+      }
     }
     :spread(allowance) => {
       _ = @spread(allowance)
@@ -364,10 +370,18 @@ fn Run.count_positions_since(edit self, before: Writes) {
 }
 
 fn Run.change_positions(edit self, change: Change) {
-  claim Legacy.create.calls.size + Legacy.delete.calls.size + Legacy.relabel.calls.size
+  claim Legacy.create.calls.size
+      + Legacy.delete.calls.size
+      + Legacy.restore.calls.size
+      + Legacy.relabel.calls.size
     == if change is :filter(_, _) { 0 } else { 1 }
-  claim fails == (Legacy.create failed or Legacy.delete failed or Legacy.relabel failed)
+  claim fails
+    == (Legacy.create failed
+      or Legacy.delete failed
+      or Legacy.restore failed
+      or Legacy.relabel failed)
   claim before Legacy.delete(_, card) { change == :delete(card) }
+  claim before Legacy.restore(_, card) { change == :restore(card) }
   claim before Legacy.relabel(_, card, edits) { change == :label(card, edits) }
   claim before Legacy.create(_, filter, card, place, listed) {
     change is :create(squad, _, _)
@@ -382,6 +396,7 @@ fn Run.change_positions(edit self, change: Change) {
       @old_backlog.create(@outcome.catalog.filters[squad], card, place, listed)
     }
     :delete(card) => @old_backlog.delete(card)
+    :restore(card) => @old_backlog.restore(card)
     :label(card, edits) => @old_backlog.relabel(card, edits)
     :filter(_, _) => {}  // Go is given the squad's filter with each call.
   }
@@ -394,6 +409,7 @@ fn Run.change_keys(edit self, change: Change) {
   claim match change {
     :create(_, _, _) => @outcome.backlog.rows.filter(row => row.card != earlier.labels.size) == rows
     :delete(card) => @outcome.backlog.rows == rows.filter(row => row.card != card)
+    :restore(card) => @outcome.backlog.rows.filter(row => row.card != card) == rows
     :label(_, _) | :filter(_, _) => @outcome.backlog.rows == rows
   }
 
@@ -409,6 +425,8 @@ fn Run.change_keys(edit self, change: Change) {
     :create(squad, _, listed) =>
       @outcome.catalog.is_added_to(earlier, earlier.filters[squad].required + listed)
     :delete(card) => @outcome.catalog.labels == earlier.labels.with_item_at(card, none)
+    :restore(card) => earlier.deleted.get(card) is some(had)
+      and @outcome.catalog.labels == earlier.labels.with_item_at(card, had)
     :label(card, edits) => @outcome.catalog.is_relabeled(earlier, card, edits)
     :filter(_, _) => @outcome.catalog.labels == earlier.labels
   }
@@ -439,6 +457,11 @@ fn Run.change_keys(edit self, change: Change) {
       // allow(slow-guard): as above.
       @outcome.backlog.delete(card)
       @outcome.catalog.delete(card)
+    }
+    :restore(card) => {
+      _ = @outcome.backlog.restore(card)
+      @outcome.catalog.restore(card)
+      @outcome.key_cost.add(created: 1)
     }
     :label(card, edits) => @outcome.catalog.relabel(card, edits)
     :filter(squad, filter) => @outcome.catalog.set_filter(squad, filter)

@@ -178,6 +178,26 @@ test "a create is followed by a turn, and the boards are compared again if that 
   expect outcome.boards_compared == 2 * (1 + 40 + outcome.key_cost.by_renumbering)
 }
 
+test "a restore is followed by a turn, and the boards are compared again if that wrote" {
+  script = scripts.parse("{setup}\n{forty_drops}delete b\nrestore b")
+  var run = Run.start(script)
+  for step in script.steps[..41] { run.play(step, 0) }
+
+  compared = run.outcome.boards_compared
+  run.play(script.steps[41], 1)
+  expect run.outcome.mismatches == [] and run.outcome.boards_compared == compared + 2 * 2
+  expect run.outcome.key_cost
+    == Cost { by_drags: 40, by_new_cards: 1, by_renumbering: 1, most_at_once: 1 }
+}
+
+test "a restore that Go refuses is one mismatch, which names no squad" {
+  Legacy.restore.answer_next(glue.LibraryError { message: "no" })
+  outcome = replay_lines("delete e\nrestore e", 8)
+  expect outcome.mismatches
+    == [Mismatch { after: :change(9), squad: none, finding: :refused("no") }]
+  expect outcome.backlog.rows.size == 5
+}
+
 // The rules for scripts on a plain list of names, with no keys, positions, numbers or parser.
 type Model {
   order: List<Text> = [],

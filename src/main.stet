@@ -13,8 +13,8 @@ type Command =
 
 data Replay {
   script: cli.FileOrDash?,  // standard input, if it's left out
-  pace: Size = 8,           // how many keys renumbering may rewrite after each drag or create
-  boards: Bool,             // also print each squad's final board, with its keys
+  pace: Size = 8,  // how many keys renumbering may rewrite after each drag, create or restore
+  boards: Bool,  // also print each squad's final board, with its keys
 }
 
 Command is cli.Cli

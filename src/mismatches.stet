@@ -15,7 +15,7 @@ pub data Difference { row: Size, by_position: CardId?, by_key: CardId? }
 // A script only has valid steps, so Go is wrong to refuse one, even if the boards still agree.
 pub type Finding = boards_differ(Difference) | refused(reason: Text)
 
-// There's no squad if Go refused to delete or relabel a card.
+// There's no squad if Go refused to delete, restore or relabel a card.
 pub data Mismatch { after: Operation, squad: Size?, finding: Finding }
 
 pub fn Mismatch.line(self, script: Script) -> Text {

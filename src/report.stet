@@ -48,7 +48,9 @@ fn change_counts(changes: [Change]) -> Text {
   deleted = changes.count(change => change is :delete(_)).with_commas()
   relabeled = changes.count(change => change is :label(_, _)).with_commas()
   filters = changes.count(change => change is :filter(_, _)).with_commas()
-  "Created: {created}, deleted: {deleted}, relabeled: {relabeled}, filters changed: {filters}"
+  restored = changes.count(change => change is :restore(_))
+  ending = if restored > 0 { ", restored: {restored.with_commas()}" } else { "" }
+  "Created: {created}, deleted: {deleted}, relabeled: {relabeled}, filters changed: {filters}{ending}"
 }
 
 fn cost_table(positions: Cost, keys: Cost, card_count: Size, has_changes: Bool) -> Text {

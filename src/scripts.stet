@@ -15,6 +15,7 @@ pub type Action =
 pub type Change =
   | create(squad: Size, place: Place, listed: List<Text>)  // The card gets the next number.
   | delete(card: CardId)
+  | restore(card: CardId)
   | label(card: CardId, edits: List<LabelEdit>)
   | filter(squad: Size, filter: Filter)
 
@@ -61,6 +62,7 @@ fn Parser.read_line(edit self, line: [u8]) {
     ["spread", count] => @add_step(@spread(count))
     ["create", ..] => @add_step(:change(@create(words[1..])))
     ["delete", ..] => @add_step(:change(@delete(words[1..])))
+    ["restore", ..] => @add_step(:change(@restore(words[1..])))
     ["label", ..] => @add_step(:change(@relabel(words[1..])))
     ["filter", ..] => @add_step(:change(@set_filter(words[1..])))
     else => fail @error("expected card NAME, squad NAME, drag SQUAD CARD PLACE or spread COUNT")
@@ -179,6 +181,14 @@ fn Parser.delete(edit self, words: [Text]) -> Change {
   :delete(card)
 }
 
+fn Parser.restore(edit self, words: [Text]) -> Change {
+  [name] = words else fail @error("expected restore CARD")
+  card = @card_or_deleted(name)
+  if @catalog.has(card) { fail @error("{name} isn't deleted") }
+  @catalog.restore(card)
+  :restore(card)
+}
+
 fn Parser.relabel(edit self, words: [Text]) -> Change {
   [name, _, ..] = words else fail @error("expected label CARD and at least one label")
   card = @card(name)
@@ -202,8 +212,12 @@ fn Parser.squad(self, name: Str) -> Size {
   @squad_indexes.get(name) else fail @error("there's no squad called {name}")
 }
 
+fn Parser.card_or_deleted(self, name: Str) -> CardId {
+  @card_ids.get(name) else fail @error("there's no card called {name}")
+}
+
 fn Parser.card(self, name: Str) -> CardId {
-  card = @card_ids.get(name) else fail @error("there's no card called {name}")
+  card = @card_or_deleted(name)
   if not @catalog.has(card) { fail @error("{name} has been deleted") }
   card
 }

@@ -131,6 +131,10 @@ test "a line is judged by the cards, labels and filters as they then stand" {
     ("delete d", "there's no card called d"),
     ("delete", "expected delete CARD"),
     ("delete a b", "expected delete CARD"),
+    ("restore a", "a isn't deleted"),
+    ("restore d", "there's no card called d"),
+    ("restore", "expected restore CARD"),
+    ("restore gone top", "expected restore CARD"),
     ("label gone web", "gone has been deleted"),
     ("label a # web", "expected label CARD and at least one label"),
     ("label a -", "a label can't be empty or begin with -"),
@@ -147,4 +151,11 @@ test "created cards are numbered after the others, and their labels follow the p
   expect script.steps.map(step => step.action)
     == [:change(:create(0, :top, ["after", "a"])), :change(:create(0, :after(1), ["top"]))]
   expect script.cards.size == 1 and script.card_name(2) == "c"
+}
+
+test "a restored card is one like any other" {
+  steps = parse("{changed}\nrestore gone\ndrag front a after gone\ndelete gone\nrestore gone").steps
+  expect steps[4..].map(step => step.action)
+    == [:change(:restore(3)), :drag(0, 0, :after(3)), :change(:delete(3)), :change(:restore(3))]
+  expect parse("{changed}\nrestore gone\nrestore gone") fails BadLine { line_number: 11, .. }
 }
