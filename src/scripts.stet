@@ -51,6 +51,9 @@ type Parser {
 
 fn Parser.error(self, message: Str) -> BadLine { BadLine { line_number: @line_number, message } }
 
+const basic_lines = "card NAME, squad NAME, drag SQUAD CARD PLACE or spread COUNT"
+const change_words = "create, delete, restore, label or filter"
+
 fn Parser.read_line(edit self, line: [u8]) {
   @line_number += 1
   words = @words_of(line)
@@ -65,7 +68,8 @@ fn Parser.read_line(edit self, line: [u8]) {
     ["restore", ..] => @add_step(:change(@restore(words[1..])))
     ["label", ..] => @add_step(:change(@relabel(words[1..])))
     ["filter", ..] => @add_step(:change(@set_filter(words[1..])))
-    else => fail @error("expected card NAME, squad NAME, drag SQUAD CARD PLACE or spread COUNT")
+    ["card" | "squad" | "drag" | "spread", ..] => fail @error("expected {basic_lines}")
+    else => fail @error("expected {basic_lines}, or a change: {change_words}")
   }
 }
 

@@ -30,14 +30,17 @@ test "every kind of line is read" {
 expect parse("") == Script {}
 expect parse("\u{feff}card café\tweb\r\n").cards == [Card { name: "café", labels: ["web"] }]
 
-const unknown_line = "expected card NAME, squad NAME, drag SQUAD CARD PLACE or spread COUNT"
+const wrong_form = "expected card NAME, squad NAME, drag SQUAD CARD PLACE or spread COUNT"
+const unknown_line = "{wrong_form}, or a change: create, delete, restore, label or filter"
 const unknown_place = "expected top, bottom, before CARD or after CARD"
 
 test "a mistake is reported with its line" {
   (line, message) = each(
-    ("card", unknown_line),
+    ("card", wrong_form),
+    ("squad", wrong_form),
+    ("drag front", wrong_form),
     ("move front a top", unknown_line),
-    ("spread 1 2", unknown_line),
+    ("spread 1 2", wrong_form),
     ("card a", "there's already a card called a"),
     ("squad front", "there's already a squad called front"),
     ("card c -web", "a label can't be empty or begin with -"),
