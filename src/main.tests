@@ -643,3 +643,237 @@ test "a script with changes is refused whole at its first mistake" with scenario
       == CommandResult { exit_code: 2, stderr: "cards: {message}\n" }
   })
 }
+
+test "a restored card is back with its key and labels" with scenarios {
+  script = """
+    card login web
+    card billing api
+    card search web api
+    card banner web done
+    card export api
+    squad front web -done
+    squad back api
+    squad leads
+    delete search
+    restore search
+    """
+  expect_replay("--boards", script, """
+    Squad front
+      e  login
+      n  search
+
+    Squad back
+      j  billing
+      n  search
+      w  export
+
+    Squad leads
+      e  login
+      j  billing
+      n  search
+      r  banner
+      w  export
+
+    5 cards, 3 squads, 0 drags
+    Created: 0, deleted: 1, relabeled: 0, filters changed: 0, restored: 1
+    Boards compared: 9
+    Mismatches: 0
+
+    Records rewritten           Positions  Keys
+      to give the first keys            0     5
+      by drags                          0     0
+      by new cards                      1     1
+      by renumbering                    0     0
+      in all                            1     6
+      most in one drag or turn          1     1
+
+    Whole-list renumberings in Go: 0
+    Letters in the longest key: 1 at most, 1 at the end
+
+    """)
+}
+
+test "a restored card doesn't follow a neighbor that was dragged away" with scenarios {
+  script = """
+    card a
+    card b
+    card c
+    card d
+    card e
+    squad all
+    delete c
+    drag all b bottom
+    drag all d top
+    restore c
+    """
+  expect_replay("--boards", script, """
+    Squad all
+      dzz  d
+      e    a
+      n    c
+      w    e
+      wab  b
+
+    5 cards, 1 squad, 2 drags
+    Created: 0, deleted: 1, relabeled: 0, filters changed: 0, restored: 1
+    Boards compared: 5
+    Mismatches: 0
+
+    Records rewritten           Positions  Keys
+      to give the first keys            0     5
+      by drags                          2     2
+      by new cards                      1     1
+      by renumbering                    0     0
+      in all                            3     8
+      most in one drag or turn          1     1
+
+    Whole-list renumberings in Go: 0
+    Letters in the longest key: 3 at most, 3 at the end
+
+    """)
+}
+
+test "cards are restored into an empty backlog in their old order" with scenarios {
+  script = """
+    card a
+    card b
+    card c
+    card d
+    squad all
+    delete b
+    delete c
+    delete a
+    delete d
+    restore b
+    restore d
+    restore c
+    """
+  expect_replay("--boards", script, """
+    Squad all
+      k  b
+      q  c
+      v  d
+
+    4 cards, 1 squad, 0 drags
+    Created: 0, deleted: 4, relabeled: 0, filters changed: 0, restored: 3
+    Boards compared: 8
+    Mismatches: 0
+
+    Records rewritten           Positions  Keys
+      to give the first keys            0     4
+      by drags                          0     0
+      by new cards                      3     3
+      by renumbering                    0     0
+      in all                            3     7
+      most in one drag or turn          1     1
+
+    Whole-list renumberings in Go: 0
+    Letters in the longest key: 1 at most, 1 at the end
+
+    """)
+}
+
+test "a restored card shows on the boards whose filters now match it" with scenarios {
+  script = """
+    card a web
+    card b web
+    card c api
+    squad front web
+    squad back api
+    label a urgent
+    delete a
+    delete c
+    filter front web -urgent
+    filter back urgent
+    restore a
+    restore c
+    label c web
+    """
+  expect_replay("--boards", script, """
+    Squad front
+      n  b
+      u  c
+
+    Squad back
+      h  a
+
+    3 cards, 2 squads, 0 drags
+    Created: 0, deleted: 2, relabeled: 2, filters changed: 2, restored: 2
+    Boards compared: 18
+    Mismatches: 0
+
+    Records rewritten           Positions  Keys
+      to give the first keys            0     3
+      by drags                          0     0
+      by new cards                      2     2
+      by renumbering                    0     0
+      in all                            2     5
+      most in one drag or turn          1     1
+
+    Whole-list renumberings in Go: 0
+    Letters in the longest key: 1 at most, 1 at the end
+
+    """)
+}
+
+test "a card is restored to where it was last deleted" with scenarios {
+  script = """
+    card a web
+    card b web
+    card c web
+    squad front web
+    create front x after a
+    delete x
+    restore x
+    drag front x bottom
+    delete x
+    drag front b top
+    restore x
+    """
+  expect_replay("--boards", script, """
+    Squad front
+      gzz  b
+      h    a
+      u    c
+      uab  x
+
+    3 cards, 1 squad, 2 drags
+    Created: 1, deleted: 2, relabeled: 0, filters changed: 0, restored: 2
+    Boards compared: 8
+    Mismatches: 0
+
+    Records rewritten           Positions  Keys
+      to give the first keys            0     3
+      by drags                          2     2
+      by new cards                      3     3
+      by renumbering                    0     0
+      in all                            5     8
+      most in one drag or turn          1     1
+
+    Whole-list renumberings in Go: 0
+    Letters in the longest key: 3 at most, 3 at the end
+
+    """)
+}
+
+test "a wrong restore or an unknown line is refused" with scenarios {
+  (input, message) = each(
+    (
+      "card a\ncard b\nsquad all\ndelete a\nrestore a\ndrag all a bottom\nrestore a\n",
+      "line 7: a isn't deleted",
+    ),
+    (
+      "card a\ncard b\nsquad all\ndelete a\nrestore a\ndelete b\nrestore b top\n",
+      "line 7: expected restore CARD",
+    ),
+    (
+      "card a\nsquad all\ndelete a\nundo a\n",
+      "line 4: expected card NAME, squad NAME, drag SQUAD CARD PLACE or spread COUNT, "
+        + "or a change: create, delete, restore, label or filter",
+    ),
+  )
+  with_tool(() => {
+    expect run_command("replay", input: input)
+      == CommandResult { exit_code: 2, stderr: "cards: {message}\n" }
+  })
+}
