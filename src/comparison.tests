@@ -1,4 +1,5 @@
 import glue
+import random
 import system { FakeStdout }
 import ./legacy { Legacy }
 import ./order_keys
@@ -203,12 +204,15 @@ type Model {
   order: List<Text> = [],
   labels: Map<Text, Set<Text>> = Map(),
   filters: Map<Text, List<Text>> = Map(),
+  deleted: Set<Text> = Set(),  // These are only hidden from every board.
 }
 
 fn Model.board(self, squad: Str) -> List<Text> {
-  @order.filter(card => @filters[squad].all(term => {
-    @labels[card].has(term.trim_prefix("-")) != term.starts_with("-")
-  }))
+  @order.filter(
+    card => not @deleted.has(card) and @filters[squad].all(term => {
+      @labels[card].has(term.trim_prefix("-")) != term.starts_with("-")
+    })
+  )
 }
 
 fn Model.play(edit self, line: Str) {
@@ -225,7 +229,8 @@ fn Model.play(edit self, line: Str) {
       listed = if side is "top" | "bottom" { words[4..] } else { words[5..] }
       @labels[card] = Set.of(@filters[squad].filter(term => not term.starts_with("-")) + listed)
     }
-    ["delete", card] => @order.retain(other => other != card)
+    ["delete", card] => @deleted.add(card)
+    ["restore", card] => @deleted.swap_remove(card)
     ["label", card, ..] => for term in words[2..] {
       if term.starts_with("-") {
         @labels[card].swap_remove(term[1..])
@@ -296,9 +301,43 @@ test "any change can interrupt a renumbering after any write" {
     "create back new top web",
     List.filled_by(20, at => "delete n{20 + at}").join("\n"),
     "delete n35\nfilter back",
+    "delete n35\nspread 2\nrestore n35",
+    "delete n35\ndelete n38\nspread 1000\nrestore n38\nrestore n35",
     "label n35 -web\nspread 2\nlabel n35 api",
     "filter front api\nspread 2\nfilter front web",
   )
   outcome = play_beside_model("{interrupted}{change}\nspread 1\nspread 1000", 0)
   expect outcome.backlog.longest_key().size <= order_keys.short_size(45)
+}
+
+// Makes up a valid line. Most drops land right after the board's first card, so both sides
+// renumber while cards are deleted.
+fn Model.any_line(self, edit rng: random.Rng) -> Text {
+  squad = if rng.below(3) == 0 { "front" } else { "all" }
+  board = @board(squad)
+  card = rng.choice(board) else return "create {squad} n{@order.size} top"
+  anchor = board[rng.below(board.size)]
+  places: List<Text> = ["top", "bottom", "before {anchor}", "after {anchor}"]
+  place = if rng.below(4) > 0 { "after {board[0]}" } else { places[rng.below(4)] }
+  match rng.below(12) {
+    0 | 1 => "delete {card}"
+    2 | 3 if not @deleted.is_empty() => "restore {@deleted.key_at(rng.below(@deleted.size))}"
+    4 => "create {squad} n{@order.size} {place}"
+    5 => "label {card} {if rng.below(2) == 0 { "web" } else { "-web" }}"
+    else => "drag {squad} {card} {place}"
+  }
+}
+
+test "a restored card is where it would be had it only been hidden" (pace: Few, seed: Int) {
+  var text = "{setup}\nsquad all\n", model = Model {}, rng = random.new(seed)
+  for line in text.lines() { model.play(line) }
+  for _ in 0..200 {
+    line = model.any_line(edit rng)
+    model.play(line)
+    text.add("{line}\n")
+  }
+
+  outcome = play_beside_model(text, pace - 1)
+  added = text.count("create ") + text.count("restore ")
+  expect outcome.key_cost.by_new_cards == added and outcome.position_cost.by_new_cards == added
 }
