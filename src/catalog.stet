@@ -17,6 +17,13 @@ pub type Catalog {
       if labels is none { @labels[card] is none }
     }
   }
+  // What's kept of a deleted card doesn't change while it's gone.
+  claim every card: CardId {
+    @deleted.has(card) == (card < @labels.size and @labels[card] is none)
+  }
+  claim every method {
+    every card, labels in old @deleted { @has(card) or @deleted.get(card) == labels }
+  }
 
 pub spec fn matches(labels: [List<Text>?], card: CardId, filter: Filter) -> Bool {
   card < labels.size and labels[card] is some(current) and filter.shows(current)
@@ -55,14 +62,29 @@ pub fn Catalog.create(edit self, squad: Size, listed: [Text]) -> CardId {
   @add_card(@filters[squad].required + listed)
 }
 
+// Whether the labels that a card had are kept, for when it's restored.
+pub spec fn Catalog.remembers(self, earlier: Catalog, card: CardId) -> Bool {
+  earlier.labels.get(card) is some(some(had)) and @deleted.get(card) == had
+}
+
 pub fn Catalog.delete(edit self, card: CardId) {
   claim @labels == (old @labels).with_item_at(card, none) and @filters == old @filters
+  claim @remembers(old self, card)
 
   @deleted[card] = @labels[card].take() else panic("card {card} was deleted")
   for edit cards in @shown { cards.swap_remove(card) }
 }
 
+// Whether a deleted card is back with the labels that were kept, and the others are as they were.
+pub spec fn Catalog.is_restored(self, earlier: Catalog, card: CardId) -> Bool {
+  earlier.deleted.get(card) is some(had)
+    and card < earlier.labels.size
+    and @labels == earlier.labels.with_item_at(card, had)
+}
+
 pub fn Catalog.restore(edit self, card: CardId) {
+  claim @is_restored(old self, card) and @filters == old @filters
+
   labels = @deleted.swap_remove(card) else panic("card {card} isn't deleted")
   for squad, filter in @filters {
     if filter.shows(labels) { @shown[squad].add(card) }

@@ -247,6 +247,22 @@ fn Run.play(edit self, step: Step, pace: Size) {
     have_same_cards(@outcome.backlog, @outcome.catalog)
   }
 
+  // A deleted card comes back only by `restore`, and until then its key is remembered.
+  claim every card, key in old @outcome.backlog.deleted {
+    step.action == :change(:restore(card)) or @outcome.backlog.deleted.get(card) == key
+  }
+
+  // Only a card that's dragged or created gets a new place among the others, deleted or not.
+  spec lineup = old @outcome.backlog.lineup
+  claim if succeeds {
+    match step.action {
+      :drag(_, card, _) => @outcome.backlog.lineup.keeps_others(lineup, card)
+      :change(:create(_, _, _)) =>
+        @outcome.backlog.lineup.keeps_others(lineup, old @outcome.catalog.labels.size)
+      else => identical(@outcome.backlog.lineup, lineup)
+    }
+  }
+
   // A drag, a create, a restore or a spread has one turn, with the allowance that was asked for.
   spec has_turn =
     step.action is :drag(_, _, _) | :change(:create(_, _, _) | :restore(_)) | :spread(_)
@@ -288,6 +304,8 @@ fn Run.play(edit self, step: Step, pace: Size) {
       prove is_all_printed()
       prove is_compared()
       if @spread(pace) > 0 { @compare(:spread(step.line_number)) }
+      prove is_all_printed()
+      prove is_compared()
     }
     :change(change) => {
       @change(step.line_number, change)
@@ -296,12 +314,17 @@ fn Run.play(edit self, step: Step, pace: Size) {
       prove is_all_printed()
       prove is_compared()
       if change is :create(_, _, _) | :restore(_) and @spread(pace) > 0 {
+        prove is_all_printed()
         @compare(:spread(step.line_number))
+        prove is_all_printed()
       }
+
+      prove is_compared()
     }
     :spread(allowance) => {
       _ = @spread(allowance)
       @compare(:spread(step.line_number))
+      prove is_compared()
     }
   }
 }
@@ -413,6 +436,13 @@ fn Run.change_keys(edit self, change: Change) {
     :label(_, _) | :filter(_, _) => @outcome.backlog.rows == rows
   }
 
+  // No card's place changes, even while it's deleted, so a restored card is back where it was.
+  claim if change is :create(_, _, _) {
+    @outcome.backlog.lineup.keeps_others(old @outcome.backlog.lineup, earlier.labels.size)
+  } else {
+    identical(@outcome.backlog.lineup, old @outcome.backlog.lineup)
+  }
+
   // The cards, labels and filters change just as the line says.
   claim @outcome.catalog.filters
     == if change is :filter(squad, filter) {
@@ -425,11 +455,12 @@ fn Run.change_keys(edit self, change: Change) {
     :create(squad, _, listed) =>
       @outcome.catalog.is_added_to(earlier, earlier.filters[squad].required + listed)
     :delete(card) => @outcome.catalog.labels == earlier.labels.with_item_at(card, none)
-    :restore(card) => earlier.deleted.get(card) is some(had)
-      and @outcome.catalog.labels == earlier.labels.with_item_at(card, had)
+    :restore(card) => @outcome.catalog.is_restored(earlier, card)
     :label(card, edits) => @outcome.catalog.is_relabeled(earlier, card, edits)
     :filter(_, _) => @outcome.catalog.labels == earlier.labels
   }
+
+  claim if change is :delete(card) { @outcome.catalog.remembers(earlier, card) }
 
   // A new card is dropped as it's written, on the board of its squad.
   claim before KeyedBacklog.create(_, shown, card, place) {
@@ -505,7 +536,8 @@ fn Run.compare(edit self, after: Operation) {
   claim before Legacy.view { io.write_stdout.calls.size == differences_found() }
 
   // Comparing changes neither the keyed backlog nor its cost.
-  claim @outcome.backlog == old @outcome.backlog and @outcome.key_cost == old @outcome.key_cost
+  claim identical(@outcome.backlog, old @outcome.backlog)
+  claim @outcome.key_cost == old @outcome.key_cost
   claim @script == old @script and identical(@outcome.catalog, old @outcome.catalog)
 
   spec earlier = @outcome.mismatches

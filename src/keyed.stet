@@ -1,5 +1,5 @@
 // The new backlog, which orders its cards by text keys.
-part proofs/keyed
+part proofs/keyed, proofs/restoring
 
 import ./backlog { CardId, Place }
 import ./lineup { Lineup }
@@ -21,14 +21,18 @@ pub type KeyedBacklog {
   // No card has two rows.
   claim @rows.all_distinct(row => row.card)
   claim @rows.size <= @most_cards
+  // The rows are the lineup without its deleted cards.
+  claim is_lined_up(@order(), @deleted, @lineup)
 
 pub fn KeyedBacklog.new(take rows: List<Row>) -> KeyedBacklog {
   require every at in 1..rows.size { rows[at - 1].key < rows[at].key }
   require Set.of(rows.map(row => row.card)).size == rows.size
 
   claim result.rows == old rows and result.most_cards == result.rows.size
+  claim result.deleted.is_empty()
 
   lineup = Lineup(rows.map(row => row.card))
+  proof starts_lined_up(rows.map(row => row.card), lineup)
   KeyedBacklog { most_cards: rows.size, rows, deleted: Map(), lineup }
 }
 
@@ -36,7 +40,7 @@ pub fn KeyedBacklog.new(take rows: List<Row>) -> KeyedBacklog {
 pub fn KeyedBacklog.from_order(cards: [CardId]) -> KeyedBacklog {
   require Set.of(cards).size == cards.size
 
-  claim result.order() == cards and result.most_cards == cards.size
+  claim result.order() == cards and result.most_cards == cards.size and result.deleted.is_empty()
   claim result.has_steps(spans.promised_drops(cards.size))
   claim result.keys_fit(short_size(cards.size) - 1)
   claim never panics
@@ -64,16 +68,26 @@ pub fn KeyedBacklog.from_order(cards: [CardId]) -> KeyedBacklog {
   KeyedBacklog(rows)
 }
 
-// Whether every key is at least this many steps from both ends. That includes the key that a card
-// would get if all the others were deleted.
+// Whether every key is at least this many steps from both ends. That includes the deleted cards'
+// keys, and the key that a card would get if all the others were deleted.
 pub spec fn KeyedBacklog.has_steps(self, steps: Int) -> Bool {
   letters = spans.step_letters(@most_cards)
   spans.steps_left("n", letters) >= steps
     and every row in @rows { spans.steps_left(row.key, letters) >= steps }
+    and every _, key in @deleted { spans.steps_left(key, letters) >= steps }
 }
 
 pub spec fn KeyedBacklog.keys_fit(self, size: Int) -> Bool {
   every row in @rows { row.key.size <= size }
+}
+
+pub spec fn KeyedBacklog.deleted_keys_fit(self, size: Int) -> Bool {
+  every _, key in @deleted { key.size <= size }
+}
+
+// Whether the same cards are deleted, with the same keys, and every card has the same place.
+pub spec fn KeyedBacklog.keeps_places(self, earlier: KeyedBacklog) -> Bool {
+  identical(@deleted, earlier.deleted) and identical(@lineup, earlier.lineup)
 }
 
 // Every card, from the top down.
@@ -134,6 +148,14 @@ pub fn KeyedBacklog.drag(edit self, shown: Set<CardId>, card: CardId, place: Pla
   // If it moves, no hidden card is left between it and the card that it was dropped on.
   claim if result is not none { is_at_among(@order(), (old self).view(shown), card, place) }
 
+  // It treats the deleted cards just as it does the hidden ones.
+  claim identical(@deleted, old @deleted) and @lineup.keeps_others(old @lineup, card)
+  claim if result is none {
+    identical(@lineup, old @lineup)
+  } else {
+    is_at_among(@lineup.cards, (old self).view(shown), card, place)
+  }
+
   // While there are steps left, an end drop takes one, and no other drag uses any up.
   claim every steps: Int {
     if result is some(key) and (old self).has_steps(steps) {
@@ -165,8 +187,9 @@ pub fn KeyedBacklog.drag(edit self, shown: Set<CardId>, card: CardId, place: Pla
   if not passed.any(row => shown.has(row.card)) { return none }
 
   key = @key_for(slot)
-  lineup_place = @place_in_lineup(shown, place)
+  lineup_place = @place_in_lineup(shown, place, slot)
   @lineup.remove(card)
+  spec without_card = @lineup
   @lineup.add(card, lineup_place)
   @rows.insert(slot, Row { card, key })
   proof others_stay(@rows, slot, card)
@@ -176,6 +199,8 @@ pub fn KeyedBacklog.drag(edit self, shown: Set<CardId>, card: CardId, place: Pla
   prove is_moved(before, @order(), from, slot)
   proof moving_keeps_cards(before, @order(), from, slot)
   proof lands_in_slot(before, @order(), shown, from, slot, place)
+  proof moving_keeps_lined_up(old self, @order(), without_card, @lineup, from, slot, lineup_place)
+  proof lands_in_lineup(before, @lineup, shown, card, place, slot, lineup_place)
   key
 }
 
@@ -200,6 +225,14 @@ pub fn KeyedBacklog.create(edit self, shown: Set<CardId>, card: CardId, place: P
     is_at(@order(), card, :bottom)
   } else {
     is_at_among(@order(), board, card, place)
+  }
+
+  // It treats the deleted cards just as it does the hidden ones.
+  claim identical(@deleted, old @deleted) and @lineup.keeps_others(old @lineup, card)
+  claim if board.size == 0 {
+    is_at(@lineup.cards, card, :bottom)
+  } else {
+    is_at_among(@lineup.cards, board, card, place)
   }
 
   // It uses up steps and letters as a drag does, and no other key becomes long.
@@ -227,12 +260,14 @@ pub fn KeyedBacklog.create(edit self, shown: Set<CardId>, card: CardId, place: P
   @most_cards = max(@most_cards, @rows.size + 1)  // The key's size goes by the new count.
   proof growing_keeps_steps(old self, self)
   key = @key_for(slot)
-  lineup_place = @place_in_lineup(shown, place)
+  lineup_place = @place_in_lineup(shown, place, slot)
   @lineup.add(card, lineup_place)
   @rows.insert(slot, Row { card, key })
   proof others_stay(@rows, slot, card)
   prove is_inserted(old @order(), @order(), slot, card)
   proof inserted_in_slot(old @order(), @order(), shown, slot, card, place)
+  proof adding_keeps_lined_up(old self, @order(), @lineup, slot, card, lineup_place)
+  proof lands_in_lineup(old @order(), @lineup, shown, card, place, slot, lineup_place)
   key
 }
 
@@ -245,10 +280,21 @@ pub fn KeyedBacklog.delete(edit self, card: CardId) {
     @order().has(other) == (other != card and (old @order()).has(other))
   }
 
+  // It keeps its place, and its key is remembered.
+  claim identical(@lineup, old @lineup)
+  claim @deleted.get(card) is some(key) and (old @rows).has(Row { card, key })
+  claim every other: CardId {
+    other == card or @deleted.get(other) == (old @deleted).get(other)
+  }
+
   // The short size stays as it was, so no key becomes long.
   claim @most_cards == old @most_cards
   claim every steps: Int {
     if (old self).has_steps(steps) { @has_steps(steps) }
+  }
+
+  claim every size: Int {
+    if (old self).keys_fit(size) and (old self).deleted_keys_fit(size) { @deleted_keys_fit(size) }
   }
 
   claim never panics
@@ -263,12 +309,64 @@ pub fn KeyedBacklog.delete(edit self, card: CardId) {
 pub fn KeyedBacklog.restore(edit self, card: CardId) -> OrderKey {
   require @deleted.has(card)
 
+  // No card's place changes, its own included, and all other cards keep their keys.
+  claim identical(@lineup, old @lineup)
+  claim @rows.filter(row => row.card != card) == old @rows
+  claim @rows.size == old @rows.size + 1 and @rows.has(Row { card, key: result })
+  claim every other: CardId {
+    @order().has(other) == (other == card or (old @order()).has(other))
+  }
+
+  claim every other: CardId {
+    @deleted.get(other) == if other == card { none } else { (old @deleted).get(other) }
+  }
+
+  // It has its old key exactly when that's between its neighbors'.
+  claim every at, row in @rows {
+    if row.card == card {
+      (result == old @deleted[card]) == is_free(@rows, at, old @deleted[card])
+    }
+  }
+
+  // It counts as a created card does, toward the most held and toward the steps and letters.
+  claim @most_cards == max(old @most_cards, @rows.size)
+  claim every steps: Int {
+    if (old self).has_steps(steps) {
+      if @is_at_end(card) {
+        if steps > 0 {
+          (result == old @deleted[card] or result.size <= spans.end_key_size(@most_cards))
+            and @has_steps(steps - 1)
+        }
+      } else {
+        @has_steps(steps)
+      }
+    }
+  }
+
+  claim short_size(old @most_cards) <= short_size(@most_cards)
+  claim every size: Int {
+    if (old self).deleted_keys_fit(size) {
+      @deleted_keys_fit(size) and (old @deleted[card]).size <= size
+    }
+  }
+
+  claim if (old self).keys_fit(short_size(@most_cards) - 1) {
+    result == old @deleted[card] or result.size <= short_size(@most_cards)
+  }
+
+  claim never panics
+  claim terminates
+
   slot = @slot_of_deleted(card)
   @most_cards = max(@most_cards, @rows.size + 1)
+  proof growing_keeps_steps(old self, self)
   old_key = @deleted[card]
   key = if @fits_in(slot, old_key) { old_key } else { @key_for(slot) }
   @rows.insert(slot, Row { card, key })
   @deleted.swap_remove(card)
+  proof others_stay(@rows, slot, card)
+  prove is_inserted(old @order(), @order(), slot, card)
+  proof restoring_keeps_lined_up(old self, @order(), @deleted, slot, card)
   key
 }
 
@@ -283,6 +381,7 @@ pub fn KeyedBacklog.rekey(edit self, at: Size, key: OrderKey) -> Bool {
   require at < @rows.size
 
   claim @order() == old @order() and @most_cards == old @most_cards
+  claim @keeps_places(old self)
   claim result == is_free(old @rows, at, key)
   claim @rows[at].key == if result { key } else { old @rows[at].key }
   claim every other in 0..@rows.size { other == at or @rows[other] == (old @rows)[other] }
@@ -339,15 +438,27 @@ fn KeyedBacklog.slot_for(self, shown: Set<CardId>, place: Place) -> Int {
 }
 
 // A dropped card lands right beside one that its squad sees, so no deleted card is between them.
-fn KeyedBacklog.place_in_lineup(self, shown: Set<CardId>, place: Place) -> Place {
+fn KeyedBacklog.place_in_lineup(self, shown: Set<CardId>, place: Place, slot: Int) -> Place {
+  proved require is_slot_for(@order(), shown, place, slot)
+    or (place is :top | :bottom and slot == @rows.size and are_hidden(@order(), shown, 0, slot))
+
+  claim is_lineup_place(@order(), shown, place, slot, result)
+
   match place {
-    :top => :before(@rows.first_where(row => shown.has(row.card))?.card else return :bottom)
-    :bottom => :after(@rows.last_where(row => shown.has(row.card))?.card else return :bottom)
+    :top if slot < @rows.size => :before(@rows[slot].card)
+    :bottom if slot > 0 and shown.has(@rows[slot - 1].card) => :after(@rows[slot - 1].card)
+    :top | :bottom => :bottom  // The board is empty.
     :before(_) | :after(_) => place
   }
 }
 
 fn KeyedBacklog.slot_of_deleted(self, card: CardId) -> Int {
+  proved require @deleted.has(card)
+
+  claim is_slot_of(@order(), @lineup, card, result)
+  claim never panics
+  claim terminates
+
   match @lineup.place_among(card, other => not @deleted.has(other)) {
     :top => 0
     :bottom => @rows.size

@@ -6,7 +6,7 @@ part proofs/end_drops, proofs/spreading
 
 import ./backlog { CardId, Place }
 import ./keyed { KeyedBacklog, Row, is_free, is_range_of }
-import ./order_keys { is_letters, letters_for, short_size }
+import ./order_keys { OrderKey, is_letters, letters_for, short_size }
 import ./spans { Span }
 
 pub type Spreader {
@@ -21,6 +21,7 @@ pub fn Spreader.new() -> Spreader { Spreader { pending: [], longest_left: 0 } }
 pub fn Spreader.spread(edit self, edit backlog: KeyedBacklog, allowance: Size) -> Size {
   // These hold for any pending work and any backlog, so also after any drags since the last turn.
   claim backlog.order() == old backlog.order() and backlog.most_cards == old backlog.most_cards
+  claim backlog.keeps_places(old backlog)
   claim every shown: Set<CardId> { backlog.view(shown) == (old backlog).view(shown) }
   claim changed_rows(old backlog.rows, backlog.rows) <= result <= allowance
 
@@ -58,7 +59,7 @@ pub fn Spreader.spread(edit self, edit backlog: KeyedBacklog, allowance: Size) -
     // Each crowded span leaves fewer long keys than it found, so the work runs out however large
     // the allowance is.
     invariant backlog.rows.size == old backlog.rows.size and long_at_plan >= 0
-    invariant backlog.most_cards == old backlog.most_cards
+    invariant backlog.most_cards == old backlog.most_cards and backlog.keeps_places(old backlog)
     invariant long_at_plan > backlog.rows.size
       or will_shorten(@pending, backlog.rows, short, long_at_plan)
     decreases (long_at_plan, work_in(@pending))
@@ -148,6 +149,7 @@ fn span_around(backlog: KeyedBacklog, key: Str, goal: Int) -> Span {
 // later. Returns whether a key was rewritten.
 fn Spreader.place_one(edit self, edit backlog: KeyedBacklog, span: Span) -> Bool {
   claim backlog.order() == old backlog.order() and backlog.most_cards == old backlog.most_cards
+  claim backlog.keeps_places(old backlog)
   claim changed_rows(old backlog.rows, backlog.rows) == if result { 1 } else { 0 }
   claim KeyedBacklog.rekey.calls.size == if result { 1 } else { 0 }
   claim result or backlog.rows == old backlog.rows

@@ -4,10 +4,16 @@ part of spreading
 pub data Drop { shown: Set<CardId>, card: CardId, place: Place }
 
 // Labels and filters only decide what's shown, and each drop may have any cards shown.
-pub type Action = drag(Drop) | create(Drop) | delete(CardId) | spread(allowance: Size)
+pub type Action =
+  | drag(Drop)
+  | create(Drop)
+  | delete(CardId)
+  | restore(CardId)
+  | spread(allowance: Size)
 
-// Plays any actions from the first keys, until the promised end drops are used up or another drag
-// or create makes a long key. Returns false if an end drop gets a long key, or a turn writes.
+// Plays any actions from the first keys, until the promised end drops are used up or another drag,
+// create or restore makes a long key. Returns false if an end drop gets a long key, or a turn
+// writes.
 pub fn end_drops_start_no_renumbering(cards: [CardId], actions: [Action], drops: Size) -> Bool {
   require Set.of(cards).size == cards.size
   proved require drops == spans.promised_drops(cards.size)
@@ -17,12 +23,15 @@ pub fn end_drops_start_no_renumbering(cards: [CardId], actions: [Action], drops:
   var backlog = KeyedBacklog.from_order(cards), spreader = Spreader(), drops_left = drops
   for action in actions {
     invariant backlog.keys_fit(short_size(backlog.most_cards))
+    invariant backlog.deleted_keys_fit(short_size(backlog.most_cards))
     invariant drops_left >= 0 and backlog.has_steps(drops_left)
     invariant spreader.pending.is_empty()
 
+    spec before = backlog
     (dropped, key) = match action {
       :drag(Drop { shown, card, place }) => (card, backlog.drag(shown, card, place) else continue)
       :create(Drop { shown, card, place }) => (card, backlog.create(shown, card, place))
+      :restore(card) => (card, backlog.restore(card))
       :delete(card) => {
         backlog.delete(card)
         continue
@@ -33,6 +42,7 @@ pub fn end_drops_start_no_renumbering(cards: [CardId], actions: [Action], drops:
       }
     }
 
+    proof others_still_fit(before, backlog, dropped, key)
     is_long = key.size > short_size(backlog.most_cards)
     if backlog.is_at_end(dropped) {
       if drops_left == 0 { break }
@@ -57,11 +67,14 @@ pub fn end_drops_leave_room(cards: [CardId], actions: [Action], drops: Size) -> 
   var backlog = KeyedBacklog.from_order(cards), drops_left = drops
   for action in actions {
     invariant backlog.keys_fit(short_size(backlog.most_cards) - 1)
+    invariant backlog.deleted_keys_fit(short_size(backlog.most_cards) - 1)
     invariant drops_left >= 0 and backlog.has_steps(drops_left)
 
+    spec before = backlog
     (dropped, key) = match action {
       :drag(Drop { shown, card, place }) => (card, backlog.drag(shown, card, place) else continue)
       :create(Drop { shown, card, place }) => (card, backlog.create(shown, card, place))
+      :restore(card) => (card, backlog.restore(card))
       :delete(card) => {
         backlog.delete(card)
         continue
@@ -69,10 +82,26 @@ pub fn end_drops_leave_room(cards: [CardId], actions: [Action], drops: Size) -> 
       :spread(_) => continue  // It would write nothing, as is proved above.
     }
 
+    proof others_still_fit(before, backlog, dropped, key)
     if not backlog.is_at_end(dropped) { return key.size <= short_size(backlog.most_cards) }
     if drops_left == 0 { break }
     drops_left -= 1
   }
 
   true
+}
+
+proof fn others_still_fit(before: KeyedBacklog, after: KeyedBacklog, card: CardId, key: OrderKey) {
+  require after.rows.has(Row { card, key })
+  require after.rows.filter(row => row.card != card) == before.rows
+    or after.rows.filter(row => row.card != card) == before.rows.filter(row => row.card != card)
+  require every other, kept in after.deleted { before.deleted.get(other) == kept }
+
+  claim every size: Int {
+    if before.keys_fit(size) and key.size <= size { after.keys_fit(size) }
+  }
+
+  claim every size: Int {
+    if before.deleted_keys_fit(size) { after.deleted_keys_fit(size) }
+  }
 }

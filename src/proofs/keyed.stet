@@ -193,6 +193,7 @@ proof fn inserted_in_slot(
 
 proof fn growing_keeps_steps(before: KeyedBacklog, after: KeyedBacklog) {
   require after.rows == before.rows, before.most_cards <= after.most_cards
+  require identical(after.deleted, before.deleted)
 
   claim short_size(before.most_cards) <= short_size(after.most_cards)
   claim every steps: Int {
@@ -206,5 +207,11 @@ proof fn growing_keeps_steps(before: KeyedBacklog, after: KeyedBacklog) {
     spans.steps_left(row.key, size) <= spans.steps_left(row.key, larger)
   } by {
     spans.steps_grow(row.key, size, larger)
+  }
+
+  prove every _, key in before.deleted {
+    spans.steps_left(key, size) <= spans.steps_left(key, larger)
+  } by {
+    spans.steps_grow(key, size, larger)
   }
 }

@@ -1,0 +1,142 @@
+// Why the rows stay in the lineup's order, so that a restored card is where a hidden one would be.
+part of keyed
+
+// Whether these cards are just the lineup's that aren't deleted, and are in its order.
+spec fn is_lined_up(cards: [CardId], deleted: Map<CardId, OrderKey>, lineup: Lineup) -> Bool {
+  (every card: CardId {
+    cards.has(card) == (lineup.has(card) and not deleted.has(card))
+  })
+    and (every card, _ in deleted { lineup.has(card) })
+    and are_in_order(cards, lineup)
+}
+
+spec fn are_in_order(cards: [CardId], lineup: Lineup) -> Bool {
+  every i in 0..cards.size {
+    every j in i + 1..cards.size { lineup.rank(cards[i]) < lineup.rank(cards[j]) }
+  }
+}
+
+// Whether the cards above the slot are just those that the lineup has above this one.
+spec fn is_slot_of(cards: [CardId], lineup: Lineup, card: CardId, slot: Int) -> Bool {
+  0 <= slot <= cards.size
+    and every at, other in cards { (at < slot) == (lineup.rank(other) < lineup.rank(card)) }
+}
+
+// Whether a place in the lineup is on the same side of the same card as one on a board.
+spec fn is_lineup_place(
+  cards: [CardId],
+  shown: Set<CardId>,
+  place: Place,
+  slot: Int,
+  lineup_place: Place,
+) -> Bool {
+  is_beside(cards, slot, lineup_place) and match lineup_place {
+    :top => false
+    :bottom => place is :top | :bottom and are_hidden(cards, shown, 0, cards.size)
+    :before(_) => place is :top | :before(_) and is_slot_for(cards, shown, place, slot)
+    :after(_) => place is :bottom | :after(_) and is_slot_for(cards, shown, place, slot)
+  }
+}
+
+spec fn is_beside(cards: [CardId], slot: Int, place: Place) -> Bool {
+  match place {
+    :top => slot == 0
+    :bottom => slot == cards.size
+    :before(anchor) => cards.get(slot) == anchor
+    :after(anchor) => cards.get(slot - 1) == anchor
+  }
+}
+
+proof fn starts_lined_up(cards: [CardId], lineup: Lineup) {
+  require lineup.cards == cards
+
+  claim every card: CardId { cards.has(card) == lineup.has(card) }
+  claim are_in_order(cards, lineup)
+}
+
+proof fn inserting_keeps_cards(before: [CardId], after: [CardId], slot: Int, card: CardId) {
+  require is_inserted(before, after, slot, card)
+
+  claim every other: CardId { after.has(other) == (other == card or before.has(other)) }
+
+  prove every at in 0..before.size { after.has(before[at]) } by {
+    prove before[at] == after[if at < slot { at } else { at + 1 }]
+  }
+}
+
+proof fn adding_keeps_lined_up(
+  before: KeyedBacklog,
+  after: [CardId],
+  lineup: Lineup,
+  slot: Int,
+  card: CardId,
+  place: Place,
+) {
+  require is_inserted(before.order(), after, slot, card), is_beside(before.order(), slot, place)
+  require lineup.is_added_to(before.lineup, card), lineup.rank(card) == before.lineup.rank_at(place)
+
+  claim is_lined_up(after, before.deleted, lineup) and lineup.keeps_others(before.lineup, card)
+
+  inserting_keeps_cards(before.order(), after, slot, card)
+}
+
+proof fn moving_keeps_lined_up(
+  before: KeyedBacklog,
+  after: [CardId],
+  without_card: Lineup,
+  lineup: Lineup,
+  from: Int,
+  slot: Int,
+  place: Place,
+) {
+  require is_moved(before.order(), after, from, slot), slot < from or from + 1 < slot
+  require is_beside(before.order(), slot, place)
+
+  spec card = before.order()[from]
+
+  require before.lineup.is_added_to(without_card, card), lineup.is_added_to(without_card, card)
+  require lineup.rank(card) == without_card.rank_at(place)
+
+  claim is_lined_up(after, before.deleted, lineup) and lineup.keeps_others(before.lineup, card)
+
+  moving_keeps_cards(before.order(), after, from, slot)
+}
+
+proof fn restoring_keeps_lined_up(
+  before: KeyedBacklog,
+  after: [CardId],
+  deleted: Map<CardId, OrderKey>,
+  slot: Int,
+  card: CardId,
+) {
+  require before.deleted.has(card), is_slot_of(before.order(), before.lineup, card, slot)
+  require is_inserted(before.order(), after, slot, card)
+  require every other: CardId {
+    deleted.has(other) == (other != card and before.deleted.has(other))
+  }
+
+  claim is_lined_up(after, deleted, before.lineup)
+
+  inserting_keeps_cards(before.order(), after, slot, card)
+}
+
+proof fn lands_in_lineup(
+  before: [CardId],
+  lineup: Lineup,
+  shown: Set<CardId>,
+  card: CardId,
+  place: Place,
+  slot: Int,
+  lineup_place: Place,
+) {
+  require if place is :before(anchor) | :after(anchor) { shown.has(anchor) }
+  require is_lineup_place(before, shown, place, slot, lineup_place)
+  require is_at(lineup.cards, card, lineup_place)
+
+  spec board = board_of(before, shown)
+  claim if board.size == 0 {
+    is_at(lineup.cards, card, :bottom)
+  } else {
+    is_at_among(lineup.cards, board, card, place)
+  }
+}
