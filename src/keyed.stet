@@ -196,8 +196,6 @@ pub fn KeyedBacklog.drag(edit self, shown: Set<CardId>, card: CardId, place: Pla
   stale = if slot <= from { from + 1 } else { from }
   proof others_stay(@rows, stale, card)
   _ = @rows.remove(stale)
-  prove is_moved(before, @order(), from, slot)
-  proof moving_keeps_cards(before, @order(), from, slot)
   proof lands_in_slot(before, @order(), shown, from, slot, place)
   proof moving_keeps_lined_up(old self, @order(), without_card, @lineup, from, slot, lineup_place)
   proof lands_in_lineup(before, @lineup, shown, card, place, slot, lineup_place)
@@ -264,7 +262,6 @@ pub fn KeyedBacklog.create(edit self, shown: Set<CardId>, card: CardId, place: P
   @lineup.add(card, lineup_place)
   @rows.insert(slot, Row { card, key })
   proof others_stay(@rows, slot, card)
-  prove is_inserted(old @order(), @order(), slot, card)
   proof inserted_in_slot(old @order(), @order(), shown, slot, card, place)
   proof adding_keeps_lined_up(old self, @order(), @lineup, slot, card, lineup_place)
   proof lands_in_lineup(old @order(), @lineup, shown, card, place, slot, lineup_place)

@@ -184,8 +184,10 @@ proof fn inserted_in_slot(
 
   if is_slot_for(before, shown, place, slot) {
     if place is :top | :before(_) {
+      // The card that it was dropped on is now just below it.
       prove after[slot + 1] == before[slot]
     } else {
+      // That card is still just above it.
       prove after[slot - 1] == before[slot - 1]
     }
   }

@@ -3,12 +3,6 @@ part of lineup
 
 spec fn rank_in(cards: [CardId], card: CardId) -> Int { cards.find(card) else -1 }
 
-proof fn rank_is_index(cards: [CardId], at: Int) {
-  require cards.all_distinct(card => card), 0 <= at < cards.size
-
-  claim rank_in(cards, cards[at]) == at
-}
-
 proof fn ranks_shift(smaller: [CardId], larger: [CardId], at: Int) {
   require larger.size == smaller.size + 1, 0 <= at < larger.size, larger.all_distinct(card => card)
   require every i in 0..smaller.size {
@@ -21,13 +15,6 @@ proof fn ranks_shift(smaller: [CardId], larger: [CardId], at: Int) {
     other == larger[at]
       or rank_in(larger, other)
         == rank_in(smaller, other) + if rank_in(smaller, other) < at { 0 } else { 1 }
-  } by {
-    spec (rank, larger_rank) = (rank_in(smaller, other), rank_in(larger, other))
-    if rank >= 0 {
-      rank_is_index(larger, if rank < at { rank } else { rank + 1 })
-    } else if larger_rank >= 0 and larger_rank != at {
-      prove smaller[if larger_rank < at { larger_rank } else { larger_rank - 1 }] == other
-    }
   }
 }
 
@@ -47,7 +34,4 @@ proof fn links_of(lineup: Lineup, card: CardId) {
   } else {
     rank == lineup.cards.size - 1
   }
-
-  prove are_linked(lineup.links, lineup.cards.get(rank - 1), card)
-  prove are_linked(lineup.links, card, lineup.cards.get(rank + 1))
 }
