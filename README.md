@@ -30,12 +30,12 @@ The last one prints:
 
 Only the squads' boards are compared. So a difference that no squad can see isn't reported, and a script with no squads passes. To check the whole backlog, add a squad with no labels.
 
-- `--pace N` is how many keys the turn of renumbering after each drag or `create` may rewrite. It's 8 by default, and with 0 only `spread` lines renumber.
+- `--pace N` is how many keys the turn of renumbering after each drag, `create` or `restore` may rewrite. It's 8 by default, and with 0 only `spread` lines renumber.
 - `--boards` also prints each squad's final board, by its final filter and with its keys.
 
-If a script has any change, its summary gains a second line, such as `Created: 2, deleted: 1, relabeled: 3, filters changed: 0`, and a row `by new cards`. A `create` is one write on each side, and counts toward `in all` and `most in one drag or turn`. If Go has to renumber first, that rewrites each card already there. The other changes count no writes. The first line and `to give the first keys` count only `card` lines.
+If a script has any change, its summary gains a second line, such as `Created: 2, deleted: 1, relabeled: 3, filters changed: 0`, and a row `by new cards`. If it has any `restore`, that line ends with their count, as in `, restored: 1`. A `create` or a `restore` is one write on each side, under `by new cards`, and counts toward `in all` and `most in one drag or turn`. If Go has to renumber first, that rewrites each card already there. The other changes count no writes. The first line and `to give the first keys` count only `card` lines.
 
-`generate` prints a random script. It takes `--cards`, `--squads`, `--drags`, `--seed` and `--crowding`, the percentage of a squad's drags that land on its favorite spot. `--changes N` mixes N changes among the drags, and is 0 by default. Four or more include every kind.
+`generate` prints a random script. It takes `--cards`, `--squads`, `--drags`, `--seed` and `--crowding`, the percentage of a squad's drags that land on its favorite spot. `--changes N` mixes N changes among the drags, and is 0 by default. Four or more include every kind but `restore`, which it never writes.
 
 ## Scripts
 
@@ -47,25 +47,30 @@ If a script has any change, its summary gains a second line, such as `Created: 2
 | `spread COUNT` | An extra turn of renumbering, which rewrites at most COUNT keys. |
 | `create SQUAD NAME PLACE LABEL...` | Makes a card on that squad's board, with the labels that its filter now requires and any that are listed. |
 | `delete CARD` | Removes a card. Its name stays taken. |
+| `restore CARD` | Brings a deleted card back to where it was, with the labels that it had. |
 | `label CARD LABEL... -LABEL...` | Adds labels, and removes those with a `-`, from left to right. It needs at least one, but needn't alter anything. |
 | `filter SQUAD LABEL... -LABEL...` | Replaces that squad's filter from this line on. With no labels, the squad sees everything. |
 | `# ...` | A comment. |
 
-`create`, `delete`, `label` and `filter` are the *changes*. Every squad's boards are compared after each, and only `create` is followed by a turn of renumbering.
+`create`, `delete`, `restore`, `label` and `filter` are the *changes*. Every squad's boards are compared after each, and only `create` and `restore` are followed by a turn of renumbering.
 
 - A created card gets the key and position that one dragged to PLACE would. On an empty board, `top` and `bottom` both put it last in the whole backlog. In an empty backlog it gets `n` and 1,024.
+- A restored card is where it would be had it only been hidden from every board since it was last deleted, so it doesn't follow a neighbor that was dragged away. It shows on each board whose filter now matches it, which may be none, and can be deleted and restored again.
+- It gets its old key back, unless another card has taken that, or a drop or a renumbering has put a neighbor on the wrong side of it. Then it keeps its place, and gets the key that a card created there would. Go does the same with its position.
 - A relabeled card keeps its key and position, even while no squad sees it.
 - A squad that's declared late is compared from the start, by its declared filter.
 
-A script is refused whole at its first mistake, with each line judged by the cards, labels and filters as they then stand. It's a mistake to name a card that's deleted or not yet created, to reuse a name, to name an undeclared squad, or to drag, drop on or create a card that the squad can't see.
+A script is refused whole at its first mistake, with each line judged by the cards, labels and filters as they then stand. It's a mistake to name a card that's not yet created, to restore one that isn't deleted, to do anything else with one that is, to reuse a name, to name an undeclared squad, or to drag, drop on or create a card that the squad can't see.
 
 ## How the keys work
 
 A key is lower-case letters, read as a fraction, so there's always another between two: `cn` is between `c` and `d`. A dragged card gets a key between its neighbors' in the whole backlog, hidden or not.
 
-A card that's sent to the very top or bottom of the backlog or created there, an *end drop*, takes one small step past its neighbor: among five cards, `w` is followed by `wab`, and then `wac`. These keys stay at least a letter under the short size, which leaves room for a drop between them. There are steps for at least 5,000 end drops, or 100 in a script with fewer than 30 `card` lines, so long as no other drag or `create` has made a long key. Once they run out, the key goes halfway to the end, and is renumbered like any other.
+A card that's sent to the very top or bottom of the backlog or created there, an *end drop*, takes one small step past its neighbor: among five cards, `w` is followed by `wab`, and then `wac`. Restoring a card there is an end drop too, and takes a step if it needs a new key. These keys stay at least a letter under the short size, which leaves room for a drop between them. There are steps for at least 5,000 end drops, or 100 in a script with fewer than 30 `card` lines, so long as no other drag, `create` or `restore` has made a long key. Once they run out, the key goes halfway to the end, and is renumbered like any other.
 
 Many drops on one spot make long keys. Renumbering then picks the narrowest range of keys around the spot that has room, and spaces its cards evenly. It writes one card at a time, and always one that needn't pass a neighbor. All that it plans ahead is which ranges are left, so a drag or a change can come between any two writes. What counts as long goes by the most cards that the backlog has held at once, so deleting never makes a key long.
+
+A deleted card reserves no key, and renumbering never writes it. So each backlog also keeps a *lineup*, the order of all its cards with the deleted ones left in, and that's what says where a restored card belongs.
 
 With two squads crowding 20,000 drags onto 2,000 cards, the longest key had 13 letters at the default pace, and 446 at `--pace 1`. The saving in writes grows with the backlog, and is almost gone at 20 cards. Comparing whole boards takes most of the time: 10,000 cards, 8 squads and 10,000 drags take about a minute.
 
@@ -88,10 +93,16 @@ Among 2,000 cards, 5,000 drops at either end take no renumbering, and no key has
 - It leaves every other card, hidden or not, in the same order and with the same key. `label` and `filter` alter no key at all.
 - A created card lands right beside the one that it was dropped on, or last in the whole backlog if its board is empty. There's always a key for it.
 - A created card has the labels that its squad's filter requires and those listed. In a `label` line, the last mention of a label decides. No other card's labels change, and only a `filter` line changes a filter.
-- A deleted card never comes back, and deleting it makes no key long.
+- A deleted card comes back only by `restore`, and deleting it makes no key long.
 
-**The first 5,000 end drops, dragged or created, or the first 100 after fewer than 30 `card` lines**
-- Each gets a short key, and no turn rewrites a key. That holds for any mix of ends, boards, other drags, changes and turns, until another drag or `create` makes a long key.
+**A restore, on the keyed backlog**
+- The card is where it would be had it only been hidden. The cards are always in the lineup's order, a drag or a `create` places its card there as it would among hidden cards, and nothing else changes the lineup.
+- It has the labels that it had when it was last deleted.
+- It has the key that it had then exactly when that's strictly between its neighbors' keys. Otherwise there's always a new one for it.
+- It counts toward the most cards held at once.
+
+**The first 5,000 end drops, dragged, created or restored, or the first 100 after fewer than 30 `card` lines**
+- Each gets a short key, and no turn rewrites a key. That holds for any mix of ends, boards, other drags, changes and turns, until another drag, `create` or `restore` makes a long key.
 - After any run of them alone, a card that's dropped between any two neighbors gets a short key.
 - Both are proved on the keyed backlog, for up to a trillion `card` lines. What's proved of any drag or change, above, also holds past these counts.
 
@@ -108,7 +119,7 @@ Among 2,000 cards, 5,000 drops at either end take no renumbering, and no key has
 
 **A replay that runs to its end**
 - Whatever Go answers, the keyed backlog starts with the script's cards in the script's order, and each squad starts with just those that its filter accepts.
-- Each step is played once, in order. Both backlogs get each drag, `create`, `delete` and `label` as it's written. Only a drag, a `create` or a `spread` has a turn, which gets the allowance that `--pace` or its `spread` line asked for.
+- Each step is played once, in order. Both backlogs get each drag, `create`, `delete`, `restore` and `label` as it's written. Only a drag, a `create`, a `restore` or a `spread` has a turn, which gets the allowance that `--pace` or its `spread` line asked for.
 - The boards are compared at the start, after each drag or change, and after each turn that rewrote a key, always before the next drag, change or turn.
 - Each comparison asks Go for every squad's board, by that squad's filter as it then stands. It records a mismatch for exactly the squads whose two boards differ, and none is dropped later.
 - A drag or a change that Go refuses adds a mismatch, and doesn't end the replay.
@@ -120,7 +131,7 @@ The proofs take a filter's answer for a card as given, and assume nothing about 
 
 ## What's checked at run time
 
-The program would stop if a drag or a change named a card that isn't in the keyed backlog, or if a squad dragged or dropped on one that it can't see. A script that does so is refused beforehand, which is only tested. It would also stop if one of Go's counts of records rewritten went down.
+The program would stop if a drag or a change named a card that isn't in the keyed backlog, if a `restore` named one that isn't deleted, or if a squad dragged or dropped on one that it can't see. A script that does so is refused beforehand, which is only tested. It would also stop if one of Go's counts of records rewritten went down.
 
 ## What's only tested
 
@@ -128,6 +139,6 @@ The program would stop if a drag or a change named a card that isn't in the keye
 - That many small turns finish the renumbering as one large turn does, once the drags stop.
 - That renumbering keeps keys near their short size while drags continue.
 - How many writes end drops take past their counts, and how many the default generated script takes.
-- That a created card's key is the very one that a dragged card would get.
+- That a created card's key is the very one that a dragged card would get, and so is a restored card's new one.
 - The filters, and reading and generating scripts.
 - The report's wording and line numbers, and its other figures: Go's costs, the most in one drag or turn, and the longest key.
