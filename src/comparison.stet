@@ -483,6 +483,10 @@ fn Run.change_keys(edit self, change: Change) {
       // allow(slow-guard): as for a drag, it's less work than the comparison that follows.
       _ = @outcome.backlog.create(@outcome.catalog.shown[squad], card, place)
       @outcome.key_cost.add(created: 1)
+
+      // The first claim names the new card by this number, and is slow to prove without it.
+      prove card == earlier.labels.size
+      prove @outcome.backlog.rows.filter(row => row.card != earlier.labels.size) == rows
     }
     :delete(card) => {
       // allow(slow-guard): as above.
