@@ -78,6 +78,10 @@ Among 2,000 cards, 5,000 drops at either end take no renumbering, and no key has
 
 ## What's proved
 
+The proofs start from the script once it's been read, and take a filter's answer for a card as given. Reading the script, the filters, all of the Go code and what the printed lines say are only tested. The proofs assume nothing about Go's answers, and don't cover running out of memory, or how long anything takes.
+
+What's said below of a drag or a change holds for that step alone. The turn of renumbering that follows a drag, a `create` or a `restore` may rewrite any card's key, but never changes the order. A key is *short* if it has at most 2 + log₃(cards) letters, rounded up, going by the most cards held at once. Otherwise it's *long*.
+
 **Keys**
 - No two cards share a key, no card is listed twice, and a board lists its cards in the order of their keys.
 - There's always room for a key between two others, before the first and after the last.
@@ -96,38 +100,39 @@ Among 2,000 cards, 5,000 drops at either end take no renumbering, and no key has
 - A deleted card comes back only by `restore`, and deleting it makes no key long.
 
 **A restore, on the keyed backlog**
-- The card is where it would be had it only been hidden. The cards are always in the lineup's order, a drag or a `create` places its card there as it would among hidden cards, and nothing else changes the lineup.
+- The card is where it would be had it only been hidden. While it's deleted, it keeps its place in the lineup, and drags and creates treat it as a hidden card.
 - It has the labels that it had when it was last deleted.
-- It has the key that it had then exactly when that's strictly between its neighbors' keys. Otherwise there's always a new one for it.
+- It gets its old key back if that's still strictly between its neighbors' keys, and a new one if not.
 - It counts toward the most cards held at once.
 
-**The first 5,000 end drops, dragged, created or restored, or the first 100 after fewer than 30 `card` lines**
-- Each gets a short key, and no turn rewrites a key. That holds for any mix of ends, boards, other drags, changes and turns, until another drag, `create` or `restore` makes a long key.
-- After any run of them alone, a card that's dropped between any two neighbors gets a short key.
-- Both are proved on the keyed backlog, for up to a trillion `card` lines. What's proved of any drag or change, above, also holds past these counts.
+**End drops, on the keyed backlog**
+
+These cover a script's first 5,000 end drops, or its first 100 if it has fewer than 30 `card` lines. They're proved for up to a trillion `card` lines. Later end drops are covered only as any other drag or change is.
+- Each gets a short key, whether it's dragged, created or restored, and no turn rewrites a key. That holds for any mix of ends, boards and other lines, but only until a card that lands between two others gets a long key.
+- If there have been only end drops so far, the first card to land between two others gets a short key. The second may not.
 
 **A turn of renumbering, whatever drags and changes came before it**
 - It changes no board, whatever the filter.
 - It always ends, and never stops the program: the card that it picks is always free to move.
 - It reports exactly the writes that it made, each of which changed a key, and makes no more than it's allowed. A card that's written twice counts twice.
-- It stops early only when every key is short, by the rule in NOTES.md.
+- It stops early only when every key is short.
 - If every key is short and no earlier renumbering is unfinished, it rewrites nothing.
 
 **Any replay**
-- It prints once for each mismatch before it calls Go again, so a later crash or hang in Go can't lose one. That it prints the right line is only tested, unless the replay runs to its end.
+- It prints a line for each mismatch before it calls Go again, so a later crash or hang in Go can't lose one.
 - Between any two lines, and at the end, each keyed board has exactly the cards that exist and match its squad's filter as it then stands, even if a renumbering is unfinished.
 
 **A replay that runs to its end**
 - Whatever Go answers, the keyed backlog starts with the script's cards in the script's order, and each squad starts with just those that its filter accepts.
-- Each step is played once, in order. Both backlogs get each drag, `create`, `delete`, `restore` and `label` as it's written. Only a drag, a `create`, a `restore` or a `spread` has a turn, which gets the allowance that `--pace` or its `spread` line asked for.
+- Each step is played once, in order. Both backlogs get each drag, `create`, `delete`, `restore` and `label` just as it was read. Only a drag, a `create`, a `restore` or a `spread` has a turn, which gets the allowance that `--pace` or its `spread` line asked for.
 - The boards are compared at the start, after each drag or change, and after each turn that rewrote a key, always before the next drag, change or turn.
 - Each comparison asks Go for every squad's board, by that squad's filter as it then stands. It records a mismatch for exactly the squads whose two boards differ, and none is dropped later.
 - A drag or a change that Go refuses adds a mismatch, and doesn't end the replay.
 - Comparing two boards finds the first row at which they differ.
-- Each mismatch's line is printed, and so is the summary. The replay gives the code 1 if there are any, and 0 if not. The lines' wording, and that main exits with that code, are only tested.
+- Each mismatch's line is printed, and so is the summary. The replay gives the code 1 if there are any, and 0 if not. That the program exits with that code is only tested.
 - The keys' totals of records rewritten, by drags, by new cards and by renumbering, are exactly the writes that were made. Putting them in the table is only tested.
 
-The proofs take a filter's answer for a card as given, and assume nothing about Go's answers. They don't cover running out of memory, or how long anything takes. `stet prove --list-claims` lists the claims, and most of their lemmas are in src/proofs/.
+`stet prove --list-claims` lists the claims, and most of their lemmas are in src/proofs/.
 
 ## What's checked at run time
 
@@ -137,8 +142,8 @@ The program would stop if a drag or a change named a card that isn't in the keye
 
 - All of the Go code. Its order, refusals and counts are compared with a plain table's on random drags and changes, and its gaps are run out in the middle and at the very top.
 - That many small turns finish the renumbering as one large turn does, once the drags stop.
-- That renumbering keeps keys near their short size while drags continue.
+- That renumbering keeps keys near their short size while drags continue. At a slow pace it may not: at `--pace 1`, drags onto one spot can make keys grow without limit.
 - How many writes end drops take past their counts, and how many the default generated script takes.
 - That a created card's key is the very one that a dragged card would get, and so is a restored card's new one.
 - The filters, and reading and generating scripts.
-- The report's wording and line numbers, and its other figures: Go's costs, the most in one drag or turn, and the longest key.
+- What's printed: the boards that `--boards` lists, the script line, row and cards that a mismatch names, and the summary's wording and figures.
