@@ -877,3 +877,21 @@ test "a wrong restore or an unknown line is refused" with scenarios {
       == CommandResult { exit_code: 2, stderr: "cards: {message}\n" }
   })
 }
+
+fn expect_refusal(input: Str, message: Str) {
+  with_tool(() => {
+    expect run_command("replay --boards", input: input)
+      == CommandResult { exit_code: 2, stderr: "cards: {message}\n" }
+  })
+}
+
+test "a comment without a space is refused, and isn't read as labels" with scenarios {
+  (input, line_number) = each(
+    ("card a web\ncard b web\nsquad s #everything\n", 3),
+    ("card a web\nsquad s\ncreate s #12 top web # fine\nlabel #12 -web #was web\n", 4),
+  )
+  expect_refusal(
+    input,
+    "line {line_number}: a label can't begin with #, and a comment needs a space after its #",
+  )
+}
