@@ -35,7 +35,36 @@ pub fn Script.card_name(self, card: CardId) -> Text {
 
 pub data BadLine { line_number: Size, message: Text }
 
+// Whether a word can only be a label, and isn't the start of a comment or of an exclusion.
+spec fn is_label(word: Str) -> Bool {
+  word.size > 0 and not word.starts_with("-") and not word.starts_with("#")
+}
+
+spec fn are_labels(words: [Text]) -> Bool {
+  every word in words { is_label(word) }
+}
+
+spec fn Action.has_only_labels(self) -> Bool {
+  match self {
+    :drag(_, _, _) | :spread(_) | :change(:delete(_) | :restore(_)) => true
+    :change(:create(_, _, listed)) => are_labels(listed)
+    :change(:label(_, edits)) => every change in edits { is_label(change.label) }
+    :change(:filter(_, filter)) => are_labels(filter.required) and are_labels(filter.excluded)
+  }
+}
+
+spec fn Script.has_only_labels(self) -> Bool {
+  (every card in @cards { are_labels(card.labels) })
+    and (every squad in @squads {
+      are_labels(squad.filter.required) and are_labels(squad.filter.excluded)
+    })
+    and every step in @steps { step.action.has_only_labels() }
+}
+
 pub fn parse(input: [u8]) -> Script {
+  // Nothing else is played as a label, on any kind of line.
+  claim if succeeds { result.has_only_labels() }
+
   var parser = Parser {}
   for line in (input.strip_prefix("\u{feff}") else input).split('\n') { parser.read_line(line) }
   parser.script
@@ -48,6 +77,7 @@ type Parser {
   squad_indexes: Map<Text, Size> = Map(),
   line_number: Size = 0,
 }
+  claim @script.has_only_labels()
 
 fn Parser.error(self, message: Str) -> BadLine { BadLine { line_number: @line_number, message } }
 
@@ -136,6 +166,8 @@ fn Parser.filter(self, terms: [Text]) -> Filter {
 }
 
 fn Parser.label(self, word: Str) -> Text {
+  claim if succeeds { is_label(result) }
+
   if word.is_empty() or word.starts_with("-") {
     fail @error("a label can't be empty or begin with -")
   }
@@ -144,6 +176,8 @@ fn Parser.label(self, word: Str) -> Text {
 }
 
 fn Parser.add_step(edit self, action: Action) {
+  proved require action.has_only_labels()
+
   @script.steps.push(Step { line_number: @line_number, action })
 }
 
