@@ -40,7 +40,6 @@
 - A card can't be created beside itself, since it doesn't exist yet.
 - A card has a label or doesn't, so one `-LABEL` removes it however often it was given.
 - Names and labels are single words, and case matters. No two cards, and no two squads, share a name. A label can't begin with `-`.
-- After a line's first word, only a `#` that stands alone begins a comment, so a card can be called `#12`.
 - Go numbers its cards 1,024 apart, and gives a dragged card the position halfway between its neighbors. Its renumbering counts as a write of every card.
 - A card whose key is rewritten twice counts as two records, even within one turn.
 - A key is short if it has at most 2 + log₃(cards) letters, rounded up: 8 for 500 cards, and 11 for 10,000. That goes by the most cards held at once so far, counting one that's being created or restored. Renumbering only starts when a key is longer.

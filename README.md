@@ -50,7 +50,7 @@ If a script has any change, its summary gains a second line, such as `Created: 2
 | `restore CARD` | Brings a deleted card back to where it was, with the labels that it had. |
 | `label CARD LABEL... -LABEL...` | Adds labels, and removes those with a `-`, from left to right. It needs at least one, but needn't alter anything. |
 | `filter SQUAD LABEL... -LABEL...` | Replaces that squad's filter from this line on. With no labels, the squad sees everything. |
-| `# ...` | A comment. |
+| `# ...` | A comment. After other words on its line, the `#` has to stand alone. |
 
 `create`, `delete`, `restore`, `label` and `filter` are the *changes*. Every squad's boards are compared after each, and only `create` and `restore` are followed by a turn of renumbering.
 
@@ -61,6 +61,10 @@ If a script has any change, its summary gains a second line, such as `Created: 2
 - A squad that's declared late is compared from the start, by its declared filter.
 
 A script is refused whole at its first mistake, with each line judged by the cards, labels and filters as they then stand. It's a mistake to name a card that's not yet created, to restore one that isn't deleted, to do anything else with one that is, to reuse a name, to name an undeclared squad, or to drag, drop on or create a card that the squad can't see.
+
+These are mistakes too, since they'd change a board without anyone noticing:
+
+- A label that begins with `#`, with or without a `-` before it, as in `squad s #everything`. A card or a squad can be called `#12`, and `c#` is a label.
 
 ## How the keys work
 

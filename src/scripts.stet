@@ -172,6 +172,10 @@ fn Parser.label(self, word: Str) -> Text {
     fail @error("a label can't be empty or begin with -")
   }
 
+  if word.starts_with("#") {
+    fail @error("a label can't begin with #, and a comment needs a space after its #")
+  }
+
   word
 }
 

@@ -162,3 +162,32 @@ test "a restored card is one like any other" {
     == [:change(:restore(3)), :drag(0, 0, :after(3)), :change(:delete(3)), :change(:restore(3))]
   expect parse("{changed}\nrestore gone\nrestore gone") fails BadLine { line_number: 11, .. }
 }
+
+// Every place where a label can stand.
+const label_lines: List<Text> = [
+  "card new web LABEL",
+  "squad back LABEL",
+  "squad back web -LABEL api",
+  "create front new top LABEL",
+  "create front new after a web LABEL",
+  "label a LABEL",
+  "label a -web -LABEL web",
+  "filter front LABEL",
+  "filter front web -LABEL",
+]
+
+fn parse_label(line: Str, label: Str) -> Script {
+  parse("card a web\nsquad front web\n{line.replace("LABEL", label)}")
+}
+
+test "a label can't begin with #, but can have one later" {
+  line = label_lines[each(0..label_lines.size)]
+  expect parse_label(line, "c#") succeeds
+  expect parse_label(line, each("#why", "#12", "##")) fails BadLine {
+    line_number: 3,
+    message: "a label can't begin with #, and a comment needs a space after its #",
+  }
+}
+
+expect parse("squad all -# Why") fails BadLine { line_number: 1, .. }
+expect parse("squad #1 c#\ncreate #1 #12 top\ndrag #1 #12 after #12").card_name(0) == "#12"
