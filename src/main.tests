@@ -895,3 +895,56 @@ test "a comment without a space is refused, and isn't read as labels" with scena
     "line {line_number}: a label can't begin with #, and a comment needs a space after its #",
   )
 }
+
+test "a pasted dash or space is refused, with its code" with scenarios {
+  (input, message) = each(
+    (
+      "card a web done\ncard b web\nsquad s web \u{2013}done\n",
+      "line 3: a label can't begin with the dash U+2013, which isn't a plain -",
+    ),
+    (
+      "card a web\u{a0}\ncard b web\nsquad s web\n",
+      "line 1: this has U+00A0, which isn't a plain space",
+    ),
+    ("\u{feff}\u{feff}card a\n", "line 1: this has U+FEFF, which isn't a plain space"),
+  )
+  expect_refusal(input, message)
+}
+
+test "pasted text is fine in a comment, as is a dash in a name or inside a label" with scenarios {
+  half_year = "\u{646}\u{6cc}\u{645}\u{200c}\u{633}\u{627}\u{644}"
+  script = """
+    \u{feff}#pasted\u{a0}from a page \u{2013} as it was
+    card #12 c# q1\u{2013}q2
+    card \u{2013}x c# {half_year}
+    card b q1\u{2013}q2
+    squad #1 c# # \u{2013}done,\u{a0}#later
+    squad rest -{half_year}
+    drag #1 #12 after \u{2013}x
+
+    """
+  expect_replay("--boards", script, """
+    Squad #1
+      n  \u{2013}x
+      q  #12
+
+    Squad rest
+      q  #12
+      u  b
+
+    3 cards, 2 squads, 1 drag
+    Boards compared: 4
+    Mismatches: 0
+
+    Records rewritten           Positions  Keys
+      to give the first keys            0     3
+      by drags                          1     1
+      by renumbering                    0     0
+      in all                            1     4
+      most in one drag or turn          1     1
+
+    Whole-list renumberings in Go: 0
+    Letters in the longest key: 1 at most, 1 at the end
+
+    """)
+}
