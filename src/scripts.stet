@@ -37,7 +37,8 @@ pub data BadLine { line_number: Size, message: Text }
 
 // Whether a word can only be a label, and isn't the start of a comment or of an exclusion.
 spec fn is_label(word: Str) -> Bool {
-  word.size > 0 and not word.starts_with("-") and not word.starts_with("#")
+  word.decode_char(0) is some((first, _))
+    and first is not '#' | '-' | '\u{2010}'..='\u{2015}' | '\u{2212}'
 }
 
 spec fn are_labels(words: [Text]) -> Bool {

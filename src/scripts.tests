@@ -176,14 +176,14 @@ const label_lines: List<Text> = [
   "filter front web -LABEL",
 ]
 
-fn parse_label(line: Str, label: Str) -> Script {
-  parse("card a web\nsquad front web\n{line.replace("LABEL", label)}")
+fn with_label(line: Str, label: Str) -> Text {
+  "card a web\nsquad front web\n{line.replace("LABEL", label)}"
 }
 
 test "a label can't begin with #, but can have one later" {
   line = label_lines[each(0..label_lines.size)]
-  expect parse_label(line, "c#") succeeds
-  expect parse_label(line, each("#why", "#12", "##")) fails BadLine {
+  expect parse(with_label(line, "c#")) succeeds
+  expect parse(with_label(line, each("#why", "#12", "##"))) fails BadLine {
     line_number: 3,
     message: "a label can't begin with #, and a comment needs a space after its #",
   }
@@ -191,3 +191,79 @@ test "a label can't begin with #, but can have one later" {
 
 expect parse("squad all -# Why") fails BadLine { line_number: 1, .. }
 expect parse("squad #1 c#\ncreate #1 #12 top\ndrag #1 #12 after #12").card_name(0) == "#12"
+
+const dashes = "\u{2010}\u{2011}\u{2012}\u{2013}\u{2014}\u{2015}\u{2212}"
+
+const odd_spaces = "\u{a0}\u{1680}\u{2000}\u{2001}\u{2002}\u{2003}\u{2004}\u{2005}\u{2006}\u{2007}"
+  + "\u{2008}\u{2009}\u{200a}\u{200b}\u{202f}\u{205f}\u{2060}\u{3000}\u{feff}"
+
+// The line that a script is refused at, if the message has this character's code.
+fn line_that_names(char: Char, text: Str) -> Size? {
+  _ = parse(text) catch BadLine { line_number, message } {
+    return if message.contains("U+{Int(char).hex(4).upper_ascii()}") { line_number } else { none }
+  }
+
+  none
+}
+
+test "wherever a label stands, a dash can't begin it, but can come later" {
+  line = label_lines[each(0..label_lines.size)]
+  for dash in dashes.chars {
+    expect line_that_names(dash, with_label(line, "{dash}done")) == 3
+    expect line_that_names(dash, with_label(line, "{dash}")) == 3
+    expect parse(with_label(line, "q1{dash}q2")) succeeds
+  }
+}
+
+// Every kind of line, and of comment. A | shows where a comment's text begins.
+const commented: List<Text> = [
+  "card a web",
+  "",
+  " #|Why",
+  "squad front web -done # |Why",
+  "create front b after a api",
+  "drag front b top",
+  "spread 1",
+  "delete a",
+  "restore a",
+  "label a -web api",
+  "filter front api",
+]
+
+test "an odd space is refused at any spot outside a comment, and changes nothing inside one" {
+  row = each(0..commented.size)
+  lines = commented.map(line => line.replace("|", ""))
+  for space in odd_spaces.chars {
+    for at in 0..=lines[row].size {
+      var pasted = copy lines
+      pasted[row].insert(at, "{space}")
+      text = pasted.join("\n")
+      is_in_comment = commented[row].find('|') is some(start) and start <= at
+      if is_in_comment or text.starts_with("\u{feff}") {
+        expect parse(text) == parse(lines.join("\n"))
+      } else {
+        expect line_that_names(space, text) == row + 1
+      }
+    }
+  }
+}
+
+test "no character that Unicode calls a space joins two labels, and other text is kept whole" {
+  for code in 0x80..0x20000 {
+    char = Char.of(u32(code)) else continue
+    for label in ["web{char}done", "{char}done"] {
+      labels = parse("card a {label}").cards[0].labels catch _ { [] }
+      is_refused = char.is_space()
+        or char.is_unsafe_to_print()
+        or odd_spaces.contains("{char}")
+        or (dashes.contains("{char}") and label == "{char}done")
+      expect labels == if is_refused { [] } else { [label] }
+    }
+  }
+}
+
+test "the joiners that Persian and emoji need are kept, and so is a dash that begins a name" {
+  name = each("a\u{200c}b", "\u{1f469}\u{200d}\u{1f4bb}", "\u{2212}1")
+  script = parse("card {name} x{name}\nsquad {name}\ndrag {name} {name} top")
+  expect script.cards == [Card { name, labels: ["x{name}"] }]
+}
