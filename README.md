@@ -65,6 +65,10 @@ A script is refused whole at its first mistake, with each line judged by the car
 These are mistakes too, since they'd change a board without anyone noticing:
 
 - A label that begins with `#`, with or without a `-` before it, as in `squad s #everything`. A card or a squad can be called `#12`, and `c#` is a label.
+- A label that begins with a dash that looks like `-`, which is U+2010 to U+2015 or U+2212, with or without a `-` before it. Those are fine in a name, and later in a label.
+- An odd space anywhere outside a comment: U+00A0, U+1680, U+2000 to U+200B, U+202F, U+205F, U+2060, U+3000 or U+FEFF. A byte order mark that begins the script is fine, and so are the joiners that Persian and emoji need.
+
+For a dash or a space, the message gives the character's code. A misspelled label isn't a mistake, but simply another label, so `squad s wbe` sees no card and passes. `--boards` shows what each squad ends up seeing.
 
 ## How the keys work
 

@@ -113,8 +113,12 @@ fn Parser.words_of(self, line: [u8]) -> List<Text> {
   var words = List<Text>()
   for word in text.words() {
     if word == "#" or (words.is_empty() and word.starts_with("#")) { break }
-    if word.char_list().any(char => char.is_unsafe_to_print()) {
-      fail @error("this has a control character")
+    for char in word.chars {
+      if is_odd_space(char) {
+        fail @error("this has {code_of(char)}, which isn't a plain space")
+      }
+
+      if char.is_unsafe_to_print() { fail @error("this has a control character") }
     }
 
     words.push(word)
@@ -125,6 +129,18 @@ fn Parser.words_of(self, line: [u8]) -> List<Text> {
 
 // An editor may show a new line after one of these, which would be lost in labels or a comment.
 fn is_line_end(char: Char) -> Bool { char is '\n'..='\r' | '\u{85}' | '\u{2028}' | '\u{2029}' }
+
+// These look like a space, or like nothing, but would be part of a word. U+200C and U+200D aren't
+// among them, since Persian and emoji need those.
+fn is_odd_space(char: Char) -> Bool {
+  char is '\u{a0}' | '\u{1680}' | '\u{2000}'..='\u{200b}' | '\u{202f}' | '\u{205f}'
+    or char is '\u{2060}' | '\u{3000}' | '\u{feff}'
+}
+
+// These look like the - that excludes or removes a label.
+fn is_odd_dash(char: Char) -> Bool { char is '\u{2010}'..='\u{2015}' | '\u{2212}' }
+
+fn code_of(char: Char) -> Text { "U+{Int(char).hex(4).upper_ascii()}" }
 
 fn Parser.add_card(edit self, name: Str, words: [Text]) {
   if @script.steps.first() is some(first) {
@@ -175,6 +191,10 @@ fn Parser.label(self, word: Str) -> Text {
 
   if word.starts_with("#") {
     fail @error("a label can't begin with #, and a comment needs a space after its #")
+  }
+
+  if word.decode_char(0) is some((first, _)) and is_odd_dash(first) {
+    fail @error("a label can't begin with the dash {code_of(first)}, which isn't a plain -")
   }
 
   word
