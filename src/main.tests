@@ -948,3 +948,15 @@ test "pasted text is fine in a comment, as is a dash in a name or inside a label
 
     """)
 }
+
+const empty_script = "the script is empty: it has nothing but blank lines and comments"
+
+test "an empty script is refused, such as a failed generate leaves" with scenarios {
+  notes = "\u{feff}# Exported cards\r\n\r\n  #none\r\n"
+  scenarios.run(main, autostart: false, files: [("notes.cards", notes)], () => {
+    refusal = CommandResult { exit_code: 2, stderr: "cards: {empty_script}\n" }
+    expect run_command("replay --boards", input: run_command("generate --cards 0").stdout)
+      == refusal
+    expect run_command("replay notes.cards") == refusal
+  })
+}
