@@ -26,6 +26,11 @@ const could_not_run: u8 = 2
 fn replay(options: Replay) -> u8 {
   claim before comparison.replay(_, pace) { pace == options.pace }
 
+  // A script with nothing in it is never played, so it can't pass.
+  claim before comparison.replay(script, _) {
+    script.cards.size + script.squads.size + script.steps.size > 0
+  }
+
   // The report is printed, and the exit code says whether any boards differed.
   claim if succeeds {
     any comparison.replay(script, _) returned outcome {

@@ -960,3 +960,18 @@ test "an empty script is refused, such as a failed generate leaves" with scenari
     expect run_command("replay notes.cards") == refusal
   })
 }
+
+test "among blank lines and comments, any one line is enough to pass" with scenarios {
+  filler = each("", "\n", " \t\r\n\n", "#\n", "# card a\n\n  #squad s\r\n")
+  (start, line) = (each("", "\u{feff}"), each("", "card a", "squad s", "spread 0"))
+  with_tool(() => {
+    for input in ["{start}{filler}{line}", "{start}{line} # Why\n{filler}"] {
+      ended = run_command("replay", input: input)
+      if line == "" {
+        expect ended == CommandResult { exit_code: 2, stderr: "cards: {empty_script}\n" }
+      } else {
+        expect ended.exit_code == 0 and ended.stdout.contains("Mismatches: 0\n")
+      }
+    }
+  })
+}
