@@ -18,6 +18,7 @@
 12. Each board shows exactly the cards that exist and match its filter at that line, even when a change interrupts a renumbering. A deleted card comes back only by `restore`.
 13. Deleting a card never makes a key long.
 14. A restored card has the labels that it had, and is where it would be had it only been hidden from every board since it was deleted.
+15. A script that's empty or has a mistake is refused, and is never played as something else.
 
 ## Other rules
 - An end drop is a drag that moves a card to the first or last place of the whole backlog, or a `create` or `restore` that puts one there, however it's written and on any board. The top or bottom of a board with hidden cards beyond it isn't an end.
@@ -32,7 +33,7 @@
 - Each side keeps the cards' labels and applies the filters with its own code, so that a mistake in either shows as a mismatch.
 - The first keys follow the script's order, so that a card that Go loses or misplaces from the start shows as a mismatch.
 - When drags outrun the renumbering, keys grow, and no drag waits.
-- Only squads' boards are compared, and a script with no squads passes.
+- Only squads' boards are compared, and a script with no squads or no cards passes, unless it's empty.
 - A card that's dropped on itself, or where it already appears on the squad's board, stays put. It passes no hidden card, and no record is rewritten.
 - A script is refused whole, with the line of its first mistake. Dragging a card that the squad can't see, or dropping on one, is a mistake.
 - Lines end with LF or CR LF. Any other kind of line end inside a line is a mistake, even in a comment.

@@ -30,6 +30,8 @@ The last one prints:
 
 Only the squads' boards are compared. So a difference that no squad can see isn't reported, and a script with no squads passes. To check the whole backlog, add a squad with no labels.
 
+A script with nothing but blank lines and comments is refused as empty. But one that was cut short can still pass, so check that the summary's counts are the ones that you expect.
+
 - `--pace N` is how many keys the turn of renumbering after each drag, `create` or `restore` may rewrite. It's 8 by default, and with 0 only `spread` lines renumber.
 - `--boards` also prints each squad's final board, by its final filter and with its keys.
 

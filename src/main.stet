@@ -65,6 +65,7 @@ fn main() -> u8 {
   run(command) catch failure {
     message: Text = match failure {
       scripts.BadLine(bad) => "line {bad.line_number}: {bad.message}"
+      scripts.Empty(_) => "the script is empty: it has nothing but blank lines and comments"
       io.Error(error) => "{error}"
     }
 

@@ -54,7 +54,8 @@ test "a script is replayed from a file or from standard input" with scenarios {
       == CommandResult { stdout: sprint_boards + sprint_summary }
     expect run_command("replay", input: sprint) == CommandResult { stdout: sprint_summary }
     expect run_command("replay -", input: sprint) == CommandResult { stdout: sprint_summary }
-    expect run_command("replay", input: "").stdout.starts_with("0 cards, 0 squads, 0 drags\n")
+    expect run_command("replay", input: "spread 0").stdout
+      .starts_with("0 cards, 0 squads, 0 drags\n")
   })
 }
 

@@ -34,6 +34,7 @@ pub fn Script.card_name(self, card: CardId) -> Text {
 }
 
 pub data BadLine { line_number: Size, message: Text }
+pub data Empty {}
 
 // Whether a word can only be a label, and isn't the start of a comment or of an exclusion.
 spec fn is_label(word: Str) -> Bool {
@@ -68,7 +69,12 @@ pub fn parse(input: [u8]) -> Script {
 
   var parser = Parser {}
   for line in (input.strip_prefix("\u{feff}") else input).split('\n') { parser.read_line(line) }
-  parser.script
+  script = take parser.script
+  if script.cards.is_empty() and script.squads.is_empty() and script.steps.is_empty() {
+    fail Empty {}
+  }
+
+  script
 }
 
 type Parser {

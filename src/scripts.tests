@@ -27,7 +27,7 @@ test "every kind of line is read" {
   ]
 }
 
-expect parse("") == Script {}
+expect parse("") fails Empty {}
 expect parse("\u{feff}card café\tweb\r\n").cards == [Card { name: "café", labels: ["web"] }]
 
 const wrong_form = "expected card NAME, squad NAME, drag SQUAD CARD PLACE or spread COUNT"
