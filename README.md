@@ -32,8 +32,14 @@ Only the squads' boards are compared. So a difference that no squad can see isn'
 
 A script with nothing but blank lines and comments is refused as empty. But one that was cut short can still pass, so check that the summary's counts are the ones that you expect.
 
-- `--pace N` is how many keys the turn of renumbering after each drag, `create` or `restore` may rewrite. It's 8 by default, and with 0 only `spread` lines renumber.
 - `--boards` also prints each squad's final board, by its final filter and with its keys.
+- `--pace N` is how many keys the turn of renumbering after each drag, `create` or `restore` may rewrite. It's 8 by default, and with 0 only `spread` lines renumber.
+
+No pace promises a longest key, which matters if you're sizing a column for them. Among 500 cards, dragging each of the others in turn to just after the first, 50,000 times in all, gives:
+
+| `--pace` | 1 | 2 | 3 | 4 | 8 |
+|-|-|-|-|-|-|
+| Letters in the longest key | 12,502 | 275 | 51 | 28 | 14 |
 
 If a script has any change, its summary gains a second line, such as `Created: 2, deleted: 1, relabeled: 3, filters changed: 0`, and a row `by new cards`. If it has any `restore`, that line ends with their count, as in `, restored: 1`. A `create` or a `restore` is one write on each side, under `by new cards`, and counts toward `in all` and `most in one drag or turn`. If Go has to renumber first, that rewrites each card already there. The other changes count no writes. The first line and `to give the first keys` count only `card` lines.
 
@@ -152,7 +158,7 @@ The program would stop if a drag or a change named a card that isn't in the keye
 
 - All of the Go code. Its order, refusals and counts are compared with a plain table's on random drags and changes, and its gaps are run out in the middle and at the very top.
 - That many small turns finish the renumbering as one large turn does, once the drags stop.
-- That renumbering keeps keys near their short size while drags continue. At a slow pace it may not: at `--pace 1`, drags onto one spot can make keys grow without limit.
+- That renumbering keeps keys near their short size while drags continue. It may not, and no pace promises a longest key: see the figures for each pace above. At `--pace 1`, drags onto one spot can make keys grow without limit.
 - How many writes end drops take past their counts, and how many the default generated script takes.
 - That a created card's key is the very one that a dragged card would get, and so is a restored card's new one.
 - The filters, and reading and generating scripts.
