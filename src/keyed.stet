@@ -1,6 +1,7 @@
 // The new backlog, which orders its cards by text keys.
 part proofs/keyed, proofs/restoring
 
+import cost
 import ./backlog { CardId, Place }
 import ./lineup { Lineup }
 import ./order_keys { OrderKey, short_size }
@@ -455,6 +456,9 @@ fn KeyedBacklog.slot_of_deleted(self, card: CardId) -> Int {
   claim is_slot_of(@order(), @lineup, card, result)
   claim never panics
   claim terminates
+
+  // The work goes by the cards that exist, however many have been deleted.
+  claim cost.steps() <= 10 * @rows.size + 10
 
   match @lineup.place_among(card, other => not @deleted.has(other)) {
     :top => 0

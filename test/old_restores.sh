@@ -36,3 +36,30 @@ for place in 'after c0' top bottom; do
   }' | cat pile - > restores
   at_most_double pile restores
 done
+
+# The same holds for a drawn pile, when drops come between the restores. Each card that's restored
+# has another created beside it, and may be dragged away, before both are deleted.
+draw() {
+  awk -v restores="$1" '
+    function pick(count) { return int(rand() * count) }
+    function beside(card) { return (pick(2) ? "before " : "after ") card }
+    function place() { return pick(2) ? beside("c" pick(3)) : pick(2) ? "top" : "bottom" }
+    BEGIN {
+      srand(1)
+      print "card c0\ncard c1\ncard c2\nsquad all"
+      for (card = 0; card < 100000; card++) {
+        print "create all n" card, place() "\ndelete n" card
+        if (!pick(10000)) print "drag all c" pick(3), place()
+      }
+      for (turn = 0; turn < restores; turn++) {
+        card = "n" pick(100000)
+        print "restore " card "\ncreate all m" turn, beside(card)
+        if (pick(2)) print "drag all", card, place()
+        print "delete " card "\ndelete m" turn
+      }
+    }'
+}
+
+draw 0 > pile
+draw 4000 > restores
+at_most_double pile restores
