@@ -9,6 +9,7 @@ import (
 	"container/list"
 	"fmt"
 	"slices"
+	"sort"
 )
 
 // gap is the distance between the positions of a list that has just been numbered.
@@ -59,7 +60,7 @@ type Writes struct {
 type Backlog struct {
 	cards   []card       // Sorted by position, as a database's index would be.
 	deleted map[int]card // Each as it was when it was deleted.
-	lineup  list.List    // Every card's id, in the order they'd have if deleting only hid a card.
+	lineup  lineup       // The order that all the cards would have if deleting only hid one.
 	nextID  int          // Every id below this is taken, even if its card was deleted.
 	writes  Writes
 }
@@ -69,7 +70,7 @@ func (b *Backlog) Add(labels []string) int {
 	id := b.nextID
 	b.nextID++
 	position, _ := b.freePosition(len(b.cards)) // There is always room at the bottom.
-	b.cards = append(b.cards, card{id, slices.Clone(labels), position, b.lineup.PushBack(id)})
+	b.cards = append(b.cards, card{id, slices.Clone(labels), position, b.lineup.add()})
 	return id
 }
 
@@ -166,7 +167,7 @@ func (b *Backlog) createIn(slot int, filter Filter, id int, labels []string) err
 	}
 
 	created.position = b.makeRoom(slot)
-	created.place = b.lineup.PushBack(id)
+	created.place = b.lineup.add()
 	b.insert(created)
 	b.nextID = id + 1
 	b.writes.Created++
@@ -240,31 +241,12 @@ func (b *Backlog) indexOf(id int) int {
 // lineUp puts a card right beside the anchor, with no deleted card between them.
 func (b *Backlog) lineUp(id int, side Side, anchor int) {
 	place, anchorPlace := b.cards[b.indexOf(id)].place, b.cards[b.indexOf(anchor)].place
-	if side == After {
-		b.lineup.MoveAfter(place, anchorPlace)
-	} else {
-		b.lineup.MoveBefore(place, anchorPlace)
-	}
+	b.lineup.move(place, side, anchorPlace)
 }
 
-// slotOf returns a deleted card's slot. It looks both ways, since deleted cards can pile up on one.
+// slotOf returns a deleted card's slot.
 func (b *Backlog) slotOf(gone card) int {
-	exists := func(place *list.Element) bool {
-		_, isDeleted := b.deleted[place.Value.(int)]
-		return !isDeleted
-	}
-	for above, below := gone.place.Prev(), gone.place.Next(); ; above, below = above.Prev(), below.Next() {
-		switch {
-		case above == nil:
-			return 0
-		case below == nil:
-			return len(b.cards)
-		case exists(above):
-			return b.indexOf(above.Value.(int)) + 1
-		case exists(below):
-			return b.indexOf(below.Value.(int))
-		}
-	}
+	return sort.Search(len(b.cards), func(i int) bool { return isAbove(gone.place, b.cards[i].place) })
 }
 
 // fits reports whether a position is strictly between those on each side of the slot.

@@ -338,3 +338,33 @@ test "Go and the table still agree while cards come, change, go and come back" (
     }
   }
 }
+
+test "Go and the table agree on every card of a deep pile that's restored" (seed: Int) {
+  var backlog = OldBacklog.new(), model = Table {}, rng = random.new(seed)
+  for _ in 0..3 { expect backlog.add([]) == model.add([]) }
+
+  // Runs of 100 on one spot use up the lineup's marks there, so it has to space them again.
+  places: List<Place> = [:top, :bottom, :before(1), :after(1)]
+  for _ in 0..3 {
+    place = places[rng.below(places.size)]
+    for _ in 0..100 {
+      card = model.labels.size
+      backlog.create(everything, card, place, [])
+      backlog.delete(card)
+      expect model.create(everything, place, []) and model.delete(card)
+    }
+
+    dragged = CardId(rng.below(3))
+    backlog.drag(everything, dragged, place)
+    expect model.drag(everything, dragged, place)
+  }
+
+  var pile = model.old_positions.keys()
+  rng.shuffle(edit pile)
+  for card in pile {
+    backlog.restore(card)
+    expect model.restore(card)
+  }
+
+  expect backlog.view(everything) == model.all_cards and backlog.writes() == model.writes
+}
