@@ -460,12 +460,10 @@ fn KeyedBacklog.slot_of_deleted(self, card: CardId) -> Int {
   // The work goes by the cards that exist, however many have been deleted.
   claim cost.steps() <= 10 * @rows.size + 10
 
-  match @lineup.place_among(card, other => not @deleted.has(other)) {
-    :top => 0
-    :bottom => @rows.size
-    :before(anchor) => @index_of(anchor)
-    :after(anchor) => @index_of(anchor) + 1
-  }
+  prove every row in @rows { @lineup.has(row.card) and row.card != card }
+  slot = @rows.partition_point(row => @lineup.is_above(row.card, card))
+  proof between_neighbors_is_slot(@order(), @lineup, card, slot)
+  slot
 }
 
 fn KeyedBacklog.fits_in(self, slot: Int, key: OrderKey) -> Bool {

@@ -185,3 +185,15 @@ test "a restored card counts toward the most held, and takes a step if it needs 
   expect backlog.rekey(2, "v") and backlog.most_cards == 3
   expect backlog.restore(2) == "vab" and backlog.most_cards == 4
 }
+
+test "a restored card's place is found past any deleted cards" {
+  (card, mask) = (CardId(each(0..6)), each(0..64))
+  kept = all_cards(six_cards()).filter(other => other == card or ((mask >> other) & 1) == 1)
+  var backlog = six_cards()
+  for other in 0..6 {
+    if other == card or not kept.has(other) { backlog.delete(other) }
+  }
+
+  _ = backlog.restore(card)
+  expect all_cards(backlog) == kept
+}

@@ -1,25 +1,43 @@
 // The order that a backlog's cards would have if deleting only hid them. It's a linked list, so
-// that a drag costs no more however many cards have been deleted.
+// that a drag doesn't shift the deleted cards. Each card also has a mark, and those ascend, so that
+// a restore doesn't walk past them.
 part proofs/lineup
 
 import ./backlog { CardId, Place }
 
-data Neighbors { above: CardId?, below: CardId? }
+const end_mark = 1 << 62  // The mark of the bottom. That of the top is 0.
+
+type Mark = Int where 0 <= it <= end_mark
+data Link { above: CardId?, below: CardId?, mark: Mark }
 
 pub type Lineup {
   pub readonly cards: ProofOnly<List<CardId>>,  // From the top down.
 
   // The links form a ring, in which `none` is both above the first card and below the last.
-  links: Map<CardId?, Neighbors>,
+  links: Map<CardId?, Link>,
 }
   claim @cards.all_distinct(card => card)
   claim every at in 0..=@cards.size { are_linked(@links, @cards.get(at - 1), @cards.get(at)) }
+  claim @links.size == @cards.size + 1 and every card: CardId { @links.has(card) == @has(card) }
+  claim @links[none].mark == 0 and marks_ascend(@links, @cards)
 
-spec fn are_linked(links: Map<CardId?, Neighbors>, above: CardId?, below: CardId?) -> Bool {
+spec fn are_linked(links: Map<CardId?, Link>, above: CardId?, below: CardId?) -> Bool {
   links.has(above)
     and links.has(below)
     and links[above].below == below
     and links[below].above == above
+}
+
+// The mark at this rank, where -1 is the top, and the rank after the last is the bottom.
+spec fn mark_at(links: Map<CardId?, Link>, cards: [CardId], rank: Int) -> Int {
+  if rank < 0 { return 0 }
+  if rank < cards.size and links.get(cards[rank]) is some(link) { link.mark } else { end_mark }
+}
+
+spec fn marks_ascend(links: Map<CardId?, Link>, cards: [CardId]) -> Bool {
+  every i in -1..cards.size {
+    every j in i + 1..=cards.size { mark_at(links, cards, i) < mark_at(links, cards, j) }
+  }
 }
 
 // How many cards are above this one, or -1 if it isn't in the lineup.
@@ -65,16 +83,23 @@ pub fn Lineup.new(cards: [CardId]) -> Lineup {
 
   claim result.cards == cards
 
-  var links = Map<CardId?, Neighbors>()
+  step = end_mark / (cards.size + 1)
+  var links = Map<CardId?, Link>()
   links.reserve(cards.size + 1)
-  links[none] = Neighbors { above: cards.last(), below: cards.first() }
+  links[none] = Link { above: cards.last(), below: cards.first(), mark: 0 }
   for at, card in cards {
-    invariant links.get(none) == Neighbors { above: cards.last(), below: cards.first() }
+    invariant links.get(none) == Link { above: cards.last(), below: cards.first(), mark: 0 }
+    invariant links.size == at + 1
+    invariant every other: CardId { links.has(other) == cards[..at].has(other) }
     invariant every done in 0..at {
-      links.get(cards[done]) == Neighbors { above: cards.get(done - 1), below: cards.get(done + 1) }
+      links.get(cards[done]) is some(link)
+        and link.above == cards.get(done - 1)
+        and link.below == cards.get(done + 1)
+        and link.mark == step * (done + 1)
     }
 
-    links[card] = Neighbors { above: cards.get(at - 1), below: cards.get(at + 1) }
+    prove not links.has(card)
+    links[card] = Link { above: cards.get(at - 1), below: cards.get(at + 1), mark: step * (at + 1) }
   }
 
   Lineup { cards: proof_only(cards), links }
@@ -96,21 +121,25 @@ pub fn Lineup.add(edit self, card: CardId, place: Place) {
   }
 
   prove above == @cards.get(at - 1) and below == @cards.get(at)
+  @make_room(above, below, proof_only(at))
+  mark = @links[above].mark + @room(above, below) / 2
+  spec spaced = @links
   prove are_linked(@links, above, below)
   spec added = @cards[..at] + [card] + @cards[at..]
   proof ranks_shift(@cards, added, at)
   @links[above].below = card
   @links[below].above = card
-  @links[card] = Neighbors { above, below }
+  @links[card] = Link { above, below, mark }
   prove every gap in 0..=added.size { are_linked(@links, added.get(gap - 1), added.get(gap)) } by {
     if gap < at or gap > at + 1 {
       spec was = if gap < at { gap } else { gap - 1 }
       prove added.get(gap - 1) == @cards.get(was - 1) and added.get(gap) == @cards.get(was)
-      prove are_linked(old @links, @cards.get(was - 1), @cards.get(was))
+      prove are_linked(spaced, @cards.get(was - 1), @cards.get(was))
       prove @cards.get(was - 1) != above and @cards.get(was) != below
     }
   }
 
+  proof marks_shift(@links, added, spaced, @cards, at)
   @cards = proof_only(added)
 }
 
@@ -125,42 +154,86 @@ pub fn Lineup.remove(edit self, card: CardId) {
   proof ranks_shift(kept, @cards, at)
   prove are_linked(@links, @cards.get(at - 1), card)
     and are_linked(@links, card, @cards.get(at + 1))
-  Neighbors { above, below } = @links[card]
+  Link { above, below, .. } = @links[card]
   @links[above].below = below
   @links[below].above = above
   @links.swap_remove(card)
+  prove every gap in 0..=kept.size { are_linked(@links, kept.get(gap - 1), kept.get(gap)) } by {
+    if gap != at {
+      spec was = if gap < at { gap } else { gap + 1 }
+      prove kept.get(gap - 1) == @cards.get(was - 1) and kept.get(gap) == @cards.get(was)
+      prove are_linked(old @links, @cards.get(was - 1), @cards.get(was))
+      prove @cards.get(was - 1) != above and @cards.get(was) != below
+    }
+  }
+
+  prove every rank in -1..=kept.size {
+    mark_at(@links, kept, rank)
+      == mark_at(old @links, @cards, if rank < at { rank } else { rank + 1 })
+  }
+
   @cards = proof_only(kept)
 }
 
-// Where a card is among just those that exist. It looks both ways, since deleted cards can pile up
-// on one side.
-pub fn Lineup.place_among(self, card: CardId, exists: fn(CardId) -> Bool) -> Place {
-  proved require @has(card)
+pub fn Lineup.is_above(self, card: CardId, other: CardId) -> Bool {
+  proved require @has(card) and @has(other)
 
-  claim if result is :before(anchor) | :after(anchor) { exists(anchor) }
-  claim match result {
-    :top | :after(_) => 0 <= @rank_at(result) <= @rank(card)
-      and every at in @rank_at(result)..@rank(card) { not exists(@cards[at]) }
-    :bottom | :before(_) => @rank(card) < @rank_at(result)
-      and every at in @rank(card) + 1..@rank_at(result) { not exists(@cards[at]) }
-  }
+  claim result == (@rank(card) < @rank(other))
+  claim never panics
 
+  @links[card].mark < @links[other].mark
+}
+
+// How far apart two cards' marks are. They stand for the top and the bottom if they're none.
+fn Lineup.room(self, above: CardId?, below: CardId?) -> Int {
+  (if below is none { end_mark } else { @links[below].mark }) - @links[above].mark
+}
+
+// Leaves a mark free between two neighbors, by evenly spacing the narrowest run of cards around
+// them that has room. A longer run needs wider steps, which keeps it from being needed again soon.
+fn Lineup.make_room(edit self, take above: CardId?, take below: CardId?, at: ProofOnly<Int>) {
+  proved require 0 <= at <= @cards.size and above == @cards.get(at - 1) and below == @cards.get(at)
+
+  claim @cards == old @cards and mark_at(@links, @cards, at - 1) + 2 <= mark_at(@links, @cards, at)
+  claim never panics
   claim terminates
 
-  var highest = card, lowest = card
-  loop {
-    invariant 0 <= @rank(highest) <= @rank(card) <= @rank(lowest)
-    invariant every at in @rank(highest)..@rank(lowest) + 1 {
-      at == @rank(card) or not exists(@cards[at])
+  var gaps = 1
+  spec var first = at
+  spec size = @cards.size
+  while @room(above, below) / gaps <= gaps and (above is not none or below is not none) {
+    invariant 0 <= first <= at < first + gaps <= @cards.size + 1
+    invariant above == @cards.get(first - 1) and below == @cards.get(first + gaps - 1)
+    decreases size + 1 - gaps
+
+    if above is not none {
+      above = @links[above].above
+      gaps += 1
+      spec first -= 1
     }
 
-    decreases @rank(highest)
-
-    proof links_of(self, highest)
-    proof links_of(self, lowest)
-    highest = @links[highest].above else return :top
-    if exists(highest) { return :after(highest) }
-    lowest = @links[lowest].below else return :bottom
-    if exists(lowest) { return :before(lowest) }
+    if below is not none {
+      below = @links[below].below
+      gaps += 1
+    }
   }
+
+  (low, step) = (@links[above].mark, @room(above, below) / gaps)
+  prove low == mark_at(@links, @cards, first - 1)
+  prove step >= 2 and low + step * gaps <= mark_at(@links, @cards, first + gaps - 1)
+  var card = above
+  for done in 1..gaps {
+    invariant card == @cards.get(first + done - 2)
+    invariant have_same_links(@links, old @links) and @links[none].mark == 0
+    invariant is_respaced(@links, old @links, @cards, first, done - 1, step)
+
+    spec before = @links
+    prove are_linked(old @links, card, @cards.get(first + done - 1))
+    card = @links[card].below
+    prove card == @cards[first + done - 1] and @links.has(card)
+    @links[card].mark = low + step * done
+    proof respaces_one_more(@links, before, old @links, @cards, first, done, step)
+  }
+
+  proof respacing_keeps_order(@links, old @links, @cards, first, gaps - 1, step)
 }

@@ -1,3 +1,5 @@
+import random
+
 // Follows the links from the top down, and checks that they lead back the same way.
 fn Lineup.listed(self) -> List<CardId> {
   var cards = List<CardId>()
@@ -38,15 +40,34 @@ test "the only card can be removed, and another added" {
   expect lineup.listed() == [2]
 }
 
-test "a card's place is found past any deleted cards" {
-  (card, mask) = (CardId(each(0..6)), each(0..64))
-  cards: List<CardId> = [0, 1, 2, 3, 4, 5]
-  others = cards.filter(other => other != card and ((mask >> other) & 1) == 1)
-  (above, below) = (others.filter(other => other < card), others.filter(other => other > card))
-  expect match Lineup(cards).place_among(card, other => others.has(other)) {
-    :top => above.is_empty()
-    :bottom => below.is_empty()
-    :before(anchor) => below.first() == anchor
-    :after(anchor) => above.last() == anchor
+test "cards are told apart by their marks, however they crowd" (seed: Int) {
+  var cards: List<CardId> = [0, 1, 2], lineup = Lineup(cards), rng = random.new(seed)
+
+  // Runs of 100 on one spot use up the marks there. A card that's already listed is moved.
+  for _ in 0..4 {
+    (anchor, side) = (cards[rng.below(cards.size)], rng.below(4))
+    for _ in 0..100 {
+      card = CardId(if rng.below(5) == 0 { rng.below(cards.size) } else { cards.size })
+      if card == anchor { continue }
+      if cards.has(card) { lineup.remove(card) }
+      cards.retain(other => other != card)
+
+      at = cards.find(anchor) else panic("the anchor stays")
+      spots: List<(Place, Int)> = [
+        (:top, 0),
+        (:bottom, cards.size),
+        (:before(anchor), at),
+        (:after(anchor), at + 1),
+      ]
+      (place, slot) = spots[side]
+      lineup.add(card, place)
+      cards.insert(slot, card)
+    }
+
+    expect lineup.listed() == cards
+    for at in 1..cards.size {
+      expect lineup.is_above(cards[at - 1], cards[at])
+      expect not lineup.is_above(cards[at], cards[at - 1])
+    }
   }
 }

@@ -47,6 +47,14 @@ spec fn is_beside(cards: [CardId], slot: Int, place: Place) -> Bool {
   }
 }
 
+proof fn between_neighbors_is_slot(cards: [CardId], lineup: Lineup, card: CardId, slot: Int) {
+  require are_in_order(cards, lineup), 0 <= slot <= cards.size
+  require slot == 0 or lineup.rank(cards[slot - 1]) < lineup.rank(card)
+  require slot == cards.size or lineup.rank(card) <= lineup.rank(cards[slot])
+
+  claim is_slot_of(cards, lineup, card, slot)
+}
+
 proof fn starts_lined_up(cards: [CardId], lineup: Lineup) {
   require lineup.cards == cards
 
