@@ -300,6 +300,9 @@ pub fn KeyedBacklog.delete(edit self, card: CardId) {
 
   @deleted[card] = @rows[@index_of(card)].key
   @rows.retain(row => row.card != card)
+
+  // Without this, the proof only just finishes in time.
+  proof deleting_keeps_lined_up(old @rows, @rows, old @deleted, @deleted, @lineup, card)
 }
 
 // Brings a deleted card back to where it would be had it only been hidden, and returns its key.

@@ -110,6 +110,30 @@ proof fn moving_keeps_lined_up(
   moving_keeps_cards(before.order(), after, from, slot)
 }
 
+proof fn deleting_keeps_lined_up(
+  before: [Row],
+  after: [Row],
+  was_deleted: Map<CardId, OrderKey>,
+  deleted: Map<CardId, OrderKey>,
+  lineup: Lineup,
+  card: CardId,
+) {
+  require is_lined_up(before.map(row => row.card), was_deleted, lineup), lineup.has(card)
+  require after == before.filter(row => row.card != card)
+  require every other: CardId {
+    deleted.has(other) == (other == card or was_deleted.has(other))
+  }
+
+  claim is_lined_up(after.map(row => row.card), deleted, lineup)
+
+  prove every other: CardId {
+    after.map(row => row.card).has(other)
+      == (other != card and before.map(row => row.card).has(other))
+  }
+
+  prove are_in_order(after.map(row => row.card), lineup)
+}
+
 proof fn restoring_keeps_lined_up(
   before: KeyedBacklog,
   after: [CardId],
