@@ -461,6 +461,9 @@ fn Run.change_keys(edit self, change: Change) {
   }
 
   claim if change is :delete(card) { @outcome.catalog.remembers(earlier, card) }
+  claim every card, key in old @outcome.backlog.deleted {
+    change == :restore(card) or @outcome.backlog.deleted.get(card) == key
+  }
 
   // A new card is dropped as it's written, on the board of its squad.
   claim before KeyedBacklog.create(_, shown, card, place) {
