@@ -976,3 +976,36 @@ test "among blank lines and comments, any one line is enough to pass" with scena
     }
   })
 }
+
+test "cards are restored from the middle of a pile, which a drag has passed" with scenarios {
+  script = "card a\ncard b\ncard c\ncard d\nsquad s\ndelete b\n"
+    + numbers(1, 9).map(at => "create s n{at} after a\ndelete n{at}\n").join("")
+    + "restore n5\ndelete n5\ndrag s d after a\nrestore n5\nrestore b\nrestore n8\nrestore n2\n"
+  expect_replay("--boards", script, """
+    Squad s
+      f   a
+      k   d
+      l   n8
+      n   n5
+      nn  n2
+      o   b
+      q   c
+
+    4 cards, 1 squad, 1 drag
+    Created: 9, deleted: 11, relabeled: 0, filters changed: 0, restored: 5
+    Boards compared: 27
+    Mismatches: 0
+
+    Records rewritten           Positions  Keys
+      to give the first keys            0     4
+      by drags                          1     1
+      by new cards                     14    14
+      by renumbering                    0     0
+      in all                           15    19
+      most in one drag or turn          1     1
+
+    Whole-list renumberings in Go: 0
+    Letters in the longest key: 2 at most, 2 at the end
+
+    """)
+}
