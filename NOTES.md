@@ -1,7 +1,7 @@
 # Notes
 
 ## Open questions
-- **Is it right that a restored card gets a new key or position when its old one no longer fits?** The ticket asks for the old ones. But another card may since have taken the key, or a drop or a renumbering may have put a neighbor on the wrong side of it. Using it then would break rule 2, 3 or 14, so the card keeps its place, and gets the key that a card created there would. The same goes for its position. Reserving the old ones would change what scripts without `restore` print.
+None.
 
 ## Rules that must always hold
 1. Dragging one card never changes the relative order of any others, including hidden ones.
@@ -17,7 +17,7 @@
 11. No change alters another card's key or the order of the other cards, hidden or not.
 12. Each board shows exactly the cards that exist and match its filter at that line, even when a change interrupts a renumbering. A deleted card comes back only by `restore`.
 13. Deleting a card never makes a key long.
-14. A restored card has the labels that it had, and is where it would be had it only been hidden from every board since it was deleted.
+14. A restored card has the labels that it had, and is where it would be had it only been hidden from every board since it was deleted, however many deleted cards surround it.
 15. A script that's empty or has a mistake is refused, and is never played as something else.
 
 ## Other rules
@@ -28,7 +28,8 @@
 - The default generated script takes fewer than 12,500 key writes in all.
 - A card lands right beside the one that it was dropped on. So the top of a board is just above that board's first card, and below any hidden cards above that.
 - A deleted card keeps its place as a hidden one does, but reserves no key or position. Other cards get theirs as if it were gone, and renumbering doesn't write it.
-- A restored card gets its old key exactly when that lies strictly between its neighbors' keys, even if it's long. Go decides the same for its position, by itself, and renumbers first if it needs a new one and has no gap.
+- A restored card gets its old key exactly when that lies strictly between its neighbors' keys, even if it's long. Otherwise it keeps its place, and gets a new one. Go decides the same for its position, by itself, and renumbers first if it needs a new one and has no gap.
+- Restoring an old card is quick. After 100,000 cards are created and deleted, restoring and deleting any 2,000 of them at most doubles a replay's time.
 - Cards are stored in memory only. Each run starts from a script, and counts the records that a database would have had to write.
 - Each side keeps the cards' labels and applies the filters with its own code, so that a mistake in either shows as a mismatch.
 - The first keys follow the script's order, so that a card that Go loses or misplaces from the start shows as a mismatch.
@@ -37,6 +38,7 @@
 - A card that's dropped on itself, or where it already appears on the squad's board, stays put. It passes no hidden card, and no record is rewritten.
 - A script is refused whole, with the line of its first mistake. Dragging a card that the squad can't see, or dropping on one, is a mistake.
 - Lines end with LF or CR LF. Any other kind of line end inside a line is a mistake, even in a comment.
+- A `#` that's followed by an odd space doesn't begin a comment, unless it's the first thing on its line.
 - A line that begins with an unknown word is told every kind of line. A `card`, `squad`, `drag` or `spread` line with the wrong number of words is told only of those four.
 - A card can't be created beside itself, since it doesn't exist yet.
 - A card has a label or doesn't, so one `-LABEL` removes it however often it was given.

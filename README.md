@@ -86,7 +86,7 @@ A card that's sent to the very top or bottom of the backlog or created there, an
 
 Many drops on one spot make long keys. Renumbering then picks the narrowest range of keys around the spot that has room, and spaces its cards evenly. It writes one card at a time, and always one that needn't pass a neighbor. All that it plans ahead is which ranges are left, so a drag or a change can come between any two writes. What counts as long goes by the most cards that the backlog has held at once, so deleting never makes a key long.
 
-A deleted card reserves no key, and renumbering never writes it. So each backlog also keeps a *lineup*, the order of all its cards with the deleted ones left in, and that's what says where a restored card belongs.
+A deleted card reserves no key, and renumbering never writes it. So each backlog also keeps a *lineup*, the order of all its cards with the deleted ones left in, and that's what says where a restored card belongs. Its cards carry ascending numbers, so a restore finds its place by a binary search, and never walks past the deleted cards. Those numbers are kept in memory, and don't count as records.
 
 With two squads crowding 20,000 drags onto 2,000 cards, the longest key had 13 letters at the default pace, and 446 at `--pace 1`. The saving in writes grows with the backlog, and is almost gone at 20 cards. Comparing whole boards takes most of the time: 10,000 cards, 8 squads and 10,000 drags take about a minute.
 
@@ -94,9 +94,13 @@ Among 2,000 cards, 5,000 drops at either end take no renumbering, and no key has
 
 ## What's proved
 
-The proofs start from the script once it's been read, and take a filter's answer for a card as given. Reading the script, the filters, all of the Go code and what the printed lines say are only tested. The proofs assume nothing about Go's answers, and don't cover running out of memory, or how long anything takes.
+Apart from two rules on scripts, the proofs start from the script once it's been read, and take a filter's answer for a card as given. The rest of reading the script, the filters, all of the Go code and what the printed lines say are only tested. The proofs assume nothing about Go's answers, and don't cover running out of memory, or how long anything takes, except for one count of steps.
 
 What's said below of a drag or a change holds for that step alone. The turn of renumbering that follows a drag, a `create` or a `restore` may rewrite any card's key, but never changes the order. A key is *short* if it has at most 2 + log₃(cards) letters, rounded up, going by the most cards held at once. Otherwise it's *long*.
+
+**Scripts**
+- No label in a script that's accepted is empty, or begins with `#`, `-` or one of the dashes above, on any kind of line.
+- A script with no card, squad or other line to play is never replayed.
 
 **Keys**
 - No two cards share a key, no card is listed twice, and a board lists its cards in the order of their keys.
@@ -120,6 +124,7 @@ What's said below of a drag or a change holds for that step alone. The turn of r
 - It has the labels that it had when it was last deleted.
 - It gets its old key back if that's still strictly between its neighbors' keys, and a new one if not.
 - It counts toward the most cards held at once.
+- The steps that it takes to find its place are limited by the number of cards that exist, however many are deleted.
 
 **End drops, on the keyed backlog**
 
@@ -161,5 +166,6 @@ The program would stop if a drag or a change named a card that isn't in the keye
 - That renumbering keeps keys near their short size while drags continue. It may not, and no pace promises a longest key: see the figures for each pace above. At `--pace 1`, drags onto one spot can make keys grow without limit.
 - How many writes end drops take past their counts, and how many the default generated script takes.
 - That a created card's key is the very one that a dragged card would get, and so is a restored card's new one.
-- The filters, and reading and generating scripts.
+- How long restores take among 100,000 deleted cards, on both sides together.
+- The filters, generating scripts, and the rest of reading them. That includes refusing odd spaces, accepting every valid script, and each refusal's line and message.
 - What's printed: the boards that `--boards` lists, the script line, row and cards that a mismatch names, and the summary's wording and figures.
