@@ -94,7 +94,7 @@ Among 2,000 cards, 5,000 drops at either end take no renumbering, and no key has
 
 ## What's proved
 
-Apart from two rules on scripts, the proofs start from the script once it's been read, and take a filter's answer for a card as given. The rest of reading the script, the filters, all of the Go code and what the printed lines say are only tested. The proofs assume nothing about Go's answers, and don't cover running out of memory, or how long anything takes, except for one count of steps.
+Apart from two rules on scripts, the proofs start from the script once it's been read, and take a filter's answer for a card as given. The rest of reading the script, the filters, all of the Go code and what the printed lines say are only tested. The proofs assume nothing about Go's answers, and don't cover running out of memory, or how long anything takes.
 
 What's said below of a drag or a change holds for that step alone. The turn of renumbering that follows a drag, a `create` or a `restore` may rewrite any card's key, but never changes the order. A key is *short* if it has at most 2 + log₃(cards) letters, rounded up, going by the most cards held at once. Otherwise it's *long*.
 
@@ -124,7 +124,6 @@ What's said below of a drag or a change holds for that step alone. The turn of r
 - It has the labels that it had when it was last deleted.
 - It gets its old key back if that's still strictly between its neighbors' keys, and a new one if not.
 - It counts toward the most cards held at once.
-- The steps that it takes to find its place are limited by the number of cards that exist, however many are deleted.
 
 **End drops, on the keyed backlog**
 

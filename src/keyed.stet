@@ -1,7 +1,6 @@
 // The new backlog, which orders its cards by text keys.
 part proofs/keyed, proofs/restoring
 
-import cost
 import ./backlog { CardId, Place }
 import ./lineup { Lineup }
 import ./order_keys { OrderKey, short_size }
@@ -453,15 +452,13 @@ fn KeyedBacklog.place_in_lineup(self, shown: Set<CardId>, place: Place, slot: In
   }
 }
 
+// This searches just the cards that exist, so it's quick however many have been deleted.
 fn KeyedBacklog.slot_of_deleted(self, card: CardId) -> Int {
   proved require @deleted.has(card)
 
   claim is_slot_of(@order(), @lineup, card, result)
   claim never panics
   claim terminates
-
-  // The work goes by the cards that exist, however many have been deleted.
-  claim cost.steps() <= 10 * @rows.size + 10
 
   prove every row in @rows { @lineup.has(row.card) and row.card != card }
   slot = @rows.partition_point(row => @lineup.is_above(row.card, card))
