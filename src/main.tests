@@ -11,6 +11,82 @@ fn with_tool(scene: fn()) {
   scenarios.run(main, autostart: false, files: [("sprint.cards", sprint)], scene)
 }
 
+// What a replay with no mismatches prints. Each pair of counts is Go's, and then the keys'.
+data Report {
+  boards: Text = "",
+  heading: Text,
+  changes: Text? = none,
+  boards_compared: Int,
+  by_drags: (Int, Int) = (0, 0),
+  by_new_cards: (Int, Int) = (0, 0),
+  by_renumbering: (Int, Int) = (0, 0),
+  most_at_once: (Int, Int) = (1, 1),
+  go_renumberings: Int = 0,
+  longest_key: (Int, Int),  // The letters at most, and at the end.
+}
+
+// This shares no code with report.stet, which it checks. Its counts have to be under 1,000.
+fn Report.printed(self) -> Text {
+  cards = @heading.cut(' ').0.to_int() else panic("a heading begins with the count of cards")
+  rows = [(0, cards), @by_drags, @by_new_cards, @by_renumbering]
+
+  var lines = List<Text>()
+  if @boards != "" { lines.extend([@boards, ""]) }
+  lines.push(@heading)
+  if @changes is some(counts) { lines.push(counts) }
+  lines.extend([
+    "Boards compared: {@boards_compared}",
+    "Mismatches: 0",
+    "",
+    "Records rewritten           Positions  Keys",
+    table_row("to give the first keys", (0, cards)),
+    table_row("by drags", @by_drags),
+  ])
+  if @changes is not none { lines.push(table_row("by new cards", @by_new_cards)) }
+  lines.extend([
+    table_row("by renumbering", @by_renumbering),
+    table_row("in all", (rows.sum(row => row.0), rows.sum(row => row.1))),
+    table_row("most in one drag or turn", @most_at_once),
+    "",
+    "Whole-list renumberings in Go: {@go_renumberings}",
+    "Letters in the longest key: {@longest_key.0} at most, {@longest_key.1} at the end",
+  ])
+  lines.join("\n") + "\n"
+}
+
+fn table_row(title: Str, counts: (Int, Int)) -> Text {
+  (positions, keys) = ("{counts.0}", "{counts.1}")
+  "  {title.pad_end(24)}{positions.pad_start(11)}{keys.pad_start(6)}"
+}
+
+fn expect_replay(options: Str, input: Str, expected: Report) {
+  with_tool(() => {
+    expect run_command("replay {options}", input: input)
+      == CommandResult { stdout: expected.printed() }
+  })
+}
+
+fn refusal(message: Str) -> CommandResult {
+  CommandResult { exit_code: 2, stderr: "cards: {message}\n" }
+}
+
+fn expect_refusal(input: Str, message: Str) {
+  with_tool(() => {
+    for command in ["replay", "replay --boards"] {
+      expect run_command(command, input: input) == refusal(message)
+    }
+  })
+}
+
+// A line for each of these cards, whose name replaces the word CARD.
+fn lines_for(cards: [Int], line: Str) -> Text {
+  cards.map(card => line.replace("CARD", "c{card}") + "\n").join("")
+}
+
+fn numbers(first: Int, last: Int) -> List<Int> {
+  List.filled_by(last - first + 1, at => first + at)
+}
+
 const sprint_boards = """
   Squad front
     dzz   search
@@ -59,13 +135,14 @@ test "a script is replayed from a file or from standard input" with scenarios {
   })
 }
 
-test "a script that's missing or wrong exits with 2" with scenarios {
+test "a script that's missing exits with 2" with scenarios {
   with_tool(() => {
-    expect run_command("replay x")
-      == CommandResult { exit_code: 2, stderr: "cards: \"x\": no such file or folder\n" }
-    expect run_command("replay", input: "card a\nsquad web web\ndrag web a top")
-      == CommandResult { exit_code: 2, stderr: "cards: line 3: squad web can't see a\n" }
+    expect run_command("replay x") == refusal("\"x\": no such file or folder")
   })
+}
+
+test "a script that's wrong exits with 2" with scenarios {
+  expect_refusal("card a\nsquad web web\ndrag web a top", "line 3: squad web can't see a")
 }
 
 test "each mismatch is reported, and the exit code is 1" with scenarios {
@@ -189,21 +266,6 @@ test "the pace is 8 by default" with scenarios {
   })
 }
 
-fn expect_replay(options: Str, input: Str, stdout: Str) {
-  with_tool(() => {
-    expect run_command("replay {options}", input: input) == CommandResult { stdout }
-  })
-}
-
-// A line for each of these cards, whose name replaces the word CARD.
-fn lines_for(cards: [Int], line: Str) -> Text {
-  cards.map(card => line.replace("CARD", "c{card}") + "\n").join("")
-}
-
-fn numbers(first: Int, last: Int) -> List<Int> {
-  List.filled_by(last - first + 1, at => first + at)
-}
-
 const thirty_cards = lines_for(numbers(1, 30), "card CARD") + "squad all\n"
 
 // These leave a key of six letters, which is only just short among 30 cards.
@@ -211,42 +273,28 @@ const middle_drops = lines_for([17, 16], "drag all CARD after c15").repeat(8)
 
 test "drops at the bottom aren't renumbered" with scenarios {
   drops = lines_for(numbers(1, 10), "drag all CARD bottom").repeat(20)
-  expect_replay("", thirty_cards + middle_drops + drops, """
-    30 cards, 1 squad, 216 drags
-    Boards compared: 217
-    Mismatches: 0
-
-    Records rewritten           Positions  Keys
-      to give the first keys            0    30
-      by drags                        216   216
-      by renumbering                   30     0
-      in all                          246   246
-      most in one drag or turn         31     1
-
-    Whole-list renumberings in Go: 1
-    Letters in the longest key: 6 at most, 6 at the end
-
-    """)
+  expect_replay("", thirty_cards + middle_drops + drops, Report {
+    heading: "30 cards, 1 squad, 216 drags",
+    boards_compared: 217,
+    by_drags: (216, 216),
+    by_renumbering: (30, 0),
+    most_at_once: (31, 1),
+    go_renumberings: 1,
+    longest_key: (6, 6),
+  })
 }
 
 test "drops at the top aren't renumbered, and keep short keys at a slow pace" with scenarios {
   drops = lines_for(numbers(21, 30).reversed(), "drag all CARD top").repeat(20)
-  expect_replay("--pace 2", thirty_cards + middle_drops + drops, """
-    30 cards, 1 squad, 216 drags
-    Boards compared: 217
-    Mismatches: 0
-
-    Records rewritten           Positions  Keys
-      to give the first keys            0    30
-      by drags                        216   216
-      by renumbering                  600     0
-      in all                          816   246
-      most in one drag or turn         31     1
-
-    Whole-list renumberings in Go: 20
-    Letters in the longest key: 6 at most, 6 at the end
-
-    """)
+  expect_replay("--pace 2", thirty_cards + middle_drops + drops, Report {
+    heading: "30 cards, 1 squad, 216 drags",
+    boards_compared: 217,
+    by_drags: (216, 216),
+    by_renumbering: (600, 0),
+    most_at_once: (31, 1),
+    go_renumberings: 20,
+    longest_key: (6, 6),
+  })
 }
 
 test "drops beside the end cards of a filtered board leave nothing to renumber" with scenarios {
@@ -261,22 +309,15 @@ test "drops beside the end cards of a filtered board leave nothing to renumber" 
   }
 
   script = "{cards}squad all\nsquad front web\n{middle_drops}{drops.repeat(16)}spread 1000\n"
-  expect_replay("--pace 0", script, """
-    30 cards, 2 squads, 176 drags
-    Boards compared: 356
-    Mismatches: 0
-
-    Records rewritten           Positions  Keys
-      to give the first keys            0    30
-      by drags                        176   176
-      by renumbering                  240     0
-      in all                          416   206
-      most in one drag or turn         31     1
-
-    Whole-list renumberings in Go: 8
-    Letters in the longest key: 6 at most, 6 at the end
-
-    """)
+  expect_replay("--pace 0", script, Report {
+    heading: "30 cards, 2 squads, 176 drags",
+    boards_compared: 356,
+    by_drags: (176, 176),
+    by_renumbering: (240, 0),
+    most_at_once: (31, 1),
+    go_renumberings: 8,
+    longest_key: (6, 6),
+  })
 }
 
 test "a small backlog takes 100 end drops without renumbering" with scenarios {
@@ -284,31 +325,19 @@ test "a small backlog takes 100 end drops without renumbering" with scenarios {
     + "squad all\n"
     + lines_for([6, 5], "drag all CARD after c4").repeat(5)
     + lines_for(List.filled_by(100, drop => 1 + drop % 3), "drag all CARD bottom")
-  expect_replay("", script, """
-    8 cards, 1 squad, 110 drags
-    Boards compared: 111
-    Mismatches: 0
-
-    Records rewritten           Positions  Keys
-      to give the first keys            0     8
-      by drags                        110   110
-      by renumbering                    0     0
-      in all                          110   118
-      most in one drag or turn          1     1
-
-    Whole-list renumberings in Go: 0
-    Letters in the longest key: 4 at most, 4 at the end
-
-    """)
+  expect_replay("", script, Report {
+    heading: "8 cards, 1 squad, 110 drags",
+    boards_compared: 111,
+    by_drags: (110, 110),
+    longest_key: (4, 4),
+  })
 }
 
 test "a board's end with hidden cards beyond it isn't an end of the backlog" with scenarios {
   cards = "card a api\ncard b web\ncard c web\ncard d web\ncard e api\n"
   drags = "drag front b bottom\ndrag front d top\ndrag all e bottom\ndrag all a top\n"
-  expect_replay(
-    "--boards",
-    "{cards}squad front web\nsquad all\n{drags}",
-    """
+  expect_replay("--boards", "{cards}squad front web\nsquad all\n{drags}", Report {
+    boards: """
       Squad front
         i  d
         n  c
@@ -320,46 +349,21 @@ test "a board's end with hidden cards beyond it isn't an end of the backlog" wit
         n  c
         t  b
         w  e
-
-      5 cards, 2 squads, 4 drags
-      Boards compared: 10
-      Mismatches: 0
-
-      Records rewritten           Positions  Keys
-        to give the first keys            0     5
-        by drags                          2     2
-        by renumbering                    0     0
-        in all                            2     7
-        most in one drag or turn          1     1
-
-      Whole-list renumberings in Go: 0
-      Letters in the longest key: 1 at most, 1 at the end
-
       """,
-  )
+    heading: "5 cards, 2 squads, 4 drags",
+    boards_compared: 10,
+    by_drags: (2, 2),
+    longest_key: (1, 1),
+  })
 }
 
 test "a script with no squads passes" with scenarios {
-  expect_replay(
-    "",
-    "card a\ncard b\nspread 5\n",
-    """
-      2 cards, 0 squads, 0 drags
-      Boards compared: 0
-      Mismatches: 0
-
-      Records rewritten           Positions  Keys
-        to give the first keys            0     2
-        by drags                          0     0
-        by renumbering                    0     0
-        in all                            0     2
-        most in one drag or turn          0     0
-
-      Whole-list renumberings in Go: 0
-      Letters in the longest key: 1 at most, 1 at the end
-
-      """,
-  )
+  expect_replay("", "card a\ncard b\nspread 5\n", Report {
+    heading: "2 cards, 0 squads, 0 drags",
+    boards_compared: 0,
+    most_at_once: (0, 0),
+    longest_key: (1, 1),
+  })
 }
 
 test "a change that Go refuses is reported with its line, and played on the keys" with scenarios {
@@ -415,41 +419,32 @@ test "cards come, change and go among drags" with scenarios {
     create back audit after export
     filter leads -done
     """
-  expect_replay("--boards", script, """
-    Squad front
-      dzz  outage
-      n    search
-      p    billing
+  expect_replay("--boards", script, Report {
+    boards: """
+      Squad front
+        dzz  outage
+        n    search
+        p    billing
 
-    Squad back
-      g    export
-      j    audit
-      n    search
+      Squad back
+        g    export
+        j    audit
+        n    search
 
-    Squad leads
-      dzz  outage
-      g    export
-      j    audit
-      n    search
-      p    billing
-
-    5 cards, 3 squads, 2 drags
-    Created: 2, deleted: 1, relabeled: 2, filters changed: 1
-    Boards compared: 27
-    Mismatches: 0
-
-    Records rewritten           Positions  Keys
-      to give the first keys            0     5
-      by drags                          2     2
-      by new cards                      2     2
-      by renumbering                    0     0
-      in all                            4     9
-      most in one drag or turn          1     1
-
-    Whole-list renumberings in Go: 0
-    Letters in the longest key: 3 at most, 3 at the end
-
-    """)
+      Squad leads
+        dzz  outage
+        g    export
+        j    audit
+        n    search
+        p    billing
+      """,
+    heading: "5 cards, 3 squads, 2 drags",
+    changes: "Created: 2, deleted: 1, relabeled: 2, filters changed: 1",
+    boards_compared: 27,
+    by_drags: (2, 2),
+    by_new_cards: (2, 2),
+    longest_key: (3, 3),
+  })
 }
 
 test "a card keeps its key while no squad sees it" with scenarios {
@@ -469,33 +464,23 @@ test "a card keeps its key while no squad sees it" with scenarios {
     drag front c after b
     filter late web -done
     """
-  expect_replay("--boards", script, """
-    Squad front
-      k  b
-      l  c
-      n  d
+  expect_replay("--boards", script, Report {
+    boards: """
+      Squad front
+        k  b
+        l  c
+        n  d
 
-    Squad late
-      k  b
-      n  d
-
-    4 cards, 2 squads, 2 drags
-    Created: 0, deleted: 1, relabeled: 3, filters changed: 2
-    Boards compared: 18
-    Mismatches: 0
-
-    Records rewritten           Positions  Keys
-      to give the first keys            0     4
-      by drags                          2     2
-      by new cards                      0     0
-      by renumbering                    0     0
-      in all                            2     6
-      most in one drag or turn          1     1
-
-    Whole-list renumberings in Go: 0
-    Letters in the longest key: 1 at most, 1 at the end
-
-    """)
+      Squad late
+        k  b
+        n  d
+      """,
+    heading: "4 cards, 2 squads, 2 drags",
+    changes: "Created: 0, deleted: 1, relabeled: 3, filters changed: 2",
+    boards_compared: 18,
+    by_drags: (2, 2),
+    longest_key: (1, 1),
+  })
 }
 
 test "cards are created on empty boards and in an empty backlog" with scenarios {
@@ -511,79 +496,62 @@ test "cards are created on empty boards and in an empty backlog" with scenarios 
     create leads d top api
     create back e bottom web
     """
-  expect_replay("--boards", script, """
-    Squad front
-      n    a
-      nan  c
-      nbb  e
+  expect_replay("--boards", script, Report {
+    boards: """
+      Squad front
+        n    a
+        nan  c
+        nbb  e
 
-    Squad back
-      mzz  d
-      nb   b
-      nbb  e
+      Squad back
+        mzz  d
+        nb   b
+        nbb  e
 
-    Squad leads
-      mzz  d
-      n    a
-      nan  c
-      nb   b
-      nbb  e
-
-    0 cards, 3 squads, 0 drags
-    Created: 6, deleted: 1, relabeled: 0, filters changed: 0
-    Boards compared: 24
-    Mismatches: 0
-
-    Records rewritten           Positions  Keys
-      to give the first keys            0     0
-      by drags                          0     0
-      by new cards                      6     6
-      by renumbering                    0     0
-      in all                            6     6
-      most in one drag or turn          1     1
-
-    Whole-list renumberings in Go: 0
-    Letters in the longest key: 3 at most, 3 at the end
-
-    """)
+      Squad leads
+        mzz  d
+        n    a
+        nan  c
+        nb   b
+        nbb  e
+      """,
+    heading: "0 cards, 3 squads, 0 drags",
+    changes: "Created: 6, deleted: 1, relabeled: 0, filters changed: 0",
+    boards_compared: 24,
+    by_new_cards: (6, 6),
+    longest_key: (3, 3),
+  })
 }
 
 test "a create that finds no gap renumbers the cards already there" with scenarios {
   script = "card a\ncard b\nsquad all\n"
     + numbers(1, 11).map(card => "create all n{card} after a\n").join("")
-  expect_replay("--boards", script, """
-    Squad all
-      j    a
-      jab  n11
-      jad  n10
-      jag  n9
-      jan  n8
-      jb   n7
-      jd   n6
-      jg   n5
-      jn   n4
-      k    n3
-      l    n2
-      n    n1
-      r    b
-
-    2 cards, 1 squad, 0 drags
-    Created: 11, deleted: 0, relabeled: 0, filters changed: 0
-    Boards compared: 12
-    Mismatches: 0
-
-    Records rewritten           Positions  Keys
-      to give the first keys            0     2
-      by drags                          0     0
-      by new cards                     11    11
-      by renumbering                   12     0
-      in all                           23    13
-      most in one drag or turn         13     1
-
-    Whole-list renumberings in Go: 1
-    Letters in the longest key: 3 at most, 3 at the end
-
-    """)
+  expect_replay("--boards", script, Report {
+    boards: """
+      Squad all
+        j    a
+        jab  n11
+        jad  n10
+        jag  n9
+        jan  n8
+        jb   n7
+        jd   n6
+        jg   n5
+        jn   n4
+        k    n3
+        l    n2
+        n    n1
+        r    b
+      """,
+    heading: "2 cards, 1 squad, 0 drags",
+    changes: "Created: 11, deleted: 0, relabeled: 0, filters changed: 0",
+    boards_compared: 12,
+    by_new_cards: (11, 11),
+    by_renumbering: (12, 0),
+    most_at_once: (13, 1),
+    go_renumberings: 1,
+    longest_key: (3, 3),
+  })
 }
 
 test "a key that was short stays so when a card is deleted" with scenarios {
@@ -591,35 +559,28 @@ test "a key that was short stays so when a card is deleted" with scenarios {
     + "squad all\n"
     + lines_for([9, 10], "drag all CARD after c1").repeat(9)
     + "delete c10\nspread 100\n"
-  expect_replay("--boards --pace 0", script, """
-    Squad all
-      c      c1
-      caaab  c9
-      f      c2
-      h      c3
-      j      c4
-      m      c5
-      o      c6
-      r      c7
-      t      c8
-
-    10 cards, 1 squad, 18 drags
-    Created: 0, deleted: 1, relabeled: 0, filters changed: 0
-    Boards compared: 21
-    Mismatches: 0
-
-    Records rewritten           Positions  Keys
-      to give the first keys            0    10
-      by drags                         18    18
-      by new cards                      0     0
-      by renumbering                   10     0
-      in all                           28    28
-      most in one drag or turn         11     1
-
-    Whole-list renumberings in Go: 1
-    Letters in the longest key: 6 at most, 5 at the end
-
-    """)
+  expect_replay("--boards --pace 0", script, Report {
+    boards: """
+      Squad all
+        c      c1
+        caaab  c9
+        f      c2
+        h      c3
+        j      c4
+        m      c5
+        o      c6
+        r      c7
+        t      c8
+      """,
+    heading: "10 cards, 1 squad, 18 drags",
+    changes: "Created: 0, deleted: 1, relabeled: 0, filters changed: 0",
+    boards_compared: 21,
+    by_drags: (18, 18),
+    by_renumbering: (10, 0),
+    most_at_once: (11, 1),
+    go_renumberings: 1,
+    longest_key: (6, 5),
+  })
 }
 
 test "a script with changes is refused whole at its first mistake" with scenarios {
@@ -639,10 +600,7 @@ test "a script with changes is refused whole at its first mistake" with scenario
       "line 5: squad front couldn't see c",
     ),
   )
-  with_tool(() => {
-    expect run_command("replay", input: input)
-      == CommandResult { exit_code: 2, stderr: "cards: {message}\n" }
-  })
+  expect_refusal(input, message)
 }
 
 test "a restored card is back with its key and labels" with scenarios {
@@ -658,40 +616,30 @@ test "a restored card is back with its key and labels" with scenarios {
     delete search
     restore search
     """
-  expect_replay("--boards", script, """
-    Squad front
-      e  login
-      n  search
+  expect_replay("--boards", script, Report {
+    boards: """
+      Squad front
+        e  login
+        n  search
 
-    Squad back
-      j  billing
-      n  search
-      w  export
+      Squad back
+        j  billing
+        n  search
+        w  export
 
-    Squad leads
-      e  login
-      j  billing
-      n  search
-      r  banner
-      w  export
-
-    5 cards, 3 squads, 0 drags
-    Created: 0, deleted: 1, relabeled: 0, filters changed: 0, restored: 1
-    Boards compared: 9
-    Mismatches: 0
-
-    Records rewritten           Positions  Keys
-      to give the first keys            0     5
-      by drags                          0     0
-      by new cards                      1     1
-      by renumbering                    0     0
-      in all                            1     6
-      most in one drag or turn          1     1
-
-    Whole-list renumberings in Go: 0
-    Letters in the longest key: 1 at most, 1 at the end
-
-    """)
+      Squad leads
+        e  login
+        j  billing
+        n  search
+        r  banner
+        w  export
+      """,
+    heading: "5 cards, 3 squads, 0 drags",
+    changes: "Created: 0, deleted: 1, relabeled: 0, filters changed: 0, restored: 1",
+    boards_compared: 9,
+    by_new_cards: (1, 1),
+    longest_key: (1, 1),
+  })
 }
 
 test "a restored card doesn't follow a neighbor that was dragged away" with scenarios {
@@ -707,31 +655,22 @@ test "a restored card doesn't follow a neighbor that was dragged away" with scen
     drag all d top
     restore c
     """
-  expect_replay("--boards", script, """
-    Squad all
-      dzz  d
-      e    a
-      n    c
-      w    e
-      wab  b
-
-    5 cards, 1 squad, 2 drags
-    Created: 0, deleted: 1, relabeled: 0, filters changed: 0, restored: 1
-    Boards compared: 5
-    Mismatches: 0
-
-    Records rewritten           Positions  Keys
-      to give the first keys            0     5
-      by drags                          2     2
-      by new cards                      1     1
-      by renumbering                    0     0
-      in all                            3     8
-      most in one drag or turn          1     1
-
-    Whole-list renumberings in Go: 0
-    Letters in the longest key: 3 at most, 3 at the end
-
-    """)
+  expect_replay("--boards", script, Report {
+    boards: """
+      Squad all
+        dzz  d
+        e    a
+        n    c
+        w    e
+        wab  b
+      """,
+    heading: "5 cards, 1 squad, 2 drags",
+    changes: "Created: 0, deleted: 1, relabeled: 0, filters changed: 0, restored: 1",
+    boards_compared: 5,
+    by_drags: (2, 2),
+    by_new_cards: (1, 1),
+    longest_key: (3, 3),
+  })
 }
 
 test "cards are restored into an empty backlog in their old order" with scenarios {
@@ -749,29 +688,19 @@ test "cards are restored into an empty backlog in their old order" with scenario
     restore d
     restore c
     """
-  expect_replay("--boards", script, """
-    Squad all
-      k  b
-      q  c
-      v  d
-
-    4 cards, 1 squad, 0 drags
-    Created: 0, deleted: 4, relabeled: 0, filters changed: 0, restored: 3
-    Boards compared: 8
-    Mismatches: 0
-
-    Records rewritten           Positions  Keys
-      to give the first keys            0     4
-      by drags                          0     0
-      by new cards                      3     3
-      by renumbering                    0     0
-      in all                            3     7
-      most in one drag or turn          1     1
-
-    Whole-list renumberings in Go: 0
-    Letters in the longest key: 1 at most, 1 at the end
-
-    """)
+  expect_replay("--boards", script, Report {
+    boards: """
+      Squad all
+        k  b
+        q  c
+        v  d
+      """,
+    heading: "4 cards, 1 squad, 0 drags",
+    changes: "Created: 0, deleted: 4, relabeled: 0, filters changed: 0, restored: 3",
+    boards_compared: 8,
+    by_new_cards: (3, 3),
+    longest_key: (1, 1),
+  })
 }
 
 test "a restored card shows on the boards whose filters now match it" with scenarios {
@@ -790,31 +719,21 @@ test "a restored card shows on the boards whose filters now match it" with scena
     restore c
     label c web
     """
-  expect_replay("--boards", script, """
-    Squad front
-      n  b
-      u  c
+  expect_replay("--boards", script, Report {
+    boards: """
+      Squad front
+        n  b
+        u  c
 
-    Squad back
-      h  a
-
-    3 cards, 2 squads, 0 drags
-    Created: 0, deleted: 2, relabeled: 2, filters changed: 2, restored: 2
-    Boards compared: 18
-    Mismatches: 0
-
-    Records rewritten           Positions  Keys
-      to give the first keys            0     3
-      by drags                          0     0
-      by new cards                      2     2
-      by renumbering                    0     0
-      in all                            2     5
-      most in one drag or turn          1     1
-
-    Whole-list renumberings in Go: 0
-    Letters in the longest key: 1 at most, 1 at the end
-
-    """)
+      Squad back
+        h  a
+      """,
+    heading: "3 cards, 2 squads, 0 drags",
+    changes: "Created: 0, deleted: 2, relabeled: 2, filters changed: 2, restored: 2",
+    boards_compared: 18,
+    by_new_cards: (2, 2),
+    longest_key: (1, 1),
+  })
 }
 
 test "a card is restored to where it was last deleted" with scenarios {
@@ -831,30 +750,21 @@ test "a card is restored to where it was last deleted" with scenarios {
     drag front b top
     restore x
     """
-  expect_replay("--boards", script, """
-    Squad front
-      gzz  b
-      h    a
-      u    c
-      uab  x
-
-    3 cards, 1 squad, 2 drags
-    Created: 1, deleted: 2, relabeled: 0, filters changed: 0, restored: 2
-    Boards compared: 8
-    Mismatches: 0
-
-    Records rewritten           Positions  Keys
-      to give the first keys            0     3
-      by drags                          2     2
-      by new cards                      3     3
-      by renumbering                    0     0
-      in all                            5     8
-      most in one drag or turn          1     1
-
-    Whole-list renumberings in Go: 0
-    Letters in the longest key: 3 at most, 3 at the end
-
-    """)
+  expect_replay("--boards", script, Report {
+    boards: """
+      Squad front
+        gzz  b
+        h    a
+        u    c
+        uab  x
+      """,
+    heading: "3 cards, 1 squad, 2 drags",
+    changes: "Created: 1, deleted: 2, relabeled: 0, filters changed: 0, restored: 2",
+    boards_compared: 8,
+    by_drags: (2, 2),
+    by_new_cards: (3, 3),
+    longest_key: (3, 3),
+  })
 }
 
 test "a wrong restore or an unknown line is refused" with scenarios {
@@ -873,17 +783,7 @@ test "a wrong restore or an unknown line is refused" with scenarios {
         + "or a change: create, delete, restore, label or filter",
     ),
   )
-  with_tool(() => {
-    expect run_command("replay", input: input)
-      == CommandResult { exit_code: 2, stderr: "cards: {message}\n" }
-  })
-}
-
-fn expect_refusal(input: Str, message: Str) {
-  with_tool(() => {
-    expect run_command("replay --boards", input: input)
-      == CommandResult { exit_code: 2, stderr: "cards: {message}\n" }
-  })
+  expect_refusal(input, message)
 }
 
 test "a comment without a space is refused, and isn't read as labels" with scenarios {
@@ -924,30 +824,21 @@ test "pasted text is fine in a comment, as is a dash in a name or inside a label
     drag #1 #12 after \u{2013}x
 
     """
-  expect_replay("--boards", script, """
-    Squad #1
-      n  \u{2013}x
-      q  #12
+  expect_replay("--boards", script, Report {
+    boards: """
+      Squad #1
+        n  \u{2013}x
+        q  #12
 
-    Squad rest
-      q  #12
-      u  b
-
-    3 cards, 2 squads, 1 drag
-    Boards compared: 4
-    Mismatches: 0
-
-    Records rewritten           Positions  Keys
-      to give the first keys            0     3
-      by drags                          1     1
-      by renumbering                    0     0
-      in all                            1     4
-      most in one drag or turn          1     1
-
-    Whole-list renumberings in Go: 0
-    Letters in the longest key: 1 at most, 1 at the end
-
-    """)
+      Squad rest
+        q  #12
+        u  b
+      """,
+    heading: "3 cards, 2 squads, 1 drag",
+    boards_compared: 4,
+    by_drags: (1, 1),
+    longest_key: (1, 1),
+  })
 }
 
 const empty_script = "the script is empty: it has nothing but blank lines and comments"
@@ -955,10 +846,9 @@ const empty_script = "the script is empty: it has nothing but blank lines and co
 test "an empty script is refused, such as a failed generate leaves" with scenarios {
   notes = "\u{feff}# Exported cards\r\n\r\n  #none\r\n"
   scenarios.run(main, autostart: false, files: [("notes.cards", notes)], () => {
-    refusal = CommandResult { exit_code: 2, stderr: "cards: {empty_script}\n" }
     expect run_command("replay --boards", input: run_command("generate --cards 0").stdout)
-      == refusal
-    expect run_command("replay notes.cards") == refusal
+      == refusal(empty_script)
+    expect run_command("replay notes.cards") == refusal(empty_script)
   })
 }
 
@@ -969,7 +859,7 @@ test "among blank lines and comments, any one line is enough to pass" with scena
     for input in ["{start}{filler}{line}", "{start}{line} # Why\n{filler}"] {
       ended = run_command("replay", input: input)
       if line == "" {
-        expect ended == CommandResult { exit_code: 2, stderr: "cards: {empty_script}\n" }
+        expect ended == refusal(empty_script)
       } else {
         expect ended.exit_code == 0 and ended.stdout.contains("Mismatches: 0\n")
       }
@@ -981,31 +871,22 @@ test "cards are restored from the middle of a pile, which a drag has passed" wit
   script = "card a\ncard b\ncard c\ncard d\nsquad s\ndelete b\n"
     + numbers(1, 9).map(at => "create s n{at} after a\ndelete n{at}\n").join("")
     + "restore n5\ndelete n5\ndrag s d after a\nrestore n5\nrestore b\nrestore n8\nrestore n2\n"
-  expect_replay("--boards", script, """
-    Squad s
-      f   a
-      k   d
-      l   n8
-      n   n5
-      nn  n2
-      o   b
-      q   c
-
-    4 cards, 1 squad, 1 drag
-    Created: 9, deleted: 11, relabeled: 0, filters changed: 0, restored: 5
-    Boards compared: 27
-    Mismatches: 0
-
-    Records rewritten           Positions  Keys
-      to give the first keys            0     4
-      by drags                          1     1
-      by new cards                     14    14
-      by renumbering                    0     0
-      in all                           15    19
-      most in one drag or turn          1     1
-
-    Whole-list renumberings in Go: 0
-    Letters in the longest key: 2 at most, 2 at the end
-
-    """)
+  expect_replay("--boards", script, Report {
+    boards: """
+      Squad s
+        f   a
+        k   d
+        l   n8
+        n   n5
+        nn  n2
+        o   b
+        q   c
+      """,
+    heading: "4 cards, 1 squad, 1 drag",
+    changes: "Created: 9, deleted: 11, relabeled: 0, filters changed: 0, restored: 5",
+    boards_compared: 27,
+    by_drags: (1, 1),
+    by_new_cards: (14, 14),
+    longest_key: (2, 2),
+  })
 }
