@@ -26,7 +26,7 @@ pub data Report {
 }
 
 // This shares no code with report.stet, which it checks. Its counts have to be under 1,000.
-fn Report.printed(self) -> Text {
+pub fn Report.printed(self) -> Text {
   cards = @heading.cut(' ').0.to_int() else panic("a heading begins with the count of cards")
   rows = [(0, cards), @by_drags, @by_new_cards, @by_renumbering]
 
@@ -137,8 +137,10 @@ test "a script is replayed from a file or from standard input" with scenarios {
   })
 }
 
-test "a script that's missing exits with 2" with scenarios {
+test "a script that's missing exits with 2, whatever is on standard input" with scenarios {
   with_tool(() => {
+    expect run_command("replay missing.cards", input: "card a\n")
+      == refusal("\"missing.cards\": no such file or folder")
     expect run_command("replay x") == refusal("\"x\": no such file or folder")
   })
 }
@@ -176,6 +178,38 @@ test "the pace is 8 by default" with scenarios {
     for pace in 7..=9 {
       expect (run_command("replay --pace {pace}", input: input) == by_default) == (pace == 8)
     }
+  })
+}
+
+test "a seed always generates the same script" with scenarios {
+  options = "--cards 6 --squads 3 --drags 6 --changes 7 --crowding 20 --seed 4"
+  script = """
+    card c1
+    card c2 area1
+    card c3 area2
+    card c4 area1
+    card c5
+    card c6 area2
+    squad squad0
+    squad squad1 area1 -done
+    squad squad2 area2 -done
+    drag squad1 c4 before c2
+    drag squad0 c2 after c1
+    drag squad2 c6 before c3
+    create squad0 c7 before c6 area2
+    drag squad0 c4 top
+    drag squad1 c4 before c2
+    delete c1
+    label c7 done -done -done
+    drag squad0 c6 after c3
+    filter squad2 -done
+    filter squad2 area1 -done
+    filter squad2 -done
+    create squad0 c8 before c2 area1
+
+    """
+  with_tool(() => {
+    expect run_command("generate {options}") == CommandResult { stdout: script }
   })
 }
 

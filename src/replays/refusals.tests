@@ -26,6 +26,15 @@ test "a script with changes is refused whole at its first mistake" with scenario
   expect_refusal(input, message)
 }
 
+test "a late card is told of the script's first step, whatever came after it" with scenarios {
+  (steps, first) =
+    each(("label a web\ndrag all a top", "change"), ("spread 1\nlabel a web", "drag or spread"))
+  expect_refusal(
+    "card a\nsquad all\n{steps}\ncard b\n",
+    "line 5: cards have to come before any {first}",
+  )
+}
+
 test "a wrong restore or an unknown line is refused" with scenarios {
   (input, message) = each(
     (

@@ -1,6 +1,6 @@
 // Replays in which deleted cards come back.
-import server/scenarios
-import ../main { Report, expect_replay, numbers }
+import server/scenarios { CommandResult, run_command }
+import ../main { Report, expect_replay, numbers, with_file }
 
 test "a restored card is back with its key and labels" with scenarios {
   script = """
@@ -187,5 +187,89 @@ test "cards are restored from the middle of a pile, which a drag has passed" wit
     by_drags: (1, 1),
     by_new_cards: (14, 14),
     longest_key: (2, 2),
+  })
+}
+
+test "deleted cards keep their places while others are dropped at the ends" with scenarios {
+  script = """
+    card a web
+    card b
+    card c
+    card d
+    squad all
+    squad back api
+    delete d
+    create back x top
+    restore d
+    delete a
+    create all y top
+    drag all c top
+    drag all b before b
+    delete x
+    drag all y bottom
+    restore a
+    restore x
+    """
+  expected = Report {
+    boards: """
+      Squad all
+        f     a
+        jzy   c
+        k     b
+        qaan  d
+        qab   y
+        qac   x
+
+      Squad back
+        qac   x
+      """,
+    heading: "4 cards, 2 squads, 3 drags",
+    changes: "Created: 2, deleted: 3, relabeled: 0, filters changed: 0, restored: 3",
+    boards_compared: 24,
+    by_drags: (2, 2),
+    by_new_cards: (5, 5),
+    longest_key: (4, 4),
+  }
+
+  // The file has a tab after each line's first word, and CR LF at its end.
+  exported = script.lines().map(line => {
+    (first, rest) = line.cut(' ')
+    "{first}\t{rest else ""}\r\n"
+  })
+
+  with_file("team.cards", exported.join(""), () => {
+    expect run_command("replay team.cards --boards") == CommandResult { stdout: expected.printed() }
+  })
+}
+
+test "a restore that finds no gap renumbers the cards already there" with scenarios {
+  script = "card a\ncard b\nsquad all\ncreate all x after a\ndelete x\ncreate all n1 before b\n"
+    + numbers(2, 10).map(at => "create all n{at} before n{at - 1}\n").join("")
+    + "restore x\n"
+  expect_replay("- --boards", script, Report {
+    boards: """
+      Squad all
+        j    a
+        jab  x
+        jad  n10
+        jag  n9
+        jan  n8
+        jb   n7
+        jd   n6
+        jg   n5
+        jn   n4
+        k    n3
+        l    n2
+        n    n1
+        r    b
+      """,
+    heading: "2 cards, 1 squad, 0 drags",
+    changes: "Created: 11, deleted: 1, relabeled: 0, filters changed: 0, restored: 1",
+    boards_compared: 14,
+    by_new_cards: (12, 12),
+    by_renumbering: (12, 0),
+    most_at_once: (13, 1),
+    go_renumberings: 1,
+    longest_key: (3, 3),
   })
 }
