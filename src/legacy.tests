@@ -267,6 +267,11 @@ fn Table.renumber(edit self) {
 const filters: List<Filter> = [everything, web, Filter { required: ["web"], excluded: ["done"] }]
 const label_sets: List<List<Text>> = [["web"], ["done", "web"], []]
 
+fn is_accepted(call: fn() fails glue.LibraryError) -> Bool {
+  call() catch _ { return false }
+  true
+}
+
 type CardCount = Int where 1 <= it <= 12
 
 test "Go's order, refusals and counts agree with a plain table" (cards: CardCount, seed: Int) {
@@ -285,22 +290,12 @@ test "Go's order, refusals and counts agree with a plain table" (cards: CardCoun
     (filter, place) = (filters[rng.below(filters.size)], places[rng.below(places.size)])
     for _ in 0..rng.below(30) {
       card = CardId(rng.below(cards + 1))
-      if model.drag(filter, card, place) {
-        backlog.drag(filter, card, place)
-      } else {
-        expect backlog.drag(filter, card, place) fails glue.LibraryError { .. }
-      }
-
+      expect is_accepted(() => backlog.drag(filter, card, place)) == model.drag(filter, card, place)
       expect backlog.view(everything) == model.view(everything)
       expect backlog.view(filter) == model.view(filter)
       expect backlog.writes() == model.writes
     }
   }
-}
-
-fn is_accepted(call: fn() fails glue.LibraryError) -> Bool {
-  call() catch _ { return false }
-  true
 }
 
 test "Go and the table still agree while cards come, change, go and come back" (seed: Int) {
