@@ -1,15 +1,15 @@
 #!/bin/sh
 set -e
 # Runs the built program, $PROGRAM, on long runs of end drops, and checks what they cost.
+. "$(dirname "$0")/helpers.sh"
 
 # Usage: send CARDS DROPS top|bottom [OPTION...]. Each drop takes the card at the other end.
 send() {
+  first_cards "$1" > script
   awk -v cards="$1" -v drops="$2" -v end="$3" 'BEGIN {
-    for (card = 0; card < cards; card++) print "card c" card
-    print "squad all"
     for (drop = 0; drop < drops; drop++)
       print "drag all c" (end == "top" ? cards - 1 - drop % cards : drop % cards), end
-  }' > script
+  }' >> script
   shift 3
   "$PROGRAM" replay script "$@" > report
   cat report

@@ -1,12 +1,12 @@
 #!/bin/sh
 set -e
 # Runs the built program, $PROGRAM, to check the longest key that README.md gives for each pace.
+. "$(dirname "$0")/helpers.sh"
 
+first_cards 500 > script
 awk 'BEGIN {
-  for (card = 0; card < 500; card++) print "card c" card
-  print "squad all"
   for (drag = 0; drag < 50000; drag++) print "drag all c" (1 + drag % 499) " after c0"
-}' > script
+}' >> script
 
 # Usage: longest PACE LETTERS
 longest() {

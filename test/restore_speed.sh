@@ -1,6 +1,7 @@
 #!/bin/sh
 set -e
 # Times the built program, $PROGRAM, on restores from deep among 100,000 deleted cards.
+. "$(dirname "$0")/helpers.sh"
 
 # Prints the milliseconds that a script takes.
 replay() {
@@ -23,11 +24,10 @@ at_most_double() {
 
 # Of the 4,000 restores, half are of the middle card, and half are of different cards.
 for place in 'after c0' top bottom; do
+  first_cards 10 > pile
   awk -v place="$place" 'BEGIN {
-    for (card = 0; card < 10; card++) print "card c" card
-    print "squad all"
     for (card = 0; card < 100000; card++) print "create all n" card, place "\ndelete n" card
-  }' > pile
+  }' >> pile
   awk 'BEGIN {
     for (turn = 0; turn < 4000; turn++) {
       card = turn < 2000 ? 50000 : turn * 7919 % 100000
@@ -40,13 +40,13 @@ done
 # The same holds for a drawn pile, when drops come between the restores. Each card that's restored
 # has another created beside it, and may be dragged away, before both are deleted.
 draw() {
+  first_cards 3
   awk -v restores="$1" '
     function pick(count) { return int(rand() * count) }
     function beside(card) { return (pick(2) ? "before " : "after ") card }
     function place() { return pick(2) ? beside("c" pick(3)) : pick(2) ? "top" : "bottom" }
     BEGIN {
       srand(1)
-      print "card c0\ncard c1\ncard c2\nsquad all"
       for (card = 0; card < 100000; card++) {
         print "create all n" card, place() "\ndelete n" card
         if (!pick(10000)) print "drag all c" pick(3), place()
