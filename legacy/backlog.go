@@ -19,7 +19,7 @@ type card struct {
 	id       int
 	labels   []string
 	position int64
-	place    *list.Element // In the backlog's lineup.
+	entry    *list.Element // In the backlog's lineup.
 }
 
 // A Filter shows the cards that have every required label and no excluded one.
@@ -39,14 +39,6 @@ type LabelEdit struct {
 	Label     string
 	IsRemoval bool
 }
-
-// A Side says whether a card is dropped above or below another.
-type Side int
-
-const (
-	Before Side = iota
-	After
-)
 
 // Writes is what the drags and the created cards have cost.
 type Writes struct {
@@ -69,8 +61,7 @@ type Backlog struct {
 func (b *Backlog) Add(labels []string) int {
 	id := b.nextID
 	b.nextID++
-	position, _ := b.freePosition(len(b.cards)) // There is always room at the bottom.
-	b.cards = append(b.cards, card{id, slices.Clone(labels), position, b.lineup.add()})
+	b.cards = append(b.cards, b.settle(card{id: id, labels: slices.Clone(labels)}, b.lastSpot()))
 	return id
 }
 
@@ -88,76 +79,34 @@ func (b *Backlog) View(filter Filter) []int {
 // Writes returns what the drags and the created cards have cost so far.
 func (b *Backlog) Writes() Writes { return b.writes }
 
-// Drag puts a card right beside the anchor. The filter has to show both. A card that is dropped
-// where it already appears stays put, so that it doesn't pass any hidden cards.
-func (b *Backlog) Drag(filter Filter, id int, side Side, anchor int) error {
+// Drag moves a card to a place on the filter's board, which has to show it and any anchor. A card
+// that is dropped where it already appears stays put, so that it doesn't pass any hidden cards.
+func (b *Backlog) Drag(filter Filter, id int, place Place) error {
 	view := b.View(filter)
-	for _, needed := range []int{id, anchor} {
-		if !slices.Contains(view, needed) {
-			return notShown(needed)
-		}
-	}
-
-	row, dropRow := slices.Index(view, id), side.slotAt(slices.Index(view, anchor))
-	if dropRow != row && dropRow != row+1 {
-		b.move(b.indexOf(id), side.slotAt(b.indexOf(anchor)))
-		b.lineUp(id, side, anchor)
-	}
-	return nil
-}
-
-// DragToTop puts a card right above the first one that the filter shows.
-func (b *Backlog) DragToTop(filter Filter, id int) error {
-	view := b.View(filter)
-	if len(view) == 0 {
+	row := slices.Index(view, id)
+	if row < 0 {
 		return notShown(id)
 	}
-	return b.Drag(filter, id, Before, view[0])
-}
-
-// DragToBottom puts a card right below the last one that the filter shows.
-func (b *Backlog) DragToBottom(filter Filter, id int) error {
-	view := b.View(filter)
-	if len(view) == 0 {
-		return notShown(id)
-	}
-	return b.Drag(filter, id, After, view[len(view)-1])
-}
-
-// Create makes a card right beside the anchor, with the given labels and those that the filter
-// requires. The filter has to show both cards, and the id has to be above all earlier ones.
-func (b *Backlog) Create(filter Filter, id int, labels []string, side Side, anchor int) error {
-	index := b.indexOf(anchor)
-	if index < 0 || !filter.shows(b.cards[index]) {
-		return notShown(anchor)
-	}
-	if err := b.createIn(side.slotAt(index), filter, id, labels); err != nil {
+	target, err := b.spotFor(filter, place)
+	if err != nil {
 		return err
 	}
-	b.lineUp(id, side, anchor)
+
+	dropRow := target.side.slotAt(slices.Index(view, target.anchorID))
+	if dropRow != row && dropRow != row+1 {
+		b.move(b.indexOf(id), target)
+	}
 	return nil
 }
 
-// CreateAtTop makes a card right above the first one that the filter shows, or else last of all.
-func (b *Backlog) CreateAtTop(filter Filter, id int, labels []string) error {
-	view := b.View(filter)
-	if len(view) == 0 {
-		return b.createIn(len(b.cards), filter, id, labels)
+// Create makes a card at a place on the filter's board, with the given labels and those that the
+// filter requires. The filter has to show it and any anchor, and the id has to be above all earlier
+// ones.
+func (b *Backlog) Create(filter Filter, id int, place Place, labels []string) error {
+	target, err := b.spotFor(filter, place)
+	if err != nil {
+		return err
 	}
-	return b.Create(filter, id, labels, Before, view[0])
-}
-
-// CreateAtBottom makes a card right below the last one that the filter shows, or else last of all.
-func (b *Backlog) CreateAtBottom(filter Filter, id int, labels []string) error {
-	view := b.View(filter)
-	if len(view) == 0 {
-		return b.createIn(len(b.cards), filter, id, labels)
-	}
-	return b.Create(filter, id, labels, After, view[len(view)-1])
-}
-
-// createIn leaves the new card last in the lineup.
-func (b *Backlog) createIn(slot int, filter Filter, id int, labels []string) error {
 	if id < b.nextID {
 		return fmt.Errorf("id %d is taken", id)
 	}
@@ -166,9 +115,7 @@ func (b *Backlog) createIn(slot int, filter Filter, id int, labels []string) err
 		return fmt.Errorf("card %d wouldn't be on this board", id)
 	}
 
-	created.position = b.makeRoom(slot)
-	created.place = b.lineup.add()
-	b.insert(created)
+	b.insert(b.settle(created, target))
 	b.nextID = id + 1
 	b.writes.Created++
 	return nil
@@ -226,27 +173,13 @@ func notFound(id int) error { return fmt.Errorf("card %d isn't in the backlog", 
 
 func notShown(id int) error { return fmt.Errorf("card %d isn't on this board", id) }
 
-// slotAt returns the slot on this side of an index. Slot n is the space just above index n.
-func (s Side) slotAt(index int) int {
-	if s == After {
-		return index + 1
-	}
-	return index
-}
-
 func (b *Backlog) indexOf(id int) int {
 	return slices.IndexFunc(b.cards, func(c card) bool { return c.id == id })
 }
 
-// lineUp puts a card right beside the anchor, with no deleted card between them.
-func (b *Backlog) lineUp(id int, side Side, anchor int) {
-	place, anchorPlace := b.cards[b.indexOf(id)].place, b.cards[b.indexOf(anchor)].place
-	b.lineup.move(place, side, anchorPlace)
-}
-
 // slotOf returns a deleted card's slot.
 func (b *Backlog) slotOf(gone card) int {
-	return sort.Search(len(b.cards), func(i int) bool { return isAbove(gone.place, b.cards[i].place) })
+	return sort.Search(len(b.cards), func(i int) bool { return isAbove(gone.entry, b.cards[i].entry) })
 }
 
 // fits reports whether a position is strictly between those on each side of the slot.
@@ -257,15 +190,15 @@ func (b *Backlog) fits(slot int, position int64) bool {
 
 // freePosition returns a position for a card in the slot, or false if there is no gap left.
 func (b *Backlog) freePosition(slot int) (int64, bool) {
-	var above int64
+	var low int64
 	if slot > 0 {
-		above = b.cards[slot-1].position
+		low = b.cards[slot-1].position
 	}
 	if slot == len(b.cards) {
-		return above + gap, true
+		return low + gap, true
 	}
-	room := b.cards[slot].position - above
-	return above + room/2, room > 1
+	room := b.cards[slot].position - low
+	return low + room/2, room > 1
 }
 
 // makeRoom returns a position for a card in the slot, and renumbers first if it has to.
@@ -278,9 +211,16 @@ func (b *Backlog) makeRoom(slot int) int64 {
 	return position
 }
 
-func (b *Backlog) move(index, slot int) {
-	moved := b.cards[index]
-	moved.position = b.makeRoom(slot)
+// settle returns the card with a position and a new entry in the lineup, both at the spot.
+func (b *Backlog) settle(c card, at spot) card {
+	c.position = b.makeRoom(at.slot)
+	c.entry = b.lineup.add(at.side, at.anchorEntry)
+	return c
+}
+
+func (b *Backlog) move(index int, to spot) {
+	moved := b.settle(b.cards[index], to)
+	b.lineup.remove(b.cards[index].entry)
 	b.cards = slices.Delete(b.cards, index, index+1)
 	b.insert(moved)
 	b.writes.Dragged++

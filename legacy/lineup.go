@@ -5,35 +5,35 @@ import "container/list"
 // endMark is the mark of the lineup's bottom, and 0 is that of its top.
 const endMark = 1 << 62
 
-// A lineup is a list of places. Each holds a mark, and those ascend, so any two places can be
+// A lineup is a list of entries. Each holds a mark, and those ascend, so any two entries can be
 // compared without walking past the ones between them. Marks aren't positions or records.
-type lineup struct{ places list.List }
+type lineup struct{ entries list.List }
 
-func markOf(place *list.Element) *int64 { return place.Value.(*int64) }
+func markOf(entry *list.Element) *int64 { return entry.Value.(*int64) }
 
 func isAbove(one, other *list.Element) bool { return *markOf(one) < *markOf(other) }
 
-// add returns a new place, at the bottom.
-func (l *lineup) add() *list.Element {
-	place := l.places.PushBack(new(int64))
-	giveMark(place)
-	return place
-}
-
-// move puts a place right beside the anchor.
-func (l *lineup) move(place *list.Element, side Side, anchor *list.Element) {
-	if side == After {
-		l.places.MoveAfter(place, anchor)
-	} else {
-		l.places.MoveBefore(place, anchor)
+// add returns a new entry, which is right beside the anchor, or last of all if that is nil.
+func (l *lineup) add(side side, anchor *list.Element) *list.Element {
+	var entry *list.Element
+	switch {
+	case anchor == nil:
+		entry = l.entries.PushBack(new(int64))
+	case side == above:
+		entry = l.entries.InsertBefore(new(int64), anchor)
+	default:
+		entry = l.entries.InsertAfter(new(int64), anchor)
 	}
-	giveMark(place)
+	giveMark(entry)
+	return entry
 }
 
-// giveMark marks a place that has just arrived. It evenly spaces the narrowest run of places around
-// it that has room. A longer run needs wider steps, which keeps it from being needed again soon.
-func giveMark(place *list.Element) {
-	first, last, count := place, place, int64(1)
+func (l *lineup) remove(entry *list.Element) { l.entries.Remove(entry) }
+
+// giveMark marks a new entry. It evenly spaces the narrowest run of entries around it that has
+// room. A longer run needs wider steps, which keeps it from being needed again soon.
+func giveMark(entry *list.Element) {
+	first, last, count := entry, entry, int64(1)
 	mark, step := spacing(first, last, count)
 	for step < count && (first.Prev() != nil || last.Next() != nil) {
 		if first.Prev() != nil {
@@ -51,7 +51,7 @@ func giveMark(place *list.Element) {
 	}
 }
 
-// spacing returns the mark just above a run of places, and the step that would space them evenly.
+// spacing returns the mark just above a run of entries, and the step that spaces them evenly.
 func spacing(first, last *list.Element, count int64) (low, step int64) {
 	high := int64(endMark)
 	if first.Prev() != nil {

@@ -14,33 +14,11 @@ func NewOldBacklog() *OldBacklog { return &OldBacklog{} }
 func (o *OldBacklog) Add(labels []string) Int { return o.backlog.Add(labels) }
 
 func (o *OldBacklog) Drag(filter Filter, card Int, place Place) error {
-	board := legacy.Filter(filter)
-	switch place := place.(type) {
-	case PlaceTop:
-		return o.backlog.DragToTop(board, card)
-	case PlaceBottom:
-		return o.backlog.DragToBottom(board, card)
-	case PlaceBefore:
-		return o.backlog.Drag(board, card, legacy.Before, place.Value)
-	case PlaceAfter:
-		return o.backlog.Drag(board, card, legacy.After, place.Value)
-	}
-	panic(fmt.Sprintf("unknown place %T", place))
+	return o.backlog.Drag(legacy.Filter(filter), card, convertPlace(place))
 }
 
 func (o *OldBacklog) Create(filter Filter, card Int, place Place, labels []string) error {
-	board := legacy.Filter(filter)
-	switch place := place.(type) {
-	case PlaceTop:
-		return o.backlog.CreateAtTop(board, card, labels)
-	case PlaceBottom:
-		return o.backlog.CreateAtBottom(board, card, labels)
-	case PlaceBefore:
-		return o.backlog.Create(board, card, labels, legacy.Before, place.Value)
-	case PlaceAfter:
-		return o.backlog.Create(board, card, labels, legacy.After, place.Value)
-	}
-	panic(fmt.Sprintf("unknown place %T", place))
+	return o.backlog.Create(legacy.Filter(filter), card, convertPlace(place), labels)
 }
 
 func (o *OldBacklog) Delete(card Int) error { return o.backlog.Delete(card) }
@@ -58,3 +36,17 @@ func (o *OldBacklog) Relabel(card Int, edits []LabelEdit) error {
 func (o *OldBacklog) View(filter Filter) []Int { return o.backlog.View(legacy.Filter(filter)) }
 
 func (o *OldBacklog) Writes() Writes { return Writes(o.backlog.Writes()) }
+
+func convertPlace(place Place) legacy.Place {
+	switch place := place.(type) {
+	case PlaceTop:
+		return legacy.Top()
+	case PlaceBottom:
+		return legacy.Bottom()
+	case PlaceBefore:
+		return legacy.Before(place.Value)
+	case PlaceAfter:
+		return legacy.After(place.Value)
+	}
+	panic(fmt.Sprintf("unknown place %T", place))
+}

@@ -48,6 +48,17 @@ test "a squad can't drag a hidden card, or drop on one" {
   expect after_drag(nothing, 1, each(Place.top, Place.bottom)) fails glue.LibraryError { .. }
 }
 
+test "of two faults in a drag or a create, Go's reason names the first" {
+  var backlog = six_cards()
+  hidden_card = "card 0 isn't on this board"
+  expect backlog.drag(web, 0, :after(2)) fails glue.LibraryError { message: hidden_card, .. }
+  expect backlog.create(web, 1, :after(0), []) fails glue.LibraryError { message: hidden_card, .. }
+
+  open = Filter { excluded: ["done"] }
+  taken = "id 1 is taken"
+  expect backlog.create(open, 1, :top, ["done"]) fails glue.LibraryError { message: taken, .. }
+}
+
 test "the eleventh drop into one gap renumbers the whole list" {
   var backlog = six_cards()
   for drag in 0..10 { backlog.drag(everything, 4 + drag % 2, :after(0)) }
