@@ -88,26 +88,119 @@ type Parser {
 
 fn Parser.error(self, message: Str) -> BadLine { BadLine { line_number: @line_number, message } }
 
-const basic_lines = "card NAME, squad NAME, drag SQUAD CARD PLACE or spread COUNT"
-const change_words = "create, delete, restore, label or filter"
-
+// Each kind of line has its own reader, which gets the words after the first, and checks them.
 fn Parser.read_line(edit self, line: [u8]) {
   @line_number += 1
   words = @words_of(line)
-  match words {
-    [] => {}
-    ["card", name, ..] => @add_card(name, words[2..])
-    ["squad", name, ..] => @add_squad(name, words[2..])
-    ["drag", squad, card, ..] => @add_step(@drag(squad, card, words[3..]))
-    ["spread", count] => @add_step(@spread(count))
-    ["create", ..] => @add_step(:change(@create(words[1..])))
-    ["delete", ..] => @add_step(:change(@delete(words[1..])))
-    ["restore", ..] => @add_step(:change(@restore(words[1..])))
-    ["label", ..] => @add_step(:change(@relabel(words[1..])))
-    ["filter", ..] => @add_step(:change(@set_filter(words[1..])))
-    ["card" | "squad" | "drag" | "spread", ..] => fail @error("expected {basic_lines}")
-    else => fail @error("expected {basic_lines}, or a change: {change_words}")
+  kind = words.first() else return
+  match kind {
+    "card" => @read_card(words[1..])
+    "squad" => @read_squad(words[1..])
+    "drag" => @read_drag(words[1..])
+    "spread" => @read_spread(words[1..])
+    "create" => @read_create(words[1..])
+    "delete" => @read_delete(words[1..])
+    "restore" => @read_restore(words[1..])
+    "label" => @read_label(words[1..])
+    "filter" => @read_filter(words[1..])
+    else => fail @error("{main_usage}, or a change: create, delete, restore, label or filter")
   }
+}
+
+// These four lines are all that a script without changes needs, so a wrong one is shown all four.
+// A wrong change is shown only its own form.
+const main_usage = "expected card NAME, squad NAME, drag SQUAD CARD PLACE or spread COUNT"
+
+fn Parser.read_card(edit self, words: [Text]) {
+  [name, ..] = words else fail @error(main_usage)
+
+  // The message names the first step, since that's the line that the card has to move above.
+  if @script.steps.first() is some(first) {
+    earlier = if first.action is :change(_) { "change" } else { "drag or spread" }
+    fail @error("cards have to come before any {earlier}")
+  }
+
+  @check_unused(name)
+  labels = words[1..].map(word => @plain_label(word))
+  @card_ids[name] = @catalog.add_card(labels)
+  @script.cards.push(Card { name, labels })
+}
+
+fn Parser.read_squad(edit self, words: [Text]) {
+  [name, ..] = words else fail @error(main_usage)
+  if @squad_indexes.has(name) { fail @error("there's already a squad called {name}") }
+  filter = @filter_of(words[1..])
+  @squad_indexes[name] = @script.squads.size
+  @catalog.add_squad(filter)
+  @script.squads.push(Squad { name, filter })
+}
+
+fn Parser.read_drag(edit self, words: [Text]) {
+  [squad_name, name, ..] = words else fail @error(main_usage)
+  squad = @squad_named(squad_name)
+  card = @card_seen_by(squad, name)
+  place = @place_of(squad, words[2..])
+  @add_step(:drag(squad, card, place))
+}
+
+fn Parser.read_spread(edit self, words: [Text]) {
+  [count] = words else fail @error(main_usage)
+  if count.to_int() is some(number) and Size.of(number) is some(allowance) {
+    @add_step(:spread(allowance))
+  } else {
+    fail @error("{count} isn't a count of keys")
+  }
+}
+
+fn Parser.read_create(edit self, words: [Text]) {
+  [squad_name, name, side, ..] = words else fail @error("expected create SQUAD NAME PLACE")
+  squad = @squad_named(squad_name)
+  @check_unused(name)
+  place_words = words[2..].first_items(if side is "before" | "after" { 2 } else { 1 })
+  place = @place_of(squad, place_words)
+  listed = words[2 + place_words.size..].map(word => @plain_label(word))
+
+  card = @catalog.create(squad, listed)
+  if not @catalog.shown[squad].has(card) { fail @error("squad {squad_name} couldn't see {name}") }
+  @card_ids[name] = card
+  @script.created_names.push(name)
+  @add_step(:change(:create(squad, place, listed)))
+}
+
+fn Parser.read_delete(edit self, words: [Text]) {
+  [name] = words else fail @error("expected delete CARD")
+  card = @card_named(name)
+  @catalog.delete(card)
+  @add_step(:change(:delete(card)))
+}
+
+fn Parser.read_restore(edit self, words: [Text]) {
+  [name] = words else fail @error("expected restore CARD")
+  card = @card_or_deleted(name)
+  if @catalog.has(card) { fail @error("{name} isn't deleted") }
+  @catalog.restore(card)
+  @add_step(:change(:restore(card)))
+}
+
+fn Parser.read_label(edit self, words: [Text]) {
+  [name, _, ..] = words else fail @error("expected label CARD and at least one label")
+  card = @card_named(name)
+  edits = words[1..].map(word => @signed_label(word))
+  @catalog.relabel(card, edits)
+  @add_step(:change(:label(card, edits)))
+}
+
+fn Parser.read_filter(edit self, words: [Text]) {
+  [name, ..] = words else fail @error("expected filter SQUAD")
+  (squad, filter) = (@squad_named(name), @filter_of(words[1..]))
+  @catalog.set_filter(squad, filter)
+  @add_step(:change(:filter(squad, filter)))
+}
+
+fn Parser.add_step(edit self, action: Action) {
+  proved require action.has_only_labels()
+
+  @script.steps.push(Step { line_number: @line_number, action })
 }
 
 // A comment is a line that begins with #, or the rest of a line after a # that stands alone. So a
@@ -148,47 +241,7 @@ fn is_odd_dash(char: Char) -> Bool { char is '\u{2010}'..='\u{2015}' | '\u{2212}
 
 fn code_of(char: Char) -> Text { "U+{Int(char).hex(4).upper_ascii()}" }
 
-fn Parser.add_card(edit self, name: Str, words: [Text]) {
-  if @script.steps.first() is some(first) {
-    earlier = if first.action is :change(_) { "change" } else { "drag or spread" }
-    fail @error("cards have to come before any {earlier}")
-  }
-
-  @check_unused(name)
-  labels = words.map(word => @label(word))
-  @card_ids[name] = @catalog.add_card(labels)
-  @script.cards.push(Card { name, labels })
-}
-
-// A deleted card's name stays taken.
-fn Parser.check_unused(self, name: Str) {
-  card = @card_ids.get(name) else return
-  if @catalog.has(card) { fail @error("there's already a card called {name}") }
-  fail @error("a deleted card was already called {name}")
-}
-
-fn Parser.add_squad(edit self, name: Str, terms: [Text]) {
-  if @squad_indexes.has(name) { fail @error("there's already a squad called {name}") }
-  filter = @filter(terms)
-  @squad_indexes[name] = @script.squads.size
-  @catalog.add_squad(filter)
-  @script.squads.push(Squad { name, filter })
-}
-
-fn Parser.filter(self, terms: [Text]) -> Filter {
-  var filter = Filter {}
-  for term in terms {
-    if term.strip_prefix("-") is some(excluded) {
-      filter.excluded.push(@label(excluded))
-    } else {
-      filter.required.push(@label(term))
-    }
-  }
-
-  filter
-}
-
-fn Parser.label(self, word: Str) -> Text {
+fn Parser.plain_label(self, word: Str) -> Text {
   claim if succeeds { is_label(result) }
 
   if word.is_empty() or word.starts_with("-") {
@@ -206,19 +259,24 @@ fn Parser.label(self, word: Str) -> Text {
   word
 }
 
-fn Parser.add_step(edit self, action: Action) {
-  proved require action.has_only_labels()
+// A - before a label removes it from a card, or excludes it from a board.
+fn Parser.signed_label(self, word: Str) -> LabelEdit {
+  claim if succeeds { is_label(result.label) }
 
-  @script.steps.push(Step { line_number: @line_number, action })
+  LabelEdit { label: @plain_label(word.trim_prefix("-")), is_removal: word.starts_with("-") }
 }
 
-fn Parser.drag(self, squad_name: Str, card_name: Str, place_words: [Text]) -> Action {
-  squad = @squad(squad_name)
-  card = @card_seen_by(squad, card_name)
-  :drag(squad, card, @place(squad, place_words))
+fn Parser.filter_of(self, words: [Text]) -> Filter {
+  var filter = Filter {}
+  for word in words {
+    LabelEdit { label, is_removal } = @signed_label(word)
+    if is_removal { filter.excluded.push(label) } else { filter.required.push(label) }
+  }
+
+  filter
 }
 
-fn Parser.place(self, squad: Size, words: [Text]) -> Place {
+fn Parser.place_of(self, squad: Size, words: [Text]) -> Place {
   match words {
     ["top"] => :top
     ["bottom"] => :bottom
@@ -228,56 +286,14 @@ fn Parser.place(self, squad: Size, words: [Text]) -> Place {
   }
 }
 
-fn Parser.create(edit self, words: [Text]) -> Change {
-  [squad_name, name, side, ..] = words else fail @error("expected create SQUAD NAME PLACE")
-  squad = @squad(squad_name)
-  @check_unused(name)
-  place_words = words[2..].first_items(if side is "before" | "after" { 2 } else { 1 })
-  place = @place(squad, place_words)
-  listed = words[2 + place_words.size..].map(word => @label(word))
-
-  card = @catalog.create(squad, listed)
-  if not @catalog.shown[squad].has(card) { fail @error("squad {squad_name} couldn't see {name}") }
-  @card_ids[name] = card
-  @script.created_names.push(name)
-  :create(squad, place, listed)
+// A deleted card's name stays taken.
+fn Parser.check_unused(self, name: Str) {
+  card = @card_ids.get(name) else return
+  if @catalog.has(card) { fail @error("there's already a card called {name}") }
+  fail @error("a deleted card was already called {name}")
 }
 
-fn Parser.delete(edit self, words: [Text]) -> Change {
-  [name] = words else fail @error("expected delete CARD")
-  card = @card(name)
-  @catalog.delete(card)
-  :delete(card)
-}
-
-fn Parser.restore(edit self, words: [Text]) -> Change {
-  [name] = words else fail @error("expected restore CARD")
-  card = @card_or_deleted(name)
-  if @catalog.has(card) { fail @error("{name} isn't deleted") }
-  @catalog.restore(card)
-  :restore(card)
-}
-
-fn Parser.relabel(edit self, words: [Text]) -> Change {
-  [name, _, ..] = words else fail @error("expected label CARD and at least one label")
-  card = @card(name)
-  edits = words[1..].map(word => LabelEdit {
-    label: @label(word.strip_prefix("-") else word),
-    is_removal: word.starts_with("-"),
-  })
-
-  @catalog.relabel(card, edits)
-  :label(card, edits)
-}
-
-fn Parser.set_filter(edit self, words: [Text]) -> Change {
-  [name, ..] = words else fail @error("expected filter SQUAD")
-  (squad, filter) = (@squad(name), @filter(words[1..]))
-  @catalog.set_filter(squad, filter)
-  :filter(squad, filter)
-}
-
-fn Parser.squad(self, name: Str) -> Size {
+fn Parser.squad_named(self, name: Str) -> Size {
   @squad_indexes.get(name) else fail @error("there's no squad called {name}")
 }
 
@@ -285,25 +301,17 @@ fn Parser.card_or_deleted(self, name: Str) -> CardId {
   @card_ids.get(name) else fail @error("there's no card called {name}")
 }
 
-fn Parser.card(self, name: Str) -> CardId {
+fn Parser.card_named(self, name: Str) -> CardId {
   card = @card_or_deleted(name)
   if not @catalog.has(card) { fail @error("{name} has been deleted") }
   card
 }
 
 fn Parser.card_seen_by(self, squad: Size, name: Str) -> CardId {
-  card = @card(name)
+  card = @card_named(name)
   if not @catalog.shown[squad].has(card) {
     fail @error("squad {@script.squads[squad].name} can't see {name}")
   }
 
   card
-}
-
-fn Parser.spread(self, count: Str) -> Action {
-  if count.to_int() is some(number) and Size.of(number) is some(allowance) {
-    return :spread(allowance)
-  }
-
-  fail @error("{count} isn't a count of keys")
 }
