@@ -3,7 +3,7 @@
 import ./backlog { CardId, Filter, LabelEdit, Place }
 import ./catalog { Catalog }
 
-pub data Card { name: Text, labels: List<Text> }
+pub data Card { labels: List<Text> }
 pub data Squad { name: Text, filter: Filter }
 
 // A squad is given by its index in `Script.squads`.
@@ -23,14 +23,14 @@ pub data Step { line_number: Size, action: Action }
 
 // Only `parse` makes one, so each drag names cards that its squad can see.
 pub type Script {
+  card_names: List<Text> = [],  // Every card's, whether a `card` or a `create` line made it.
   pub readonly cards: List<Card> = [],  // Just those from `card` lines.
-  created_names: List<Text> = [],
   pub readonly squads: List<Squad> = [],
   pub readonly steps: List<Step> = [],
 }
 
 pub fn Script.card_name(self, card: CardId) -> Text {
-  @cards.get(card)?.name else @created_names.get(card - @cards.size) else "unknown card {card}"
+  @card_names.get(card) else "unknown card {card}"
 }
 
 pub data BadLine { line_number: Size, message: Text }
@@ -122,8 +122,9 @@ fn Parser.read_card(edit self, words: [Text]) {
 
   @check_unused(name)
   labels = words[1..].map(word => @plain_label(word))
-  @card_ids[name] = @catalog.add_card(labels)
-  @script.cards.push(Card { name, labels })
+  card = @catalog.add_card(labels)
+  @name_card(card, name)
+  @script.cards.push(Card { labels })
 }
 
 fn Parser.read_squad(edit self, words: [Text]) {
@@ -162,8 +163,7 @@ fn Parser.read_create(edit self, words: [Text]) {
 
   card = @catalog.create(squad, listed)
   if not @catalog.shown[squad].has(card) { fail @error("squad {squad_name} couldn't see {name}") }
-  @card_ids[name] = card
-  @script.created_names.push(name)
+  @name_card(card, name)
   @add_step(:change(:create(squad, place, listed)))
 }
 
@@ -284,6 +284,11 @@ fn Parser.place_of(self, squad: Size, words: [Text]) -> Place {
     ["after", anchor] => :after(@card_seen_by(squad, anchor))
     else => fail @error("expected top, bottom, before CARD or after CARD")
   }
+}
+
+fn Parser.name_card(edit self, card: CardId, name: Str) {
+  @card_ids[name] = card
+  @script.card_names.push(name)
 }
 
 // A deleted card's name stays taken.

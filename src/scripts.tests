@@ -1,3 +1,8 @@
+// The name and labels that each `card` line gave.
+fn Script.named_cards(self) -> List<(Text, List<Text>)> {
+  List.filled_by(@cards.size, card => (@card_name(card), @cards[card].labels))
+}
+
 test "every kind of line is read" {
   script = parse("""
     #A comment
@@ -12,8 +17,7 @@ test "every kind of line is read" {
     drag everyone search top
     drag everyone search bottom
     """)
-  expect script.cards
-    == [Card { name: "#12", labels: ["web", "bug"] }, Card { name: "search", labels: ["web"] }]
+  expect script.named_cards() == [("#12", ["web", "bug"]), ("search", ["web"])]
   expect script.squads == [
     Squad { name: "front", filter: Filter { required: ["web"], excluded: ["done"] } },
     Squad { name: "everyone", filter: Filter {} },
@@ -28,7 +32,7 @@ test "every kind of line is read" {
 }
 
 expect parse("") fails Empty {}
-expect parse("\u{feff}card café\tweb\r\n").cards == [Card { name: "café", labels: ["web"] }]
+expect parse("\u{feff}card café\tweb\r\n").named_cards() == [("café", ["web"])]
 
 const wrong_form = "expected card NAME, squad NAME, drag SQUAD CARD PLACE or spread COUNT"
 const unknown_line = "{wrong_form}, or a change: create, delete, restore, label or filter"
@@ -79,7 +83,7 @@ test "whatever character separates two lines, the second is never silently lost"
   separator = each("\n", "\r\n", "\r\r\n", "\r", "\x0b", "\x0c", "\u{85}", "\u{2028}", "\u{2029}")
   text = "{first}{separator}card last"
   if separator.ends_with("\n") {
-    expect parse(text).cards.last()?.name == "last"
+    expect parse(text).named_cards().last()?.0 == "last"
   } else {
     expect parse(text) fails BadLine { line_number: 1, .. }
   }
@@ -87,7 +91,7 @@ test "whatever character separates two lines, the second is never silently lost"
 
 test "changes are read, and leave the declared cards and squads as they were" {
   script = parse("card a web\nsquad front web\nlabel a done -web\nfilter front -done\ndelete a")
-  expect script.cards == [Card { name: "a", labels: ["web"] }]
+  expect script.named_cards() == [("a", ["web"])]
   expect script.squads == [Squad { name: "front", filter: Filter { required: ["web"] } }]
   expect script.steps.map(step => step.action) == [
     :change(:label(0, [LabelEdit { label: "done" }, LabelEdit { label: "web", is_removal: true }])),
@@ -265,5 +269,5 @@ test "no character that Unicode calls a space joins two labels, and other text i
 test "the joiners that Persian and emoji need are kept, and so is a dash that begins a name" {
   name = each("a\u{200c}b", "\u{1f469}\u{200d}\u{1f4bb}", "\u{2212}1")
   script = parse("card {name} x{name}\nsquad {name}\ndrag {name} {name} top")
-  expect script.cards == [Card { name, labels: ["x{name}"] }]
+  expect script.named_cards() == [(name, ["x{name}"])]
 }
