@@ -117,13 +117,35 @@ pub spec fn is_at(cards: [CardId], card: CardId, place: Place) -> Bool {
   }
 }
 
-// The same, in the whole backlog, for a place on one board. The ends of a board are right beside
-// its first and last cards.
-pub spec fn is_at_among(all_cards: [CardId], board: [CardId], card: CardId, place: Place) -> Bool {
+// Whether a card is right beside the one that it was dropped on, among all the cards, or last of
+// them if the board was empty. A board's ends are beside its first and last cards.
+pub spec fn has_landed(all_cards: [CardId], board: [CardId], card: CardId, place: Place) -> Bool {
+  if board.size == 0 { return is_at(all_cards, card, :bottom) }
   match place {
-    :top => board.first() is some(first) and is_at(all_cards, card, :before(first))
-    :bottom => board.last() is some(last) and is_at(all_cards, card, :after(last))
+    :top => is_at(all_cards, card, :before(board[0]))
+    :bottom => is_at(all_cards, card, :after(board[board.size - 1]))
     :before(_) | :after(_) => is_at(all_cards, card, place)
+  }
+}
+
+// Whether giving a card this key used up a step only if it was an end drop, and then just one.
+// While any are left, an end drop's key has a letter to spare, unless it's a restored card's old
+// one.
+pub spec fn KeyedBacklog.spends_steps(
+  self,
+  earlier: KeyedBacklog,
+  card: CardId,
+  key: OrderKey,
+) -> Bool {
+  is_small = earlier.deleted.get(card) == key or key.size <= spans.end_key_size(@most_cards)
+  every steps: Int {
+    if earlier.has_steps(steps) {
+      if @is_at_end(card) {
+        if steps > 0 { is_small and @has_steps(steps - 1) }
+      } else {
+        @has_steps(steps)
+      }
+    }
   }
 }
 
@@ -146,28 +168,18 @@ pub fn KeyedBacklog.drag(edit self, shown: Set<CardId>, card: CardId, place: Pla
   claim (result is none) == is_at((old self).view(shown), card, place)
 
   // If it moves, no hidden card is left between it and the card that it was dropped on.
-  claim if result is not none { is_at_among(@order(), (old self).view(shown), card, place) }
+  claim if result is not none { has_landed(@order(), (old self).view(shown), card, place) }
 
   // It treats the deleted cards just as it does the hidden ones.
   claim identical(@deleted, old @deleted) and @lineup.keeps_others(old @lineup, card)
   claim if result is none {
     identical(@lineup, old @lineup)
   } else {
-    is_at_among(@lineup.cards, (old self).view(shown), card, place)
+    has_landed(@lineup.cards, (old self).view(shown), card, place)
   }
 
   // While there are steps left, an end drop takes one, and no other drag uses any up.
-  claim every steps: Int {
-    if result is some(key) and (old self).has_steps(steps) {
-      if @is_at_end(card) {
-        if steps > 0 {
-          key.size <= spans.end_key_size(@most_cards) and @has_steps(steps - 1)
-        }
-      } else {
-        @has_steps(steps)
-      }
-    }
-  }
+  claim if result is some(key) { @spends_steps(old self, card, key) }
 
   // If every key has a letter to spare, the new one is short.
   spec short = short_size(old @most_cards)
@@ -219,33 +231,14 @@ pub fn KeyedBacklog.create(edit self, shown: Set<CardId>, card: CardId, place: P
 
   // No hidden card is left between it and the card that it was dropped on.
   spec board = (old self).view(shown)
-  claim if board.size == 0 {
-    is_at(@order(), card, :bottom)
-  } else {
-    is_at_among(@order(), board, card, place)
-  }
+  claim has_landed(@order(), board, card, place)
 
   // It treats the deleted cards just as it does the hidden ones.
   claim identical(@deleted, old @deleted) and @lineup.keeps_others(old @lineup, card)
-  claim if board.size == 0 {
-    is_at(@lineup.cards, card, :bottom)
-  } else {
-    is_at_among(@lineup.cards, board, card, place)
-  }
+  claim has_landed(@lineup.cards, board, card, place)
 
   // It uses up steps and letters as a drag does, and no other key becomes long.
-  claim every steps: Int {
-    if (old self).has_steps(steps) {
-      if @is_at_end(card) {
-        if steps > 0 {
-          result.size <= spans.end_key_size(@most_cards) and @has_steps(steps - 1)
-        }
-      } else {
-        @has_steps(steps)
-      }
-    }
-  }
-
+  claim @spends_steps(old self, card, result)
   claim short_size(old @most_cards) <= short_size(@most_cards)
   claim if (old self).keys_fit(short_size(@most_cards) - 1) {
     result.size <= short_size(@most_cards)
@@ -330,19 +323,7 @@ pub fn KeyedBacklog.restore(edit self, card: CardId) -> OrderKey {
 
   // It counts as a created card does, toward the most held and toward the steps and letters.
   claim @most_cards == max(old @most_cards, @rows.size)
-  claim every steps: Int {
-    if (old self).has_steps(steps) {
-      if @is_at_end(card) {
-        if steps > 0 {
-          (result == old @deleted[card] or result.size <= spans.end_key_size(@most_cards))
-            and @has_steps(steps - 1)
-        }
-      } else {
-        @has_steps(steps)
-      }
-    }
-  }
-
+  claim @spends_steps(old self, card, result)
   claim short_size(old @most_cards) <= short_size(@most_cards)
   claim every size: Int {
     if (old self).deleted_keys_fit(size) {

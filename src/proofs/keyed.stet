@@ -139,7 +139,7 @@ proof fn lands_in_slot(
 
   claim after.all_distinct(card => card)
   claim is_at(board_of(after, shown), before[from], place)
-  claim is_at_among(after, board_of(before, shown), before[from], place)
+  claim has_landed(after, board_of(before, shown), before[from], place)
 
   to = if slot <= from { slot } else { slot - 1 }
   if place is :top | :before(_) {
@@ -174,13 +174,8 @@ proof fn inserted_in_slot(
     or (place is :top | :bottom and slot == before.size and are_hidden(before, shown, 0, slot))
   require is_inserted(before, after, slot, card)
 
-  spec board = board_of(before, shown)
   claim after.all_distinct(other => other)
-  claim if board.size == 0 {
-    is_at(after, card, :bottom)
-  } else {
-    is_at_among(after, board, card, place)
-  }
+  claim has_landed(after, board_of(before, shown), card, place)
 
   if is_slot_for(before, shown, place, slot) {
     if place is :top | :before(_) {

@@ -165,10 +165,5 @@ proof fn lands_in_lineup(
   require is_lineup_place(before, shown, place, slot, lineup_place)
   require is_at(lineup.cards, card, lineup_place)
 
-  spec board = board_of(before, shown)
-  claim if board.size == 0 {
-    is_at(lineup.cards, card, :bottom)
-  } else {
-    is_at_among(lineup.cards, board, card, place)
-  }
+  claim has_landed(lineup.cards, board_of(before, shown), card, place)
 }
