@@ -2,7 +2,7 @@
 part proofs/keyed, proofs/restoring
 
 import ./backlog { CardId, Place }
-import ./lineup { Lineup }
+import ./lineup { Lineup, Spot }
 import ./order_keys { OrderKey, short_size }
 import ./spans { Span }
 
@@ -128,9 +128,8 @@ pub spec fn has_landed(all_cards: [CardId], board: [CardId], card: CardId, place
   }
 }
 
-// Whether giving a card this key used up a step only if it was an end drop, and then just one.
-// While any are left, an end drop's key has a letter to spare, unless it's a restored card's old
-// one.
+// Whether giving a card this key took at most one step, and none unless it was an end drop. While
+// steps are left, an end drop's key has a letter to spare, unless it's a restored card's old one.
 pub spec fn KeyedBacklog.spends_steps(
   self,
   earlier: KeyedBacklog,
@@ -191,7 +190,7 @@ pub fn KeyedBacklog.drag(edit self, shown: Set<CardId>, card: CardId, place: Pla
 
   spec before = @order()
   from = @index_of(card)
-  slot = @slot_for(shown, place)
+  Landing { slot, spot } = @landing_for(shown, place)
   passed = if slot <= from { @rows[slot..from] } else { @rows[from + 1..slot] }
   prove before[from] == card
   proof stays_if_none_passed(before, shown, from, slot, place)
@@ -199,18 +198,17 @@ pub fn KeyedBacklog.drag(edit self, shown: Set<CardId>, card: CardId, place: Pla
   if not passed.any(row => shown.has(row.card)) { return none }
 
   key = @key_for(slot)
-  lineup_place = @place_in_lineup(shown, place, slot)
   @lineup.remove(card)
   spec without_card = @lineup
-  @lineup.add(card, lineup_place)
+  @lineup.add(card, spot)
   @rows.insert(slot, Row { card, key })
   proof others_stay(@rows, slot, card)
   stale = if slot <= from { from + 1 } else { from }
   proof others_stay(@rows, stale, card)
   _ = @rows.remove(stale)
   proof lands_in_slot(before, @order(), shown, from, slot, place)
-  proof moving_keeps_lined_up(old self, @order(), without_card, @lineup, from, slot, lineup_place)
-  proof lands_in_lineup(before, @lineup, shown, card, place, slot, lineup_place)
+  proof moving_keeps_lined_up(old self, @order(), without_card, @lineup, from, slot, spot)
+  proof spot_is_place(before, @lineup.cards, shown, card, place, slot, spot)
   key
 }
 
@@ -247,17 +245,17 @@ pub fn KeyedBacklog.create(edit self, shown: Set<CardId>, card: CardId, place: P
   claim never panics
   claim terminates
 
-  slot = @slot_for(shown, place)
+  Landing { slot, spot } = @landing_for(shown, place)
   @most_cards = max(@most_cards, @rows.size + 1)  // The key's size goes by the new count.
   proof growing_keeps_steps(old self, self)
   key = @key_for(slot)
-  lineup_place = @place_in_lineup(shown, place, slot)
-  @lineup.add(card, lineup_place)
+  @lineup.add(card, spot)
   @rows.insert(slot, Row { card, key })
   proof others_stay(@rows, slot, card)
-  proof inserted_in_slot(old @order(), @order(), shown, slot, card, place)
-  proof adding_keeps_lined_up(old self, @order(), @lineup, slot, card, lineup_place)
-  proof lands_in_lineup(old @order(), @lineup, shown, card, place, slot, lineup_place)
+  proof inserted_at_spot(old @order(), @order(), slot, card, spot)
+  proof adding_keeps_lined_up(old self, @order(), @lineup, slot, card, spot)
+  proof spot_is_place(old @order(), @order(), shown, card, place, slot, spot)
+  proof spot_is_place(old @order(), @lineup.cards, shown, card, place, slot, spot)
   key
 }
 
@@ -405,31 +403,24 @@ fn KeyedBacklog.index_of(self, card: CardId) -> Size {
   @rows.find_where(row => row.card == card) else panic("card {card} isn't in the backlog")
 }
 
-// Slot n is the space just above row n. Both ends of an empty board are the last slot.
-fn KeyedBacklog.slot_for(self, shown: Set<CardId>, place: Place) -> Int {
-  claim is_slot_for(@order(), shown, place, result)
-    or (place is :top | :bottom and result == @rows.size and are_hidden(@order(), shown, 0, result))
+// Where a dropped card goes, among the rows and in the lineup. Slot n is just above row n.
+data Landing { slot: Int, spot: Spot }
 
-  match place {
-    :top => @rows.find_where(row => shown.has(row.card)) else @rows.size
-    :bottom => @rows.find_last_where(row => shown.has(row.card)).map(at => at + 1) else @rows.size
-    :before(anchor) => @index_of(anchor)
-    :after(anchor) => @index_of(anchor) + 1
+// A card lands right beside one that its squad sees, with no hidden or deleted card between them.
+fn KeyedBacklog.landing_for(self, shown: Set<CardId>, place: Place) -> Landing {
+  claim is_landing_for(@order(), shown, place, result.slot, result.spot)
+
+  anchor_row: Size? = match place {
+    :top => @rows.find_where(row => shown.has(row.card))
+    :bottom => @rows.find_last_where(row => shown.has(row.card))
+    :before(anchor) | :after(anchor) => @index_of(anchor)
   }
-}
 
-// A dropped card lands right beside one that its squad sees, so no deleted card is between them.
-fn KeyedBacklog.place_in_lineup(self, shown: Set<CardId>, place: Place, slot: Int) -> Place {
-  proved require is_slot_for(@order(), shown, place, slot)
-    or (place is :top | :bottom and slot == @rows.size and are_hidden(@order(), shown, 0, slot))
-
-  claim is_lineup_place(@order(), shown, place, slot, result)
-
+  // On an empty board, it goes last of all.
+  at = anchor_row else return Landing { slot: @rows.size, spot: :last }
   match place {
-    :top if slot < @rows.size => :before(@rows[slot].card)
-    :bottom if slot > 0 and shown.has(@rows[slot - 1].card) => :after(@rows[slot - 1].card)
-    :top | :bottom => :bottom  // The board is empty.
-    :before(_) | :after(_) => place
+    :top | :before(_) => Landing { slot: at, spot: :above(@rows[at].card) }
+    :bottom | :after(_) => Landing { slot: at + 1, spot: :below(@rows[at].card) }
   }
 }
 

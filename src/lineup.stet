@@ -3,9 +3,12 @@
 // a restore doesn't walk past them.
 part proofs/lineup
 
-import ./backlog { CardId, Place }
+import ./backlog { CardId }
 
 const end_mark = 1 << 62  // The mark of the bottom. That of the top is 0.
+
+// Where a card goes among all the others. A Place, in contrast, is on one squad's board.
+pub type Spot = above(CardId) | below(CardId) | last
 
 type Mark = Int where 0 <= it <= end_mark
 data Link { above: CardId?, below: CardId?, mark: Mark }
@@ -45,13 +48,12 @@ pub spec fn Lineup.rank(self, card: CardId) -> Int { rank_in(@cards, card) }
 
 pub spec fn Lineup.has(self, card: CardId) -> Bool { @rank(card) >= 0 }
 
-// The rank that a card would get at this place, or -1 if the anchor isn't in the lineup.
-pub spec fn Lineup.rank_at(self, place: Place) -> Int {
-  match place {
-    :top => 0
-    :bottom => @cards.size
-    :before(anchor) => @rank(anchor)
-    :after(anchor) => if @has(anchor) { @rank(anchor) + 1 } else { -1 }
+// The rank that a card would get at this spot, or -1 if the anchor isn't in the lineup.
+pub spec fn Lineup.rank_at(self, spot: Spot) -> Int {
+  match spot {
+    :above(anchor) => @rank(anchor)
+    :below(anchor) => if @has(anchor) { @rank(anchor) + 1 } else { -1 }
+    :last => @cards.size
   }
 }
 
@@ -105,19 +107,18 @@ pub fn Lineup.new(cards: [CardId]) -> Lineup {
   Lineup { cards: proof_only(cards), links }
 }
 
-// Puts a new card right beside the anchor, or at that end of the whole lineup.
-pub fn Lineup.add(edit self, card: CardId, place: Place) {
-  proved require not @has(card) and @rank_at(place) >= 0
+// Puts a new card right beside the anchor, or last of all.
+pub fn Lineup.add(edit self, card: CardId, spot: Spot) {
+  proved require not @has(card) and @rank_at(spot) >= 0
 
-  claim @is_added_to(old self, card) and @rank(card) == (old self).rank_at(place)
+  claim @is_added_to(old self, card) and @rank(card) == (old self).rank_at(spot)
   claim never panics
 
-  spec at = @rank_at(place)
-  (above, below): (CardId?, CardId?) = match place {
-    :top => (none, @links[none].below)
-    :bottom => (@links[none].above, none)
-    :before(anchor) => (@links[anchor].above, anchor)
-    :after(anchor) => (anchor, @links[anchor].below)
+  spec at = @rank_at(spot)
+  (above, below): (CardId?, CardId?) = match spot {
+    :above(anchor) => (@links[anchor].above, anchor)
+    :below(anchor) => (anchor, @links[anchor].below)
+    :last => (@links[none].above, none)
   }
 
   prove above == @cards.get(at - 1) and below == @cards.get(at)

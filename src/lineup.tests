@@ -12,18 +12,17 @@ fn Lineup.listed(self) -> List<CardId> {
   cards
 }
 
-test "a card is added at either end, or right beside another" {
-  cases: List<(Place, List<CardId>)> = [
-    (:top, [9, 7, 2]),
-    (:before(7), [9, 7, 2]),
-    (:after(7), [7, 9, 2]),
-    (:before(2), [7, 9, 2]),
-    (:after(2), [7, 2, 9]),
-    (:bottom, [7, 2, 9]),
+test "a card is added right beside another, or last" {
+  cases: List<(Spot, List<CardId>)> = [
+    (:above(7), [9, 7, 2]),
+    (:below(7), [7, 9, 2]),
+    (:above(2), [7, 9, 2]),
+    (:below(2), [7, 2, 9]),
+    (:last, [7, 2, 9]),
   ]
-  for (place, expected) in cases {
+  for (spot, expected) in cases {
     var lineup = Lineup([7, 2])
-    lineup.add(9, place)
+    lineup.add(9, spot)
     expect lineup.listed() == expected
 
     lineup.remove(9)
@@ -36,7 +35,7 @@ test "the only card can be removed, and another added" {
   lineup.remove(7)
   expect lineup.listed() == []
 
-  lineup.add(2, each(Place.top, Place.bottom))
+  lineup.add(2, :last)
   expect lineup.listed() == [2]
 }
 
@@ -53,14 +52,14 @@ test "cards are told apart by their marks, however they crowd" (seed: Int) {
       cards.retain(other => other != card)
 
       at = cards.find(anchor) else panic("the anchor stays")
-      spots: List<(Place, Int)> = [
-        (:top, 0),
-        (:bottom, cards.size),
-        (:before(anchor), at),
-        (:after(anchor), at + 1),
+      spots: List<(Spot, Int)> = [
+        (:above(cards[0]), 0),
+        (:last, cards.size),
+        (:above(anchor), at),
+        (:below(anchor), at + 1),
       ]
-      (place, slot) = spots[side]
-      lineup.add(card, place)
+      (spot, slot) = spots[side]
+      lineup.add(card, spot)
       cards.insert(slot, card)
     }
 

@@ -32,6 +32,45 @@ spec fn is_slot_for(cards: [CardId], shown: Set<CardId>, place: Place, slot: Int
   }
 }
 
+// Whether a slot and a spot are both on the side of the card that this place on a board means.
+spec fn is_landing_for(
+  cards: [CardId],
+  shown: Set<CardId>,
+  place: Place,
+  slot: Int,
+  spot: Spot,
+) -> Bool {
+  is_beside(cards, slot, spot) and match spot {
+    :above(_) => place is :top | :before(_) and is_slot_for(cards, shown, place, slot)
+    :below(_) => place is :bottom | :after(_) and is_slot_for(cards, shown, place, slot)
+    :last => place is :top | :bottom and are_hidden(cards, shown, 0, cards.size)
+  }
+}
+
+spec fn is_at_spot(cards: [CardId], card: CardId, spot: Spot) -> Bool {
+  match spot {
+    :above(anchor) => is_at(cards, card, :before(anchor))
+    :below(anchor) => is_at(cards, card, :after(anchor))
+    :last => is_at(cards, card, :bottom)
+  }
+}
+
+// A card that's at its landing's spot, among the rows or in the lineup, is where it was dropped.
+proof fn spot_is_place(
+  before: [CardId],
+  all_cards: [CardId],
+  shown: Set<CardId>,
+  card: CardId,
+  place: Place,
+  slot: Int,
+  spot: Spot,
+) {
+  require if place is :before(anchor) | :after(anchor) { shown.has(anchor) }
+  require is_landing_for(before, shown, place, slot, spot), is_at_spot(all_cards, card, spot)
+
+  claim has_landed(all_cards, board_of(before, shown), card, place)
+}
+
 spec fn is_moved(before: [CardId], after: [CardId], from: Int, slot: Int) -> Bool {
   to = if slot <= from { slot } else { slot - 1 }
   after.size == before.size
@@ -160,32 +199,16 @@ spec fn is_inserted(before: [CardId], after: [CardId], slot: Int, card: CardId) 
     }
 }
 
-proof fn inserted_in_slot(
-  before: [CardId],
-  after: [CardId],
-  shown: Set<CardId>,
-  slot: Int,
-  card: CardId,
-  place: Place,
-) {
+proof fn inserted_at_spot(before: [CardId], after: [CardId], slot: Int, card: CardId, spot: Spot) {
   require before.all_distinct(other => other), not before.has(card)
-  require if place is :before(anchor) | :after(anchor) { shown.has(anchor) }
-  require is_slot_for(before, shown, place, slot)
-    or (place is :top | :bottom and slot == before.size and are_hidden(before, shown, 0, slot))
-  require is_inserted(before, after, slot, card)
+  require is_beside(before, slot, spot), is_inserted(before, after, slot, card)
 
   claim after.all_distinct(other => other)
-  claim has_landed(after, board_of(before, shown), card, place)
+  claim is_at_spot(after, card, spot)
 
-  if is_slot_for(before, shown, place, slot) {
-    if place is :top | :before(_) {
-      // The card that it was dropped on is now just below it.
-      prove after[slot + 1] == before[slot]
-    } else {
-      // That card is still just above it.
-      prove after[slot - 1] == before[slot - 1]
-    }
-  }
+  // The card that it was dropped on is now just below it, or still just above it.
+  prove if spot is :above(anchor) { after[slot + 1] == anchor }
+  prove if spot is :below(anchor) { after[slot - 1] == anchor }
 }
 
 proof fn growing_keeps_steps(before: KeyedBacklog, after: KeyedBacklog) {

@@ -22,28 +22,12 @@ spec fn is_slot_of(cards: [CardId], lineup: Lineup, card: CardId, slot: Int) -> 
     and every at, other in cards { (at < slot) == (lineup.rank(other) < lineup.rank(card)) }
 }
 
-// Whether a place in the lineup is on the same side of the same card as one on a board.
-spec fn is_lineup_place(
-  cards: [CardId],
-  shown: Set<CardId>,
-  place: Place,
-  slot: Int,
-  lineup_place: Place,
-) -> Bool {
-  is_beside(cards, slot, lineup_place) and match lineup_place {
-    :top => false
-    :bottom => place is :top | :bottom and are_hidden(cards, shown, 0, cards.size)
-    :before(_) => place is :top | :before(_) and is_slot_for(cards, shown, place, slot)
-    :after(_) => place is :bottom | :after(_) and is_slot_for(cards, shown, place, slot)
-  }
-}
-
-spec fn is_beside(cards: [CardId], slot: Int, place: Place) -> Bool {
-  match place {
-    :top => slot == 0
-    :bottom => slot == cards.size
-    :before(anchor) => cards.get(slot) == anchor
-    :after(anchor) => cards.get(slot - 1) == anchor
+// Whether a slot among these cards is at this spot.
+spec fn is_beside(cards: [CardId], slot: Int, spot: Spot) -> Bool {
+  match spot {
+    :above(anchor) => cards.get(slot) == anchor
+    :below(anchor) => cards.get(slot - 1) == anchor
+    :last => slot == cards.size
   }
 }
 
@@ -78,10 +62,10 @@ proof fn adding_keeps_lined_up(
   lineup: Lineup,
   slot: Int,
   card: CardId,
-  place: Place,
+  spot: Spot,
 ) {
-  require is_inserted(before.order(), after, slot, card), is_beside(before.order(), slot, place)
-  require lineup.is_added_to(before.lineup, card), lineup.rank(card) == before.lineup.rank_at(place)
+  require is_inserted(before.order(), after, slot, card), is_beside(before.order(), slot, spot)
+  require lineup.is_added_to(before.lineup, card), lineup.rank(card) == before.lineup.rank_at(spot)
 
   claim is_lined_up(after, before.deleted, lineup) and lineup.keeps_others(before.lineup, card)
 
@@ -95,15 +79,15 @@ proof fn moving_keeps_lined_up(
   lineup: Lineup,
   from: Int,
   slot: Int,
-  place: Place,
+  spot: Spot,
 ) {
   require is_moved(before.order(), after, from, slot), slot < from or from + 1 < slot
-  require is_beside(before.order(), slot, place)
+  require is_beside(before.order(), slot, spot)
 
   spec card = before.order()[from]
 
   require before.lineup.is_added_to(without_card, card), lineup.is_added_to(without_card, card)
-  require lineup.rank(card) == without_card.rank_at(place)
+  require lineup.rank(card) == without_card.rank_at(spot)
 
   claim is_lined_up(after, before.deleted, lineup) and lineup.keeps_others(before.lineup, card)
 
@@ -150,20 +134,4 @@ proof fn restoring_keeps_lined_up(
   claim is_lined_up(after, deleted, before.lineup)
 
   inserting_keeps_cards(before.order(), after, slot, card)
-}
-
-proof fn lands_in_lineup(
-  before: [CardId],
-  lineup: Lineup,
-  shown: Set<CardId>,
-  card: CardId,
-  place: Place,
-  slot: Int,
-  lineup_place: Place,
-) {
-  require if place is :before(anchor) | :after(anchor) { shown.has(anchor) }
-  require is_lineup_place(before, shown, place, slot, lineup_place)
-  require is_at(lineup.cards, card, lineup_place)
-
-  claim has_landed(lineup.cards, board_of(before, shown), card, place)
 }
