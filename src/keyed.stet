@@ -2,8 +2,12 @@
 part proofs/keyed, proofs/restoring
 
 import ./backlog { CardId, Place }
-import ./lineup { Lineup, Spot }
+import ./lineup {
+  Lineup, Spot, adding_keeps_lined_up, are_in_order, deleting_keeps_lined_up, is_beside,
+  is_lined_up, moving_keeps_lined_up, starts_lined_up,
+}
 import ./order_keys { OrderKey, short_size }
+import ./proofs/orders { is_inserted, is_moved }
 import ./spans { Span }
 
 pub data Row { card: CardId, key: OrderKey }
@@ -207,7 +211,17 @@ pub fn KeyedBacklog.drag(edit self, shown: Set<CardId>, card: CardId, place: Pla
   proof others_stay(@rows, stale, card)
   _ = @rows.remove(stale)
   proof lands_in_slot(before, @order(), shown, from, slot, place)
-  proof moving_keeps_lined_up(old self, @order(), without_card, @lineup, from, slot, spot)
+  proof moving_keeps_lined_up(
+    before,
+    @order(),
+    @deleted,
+    old @lineup,
+    without_card,
+    @lineup,
+    from,
+    slot,
+    spot,
+  )
   proof spot_is_place(before, @lineup.cards, shown, card, place, slot, spot)
   key
 }
@@ -253,7 +267,7 @@ pub fn KeyedBacklog.create(edit self, shown: Set<CardId>, card: CardId, place: P
   @rows.insert(slot, Row { card, key })
   proof others_stay(@rows, slot, card)
   proof inserted_at_spot(old @order(), @order(), slot, card, spot)
-  proof adding_keeps_lined_up(old self, @order(), @lineup, slot, card, spot)
+  proof adding_keeps_lined_up(old @order(), @order(), @deleted, old @lineup, @lineup, slot, spot)
   proof spot_is_place(old @order(), @order(), shown, card, place, slot, spot)
   proof spot_is_place(old @order(), @lineup.cards, shown, card, place, slot, spot)
   key
@@ -292,7 +306,7 @@ pub fn KeyedBacklog.delete(edit self, card: CardId) {
   @rows.retain(row => row.card != card)
 
   // Without this, the proof only just finishes in time.
-  proof deleting_keeps_lined_up(old @rows, @rows, old @deleted, @deleted, @lineup, card)
+  proof deleting_keeps_lined_up(old @order(), @order(), old @deleted, @deleted, @lineup, card)
 }
 
 // Brings a deleted card back to where it would be had it only been hidden, and returns its key.

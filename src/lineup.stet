@@ -1,9 +1,11 @@
 // The order that a backlog's cards would have if deleting only hid them. It's a linked list, so
 // that a drag doesn't shift the deleted cards. Each card also has a mark, and those ascend, so that
 // a restore doesn't walk past them.
-part proofs/lineup
+part proofs/lineup, proofs/marks
 
 import ./backlog { CardId }
+import ./order_keys { OrderKey }
+import ./proofs/orders { is_inserted, is_moved }
 
 const end_mark = 1 << 62  // The mark of the bottom. That of the top is 0.
 

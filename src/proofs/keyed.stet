@@ -71,31 +71,6 @@ proof fn spot_is_place(
   claim has_landed(all_cards, board_of(before, shown), card, place)
 }
 
-spec fn is_moved(before: [CardId], after: [CardId], from: Int, slot: Int) -> Bool {
-  to = if slot <= from { slot } else { slot - 1 }
-  after.size == before.size
-    and 0 <= from < before.size
-    and 0 <= to < before.size
-    and after[to] == before[from]
-    and every at in 0..after.size {
-      at == to
-        or after[at]
-          == before[if to < at <= from { at - 1 } else if from <= at < to { at + 1 } else { at }]
-    }
-}
-
-proof fn moving_keeps_cards(before: [CardId], after: [CardId], from: Int, slot: Int) {
-  require is_moved(before, after, from, slot)
-
-  claim every card: CardId { after.has(card) == before.has(card) }
-
-  prove every at in 0..before.size { after.has(before[at]) } by {
-    prove at == from
-      or before[at]
-        == after[if slot <= at < from { at + 1 } else if from < at < slot { at - 1 } else { at }]
-  }
-}
-
 // A card's row on a board is the number of shown cards above it.
 spec fn shown_above(cards: [CardId], shown: Set<CardId>, at: Int) -> Int {
   if at <= 0 or at > cards.size { return 0 }
@@ -188,15 +163,6 @@ proof fn lands_in_slot(
   }
 
   stays_if_none_passed(after, shown, to, if place is :top | :after(_) { to } else { to + 1 }, place)
-}
-
-spec fn is_inserted(before: [CardId], after: [CardId], slot: Int, card: CardId) -> Bool {
-  after.size == before.size + 1
-    and 0 <= slot <= before.size
-    and after[slot] == card
-    and every at in 0..after.size {
-      at == slot or after[at] == before[if at < slot { at } else { at - 1 }]
-    }
 }
 
 proof fn inserted_at_spot(before: [CardId], after: [CardId], slot: Int, card: CardId, spot: Spot) {

@@ -1,111 +1,99 @@
-// How ranks change when a card is added, and why the marks still ascend after that or a respacing.
+// Why a backlog's cards stay in its lineup's order when one is created, dragged or deleted.
 part of lineup
 
-spec fn rank_in(cards: [CardId], card: CardId) -> Int { cards.find(card) else -1 }
+// Whether these cards are just the lineup's that aren't deleted, and are in its order.
+pub spec fn is_lined_up(cards: [CardId], deleted: Map<CardId, OrderKey>, lineup: Lineup) -> Bool {
+  (every card: CardId {
+    cards.has(card) == (lineup.has(card) and not deleted.has(card))
+  })
+    and (every card, _ in deleted { lineup.has(card) })
+    and are_in_order(cards, lineup)
+}
 
-proof fn ranks_shift(smaller: [CardId], larger: [CardId], at: Int) {
-  require larger.size == smaller.size + 1, 0 <= at < larger.size, larger.all_distinct(card => card)
-  require every i in 0..smaller.size {
-    smaller[i] == larger[if i < at { i } else { i + 1 }]
-  }
-
-  claim smaller.all_distinct(card => card)
-  claim rank_in(larger, larger[at]) == at and rank_in(smaller, larger[at]) == -1
-  claim every other: CardId {
-    other == larger[at]
-      or rank_in(larger, other)
-        == rank_in(smaller, other) + if rank_in(smaller, other) < at { 0 } else { 1 }
+pub spec fn are_in_order(cards: [CardId], lineup: Lineup) -> Bool {
+  every i in 0..cards.size {
+    every j in i + 1..cards.size { lineup.rank(cards[i]) < lineup.rank(cards[j]) }
   }
 }
 
-proof fn marks_shift(
-  links: Map<CardId?, Link>,
-  larger: [CardId],
-  earlier: Map<CardId?, Link>,
-  smaller: [CardId],
-  at: Int,
+// Whether a slot among these cards is at this spot.
+pub spec fn is_beside(cards: [CardId], slot: Int, spot: Spot) -> Bool {
+  match spot {
+    :above(anchor) => cards.get(slot) == anchor
+    :below(anchor) => cards.get(slot - 1) == anchor
+    :last => slot == cards.size
+  }
+}
+
+pub proof fn starts_lined_up(cards: [CardId], lineup: Lineup) {
+  require lineup.cards == cards
+
+  claim every card: CardId { cards.has(card) == lineup.has(card) }
+  claim are_in_order(cards, lineup)
+}
+
+pub proof fn adding_keeps_lined_up(
+  before: [CardId],
+  after: [CardId],
+  deleted: Map<CardId, OrderKey>,
+  earlier: Lineup,
+  lineup: Lineup,
+  slot: Int,
+  spot: Spot,
 ) {
-  require larger.size == smaller.size + 1, 0 <= at < larger.size, marks_ascend(earlier, smaller)
-  require every i in 0..smaller.size {
-    mark_at(earlier, smaller, i) == mark_at(links, larger, if i < at { i } else { i + 1 })
-  }
+  require is_lined_up(before, deleted, earlier), 0 <= slot < after.size
 
-  require mark_at(earlier, smaller, at - 1)
-    < mark_at(links, larger, at)
-    < mark_at(earlier, smaller, at)
+  spec card = after[slot]
 
-  claim marks_ascend(links, larger)
+  require is_inserted(before, after, slot, card), is_beside(before, slot, spot)
+  require lineup.is_added_to(earlier, card), lineup.rank(card) == earlier.rank_at(spot)
 
-  prove every i in -1..=larger.size {
-    i == at
-      or mark_at(links, larger, i) == mark_at(earlier, smaller, if i < at { i } else { i - 1 })
-  }
+  claim is_lined_up(after, deleted, lineup) and lineup.keeps_others(earlier, card)
+
+  orders.inserting_keeps_cards(before, after, slot, card)
 }
 
-spec fn have_same_links(links: Map<CardId?, Link>, earlier: Map<CardId?, Link>) -> Bool {
-  links.size == earlier.size and every card: CardId? {
-    links.has(card) == earlier.has(card)
-      and if links.has(card) {
-        links[card].above == earlier[card].above and links[card].below == earlier[card].below
-      }
-  }
-}
-
-// Whether `count` cards from `first` on are each a step past the one above, and no other has moved.
-spec fn is_respaced(
-  links: Map<CardId?, Link>,
-  earlier: Map<CardId?, Link>,
-  cards: [CardId],
-  first: Int,
-  count: Int,
-  step: Int,
-) -> Bool {
-  every rank in 0..cards.size {
-    mark_at(links, cards, rank)
-      == if first <= rank < first + count {
-        mark_at(earlier, cards, first - 1) + step * (rank - first + 1)
-      } else {
-        mark_at(earlier, cards, rank)
-      }
-  }
-}
-
-proof fn respaces_one_more(
-  links: Map<CardId?, Link>,
-  before: Map<CardId?, Link>,
-  earlier: Map<CardId?, Link>,
-  cards: [CardId],
-  first: Int,
-  count: Int,
-  step: Int,
+pub proof fn moving_keeps_lined_up(
+  before: [CardId],
+  after: [CardId],
+  deleted: Map<CardId, OrderKey>,
+  earlier: Lineup,
+  without_card: Lineup,
+  lineup: Lineup,
+  from: Int,
+  slot: Int,
+  spot: Spot,
 ) {
-  require cards.all_distinct(card => card), 0 <= first, 1 <= count, first + count <= cards.size
-  require is_respaced(before, earlier, cards, first, count - 1, step)
+  require is_lined_up(before, deleted, earlier)
+  require is_moved(before, after, from, slot), slot < from or from + 1 < slot
+  require is_beside(before, slot, spot)
 
-  spec card = cards[first + count - 1]
+  spec card = before[from]
 
-  require links.get(card) is some(link)
-    and link.mark == mark_at(earlier, cards, first - 1) + step * count
-  require every other in cards { other == card or links.get(other) == before.get(other) }
+  require earlier.is_added_to(without_card, card), lineup.is_added_to(without_card, card)
+  require lineup.rank(card) == without_card.rank_at(spot)
 
-  claim is_respaced(links, earlier, cards, first, count, step)
+  claim is_lined_up(after, deleted, lineup) and lineup.keeps_others(earlier, card)
+
+  orders.moving_keeps_cards(before, after, from, slot)
 }
 
-proof fn respacing_keeps_order(
-  links: Map<CardId?, Link>,
-  earlier: Map<CardId?, Link>,
-  cards: [CardId],
-  first: Int,
-  count: Int,
-  step: Int,
+pub proof fn deleting_keeps_lined_up(
+  before: [CardId],
+  after: [CardId],
+  was_deleted: Map<CardId, OrderKey>,
+  deleted: Map<CardId, OrderKey>,
+  lineup: Lineup,
+  card: CardId,
 ) {
-  require 0 <= first, 0 <= count, first + count <= cards.size, step >= 2
-  require marks_ascend(earlier, cards), is_respaced(links, earlier, cards, first, count, step)
-  require mark_at(earlier, cards, first - 1) + step * (count + 1)
-    <= mark_at(earlier, cards, first + count)
-
-  claim marks_ascend(links, cards)
-  claim every rank in first..=first + count {
-    mark_at(links, cards, rank - 1) + 2 <= mark_at(links, cards, rank)
+  require is_lined_up(before, was_deleted, lineup), lineup.has(card)
+  require after == before.filter(other => other != card)
+  require every other: CardId {
+    deleted.has(other) == (other == card or was_deleted.has(other))
   }
+
+  claim is_lined_up(after, deleted, lineup)
+
+  prove every other: CardId { after.has(other) == (other != card and before.has(other)) }
+  prove are_in_order(after, lineup)
 }
