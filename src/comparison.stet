@@ -3,35 +3,18 @@ import io
 import ./backlog { CardId, Place }
 import ./catalog { Catalog, matches }
 import ./keyed { KeyedBacklog }
-import ./legacy { Legacy, OldBacklog, Writes }
+import ./legacy { Legacy, OldBacklog }
 import ./mismatches { Difference, Finding, Mismatch, Operation }
 import ./scripts { Change, Script, Step }
 import ./spreading { Spreader }
-
-// The records that one backlog rewrote.
-pub data Cost {
-  by_drags: Size = 0,
-  by_new_cards: Size = 0,
-  by_renumbering: Size = 0,
-  most_at_once: Size = 0,
-}
-
-fn Cost.add(edit self, dragged: Size = 0, created: Size = 0, renumbered: Size = 0) {
-  @by_drags += dragged
-  @by_new_cards += created
-  @by_renumbering += renumbered
-  @most_at_once = max(@most_at_once, dragged + created + renumbered)
-}
+import ./tally { Cost, Tally }
 
 pub data Outcome {
   backlog: KeyedBacklog,
   catalog: Catalog,
   mismatches: List<Mismatch> = [],
   boards_compared: Size = 0,
-  position_cost: Cost = Cost {},
-  key_cost: Cost = Cost {},
-  full_renumberings: Size = 0,
-  longest_key_ever: Size = 0,
+  tally: Tally,
 }
 
 // Prints each mismatch as it's found.
@@ -77,11 +60,11 @@ pub fn replay(script: Script, pace: Size) -> Outcome {
 
   // The keys' costs are exactly the writes that were made.
   claim if succeeds {
-    result.key_cost.by_renumbering == KeyedBacklog.rekey.calls.size
+    result.tally.key_cost.by_renumbering == KeyedBacklog.rekey.calls.size
   }
 
-  claim if succeeds { result.key_cost.by_drags == cards_moved() }
-  claim if succeeds { result.key_cost.by_new_cards == cards_added() }
+  claim if succeeds { result.tally.key_cost.by_drags == cards_moved() }
+  claim if succeeds { result.tally.key_cost.by_new_cards == cards_added() }
 
   // Between any two steps, and at the end, no board has lost a card or has one that it shouldn't.
   claim before Run.play(current, _, _) { current.outcome.has_exact_boards() }
@@ -96,9 +79,9 @@ pub fn replay(script: Script, pace: Size) -> Outcome {
     invariant has_printed(script, run.outcome.mismatches)
     invariant run.outcome.boards_compared == Run.compare.calls.size * script.squads.size
     invariant is_all_printed()
-    invariant run.outcome.key_cost.by_renumbering == KeyedBacklog.rekey.calls.size
-    invariant run.outcome.key_cost.by_drags == cards_moved()
-    invariant run.outcome.key_cost.by_new_cards == cards_added()
+    invariant run.outcome.tally.key_cost.by_renumbering == KeyedBacklog.rekey.calls.size
+    invariant run.outcome.tally.key_cost.by_drags == cards_moved()
+    invariant run.outcome.tally.key_cost.by_new_cards == cards_added()
     invariant have_same_cards(run.outcome.backlog, run.outcome.catalog)
 
     proof boards_are_exact(run.outcome)
@@ -211,7 +194,9 @@ fn Run.start(script: Script) -> Run {
 
   ids = List.filled_by(script.cards.size, id => CardId(id))
   migrated = KeyedBacklog.from_order(ids)
-  Run { script, old_backlog, spreader: Spreader(), outcome: Outcome { backlog: migrated, catalog } }
+  tally = Tally { longest_key_ever: migrated.longest_key().size }
+  outcome = Outcome { backlog: migrated, catalog, tally }
+  Run { script, old_backlog, spreader: Spreader(), outcome }
 }
 
 fn Run.play(edit self, step: Step, pace: Size) {
@@ -294,7 +279,9 @@ fn Run.play(edit self, step: Step, pace: Size) {
       == old @outcome.boards_compared + Run.compare.calls.size * @script.squads.size
   }
 
-  claim if succeeds { counts_writes(old @outcome.key_cost, @outcome.key_cost) }
+  claim if succeeds {
+    counts_writes(old @outcome.tally.key_cost, @outcome.tally.key_cost)
+  }
 
   match step.action {
     :drag(squad, card, place) => {
@@ -337,19 +324,19 @@ fn Run.drag(edit self, line_number: Size, squad: Size, card: CardId, place: Plac
     has_printed(@script, @outcome.mismatches[old @outcome.mismatches.size..])
   }
 
-  claim counts_writes(old @outcome.key_cost, @outcome.key_cost)
+  claim counts_writes(old @outcome.tally.key_cost, @outcome.tally.key_cost)
 
   before = @old_backlog.writes()
   @old_backlog.drag(@outcome.catalog.filters[squad], card, place) catch refusal {
     @report(Mismatch { after: :drag(line_number), squad, finding: :refused(refusal.message) })
   }
 
-  @count_positions_since(before)
+  @outcome.tally.count_positions(before, @old_backlog.writes())
 
   // The parser isn't proved, so the drag checks that the backlog has the cards that it names.
   // allow(slow-guard): that's far less work than comparing the boards afterward.
-  if @outcome.backlog.drag(@outcome.catalog.shown[squad], card, place) is not none {
-    @outcome.key_cost.add(dragged: 1)
+  if @outcome.backlog.drag(@outcome.catalog.shown[squad], card, place) is some(key) {
+    @outcome.tally.count_drag(key)
   }
 }
 
@@ -370,7 +357,9 @@ fn Run.change(edit self, line_number: Size, change: Change) {
   }
 
   claim if fails { io.write_stdout failed }
-  claim if succeeds { counts_writes(old @outcome.key_cost, @outcome.key_cost) }
+  claim if succeeds {
+    counts_writes(old @outcome.tally.key_cost, @outcome.tally.key_cost)
+  }
 
   before = @old_backlog.writes()
   @change_positions(change) catch refusal {
@@ -378,18 +367,8 @@ fn Run.change(edit self, line_number: Size, change: Change) {
     @report(Mismatch { after: :change(line_number), squad, finding: :refused(refusal.message) })
   }
 
-  @count_positions_since(before)
+  @outcome.tally.count_positions(before, @old_backlog.writes())
   @change_keys(change)
-}
-
-fn Run.count_positions_since(edit self, before: Writes) {
-  after = @old_backlog.writes()
-  @outcome.position_cost.add(
-    dragged: after.dragged - before.dragged,
-    created: after.created - before.created,
-    renumbered: after.renumbered - before.renumbered,
-  )
-  @outcome.full_renumberings = after.renumberings
 }
 
 fn Run.change_positions(edit self, change: Change) {
@@ -477,15 +456,15 @@ fn Run.change_keys(edit self, change: Change) {
     have_same_cards(@outcome.backlog, @outcome.catalog)
   }
 
-  claim counts_writes(old @outcome.key_cost, @outcome.key_cost)
+  claim counts_writes(old @outcome.tally.key_cost, @outcome.tally.key_cost)
 
   match change {
     :create(squad, place, listed) => {
       card = @outcome.catalog.create(squad, listed)
 
       // allow(slow-guard): as for a drag, it's less work than the comparison that follows.
-      _ = @outcome.backlog.create(@outcome.catalog.shown[squad], card, place)
-      @outcome.key_cost.add(created: 1)
+      key = @outcome.backlog.create(@outcome.catalog.shown[squad], card, place)
+      @outcome.tally.count_new_card(key)
 
       // The first claim names the new card by this number, and is slow to prove without it.
       prove card == earlier.labels.size
@@ -497,9 +476,9 @@ fn Run.change_keys(edit self, change: Change) {
       @outcome.catalog.delete(card)
     }
     :restore(card) => {
-      _ = @outcome.backlog.restore(card)
+      key = @outcome.backlog.restore(card)
       @outcome.catalog.restore(card)
-      @outcome.key_cost.add(created: 1)
+      @outcome.tally.count_new_card(key)
     }
     :label(card, edits) => @outcome.catalog.relabel(card, edits)
     :filter(squad, filter) => @outcome.catalog.set_filter(squad, filter)
@@ -507,11 +486,11 @@ fn Run.change_keys(edit self, change: Change) {
 }
 
 fn Run.spread(edit self, allowance: Size) -> Size {
-  claim counts_writes(old @outcome.key_cost, @outcome.key_cost)
+  claim counts_writes(old @outcome.tally.key_cost, @outcome.tally.key_cost)
   claim result == KeyedBacklog.rekey.calls.size
 
   rewritten = @spreader.spread(edit @outcome.backlog, allowance)
-  @outcome.key_cost.add(renumbered: rewritten)
+  @outcome.tally.count_turn(rewritten, @outcome.backlog.longest_key())
   rewritten
 }
 
@@ -542,13 +521,12 @@ fn Run.compare(edit self, after: Operation) {
   claim io.write_stdout.calls.size == differences_found()
   claim before Legacy.view { io.write_stdout.calls.size == differences_found() }
 
-  // Comparing changes neither the keyed backlog nor its cost.
+  // Comparing changes neither the keyed backlog nor the tally.
   claim identical(@outcome.backlog, old @outcome.backlog)
-  claim @outcome.key_cost == old @outcome.key_cost
+  claim @outcome.tally == old @outcome.tally
   claim @script == old @script and identical(@outcome.catalog, old @outcome.catalog)
 
   spec earlier = @outcome.mismatches
-  @outcome.longest_key_ever = max(@outcome.longest_key_ever, @outcome.backlog.longest_key().size)
   for at in 0..@script.squads.size {
     invariant Legacy.view.calls.size == at and earlier.is_prefix_of(@outcome.mismatches)
     invariant every added in @outcome.mismatches[earlier.size..] {

@@ -28,22 +28,36 @@ test "every squad is compared at the start and after each operation" {
   expect outcome.mismatches == [] and outcome.boards_compared == 2 * 4
 
   // The second drag moved nothing.
-  expect outcome.position_cost == Cost { by_drags: 1, most_at_once: 1 }
-  expect outcome.key_cost == Cost { by_drags: 1, most_at_once: 1 }
+  expect outcome.tally.position_cost == Cost { by_drags: 1, most_at_once: 1 }
+  expect outcome.tally.key_cost == Cost { by_drags: 1, most_at_once: 1 }
 }
 
 test "positions are renumbered all at once, and keys only as allowed" {
   outcome = replay_lines("{forty_drops}spread 1", 0)
   expect outcome.mismatches == []
-  expect outcome.full_renumberings == 3
-  expect outcome.position_cost == Cost { by_drags: 40, by_renumbering: 15, most_at_once: 6 }
-  expect outcome.key_cost == Cost { by_drags: 40, by_renumbering: 1, most_at_once: 1 }
+  expect outcome.tally.full_renumberings == 3
+  expect outcome.tally.position_cost == Cost { by_drags: 40, by_renumbering: 15, most_at_once: 6 }
+  expect outcome.tally.key_cost == Cost { by_drags: 40, by_renumbering: 1, most_at_once: 1 }
 }
 
 test "the boards are compared again after each turn that rewrote a key" {
   outcome = replay_lines(forty_drops, 1)
-  expect outcome.mismatches == [] and outcome.key_cost.by_renumbering > 0
-  expect outcome.boards_compared == 2 * (1 + 40 + outcome.key_cost.by_renumbering)
+  expect outcome.mismatches == [] and outcome.tally.key_cost.by_renumbering > 0
+  expect outcome.boards_compared == 2 * (1 + 40 + outcome.tally.key_cost.by_renumbering)
+}
+
+test "the longest key is measured however it was given, and even after it's gone" {
+  (lines, letters) = each(
+    ("", 1),
+    ("drag front d top\ndelete d", 3),
+    ("create front x top\ndelete x", 3),
+    (
+      "delete b\ncreate front x before c\ndrag front d before x\ndrag front x before d\n"
+        + "restore b\ndelete b",
+      2,
+    ),
+  )
+  expect replay_lines(lines, 0).tally.longest_key_ever == letters
 }
 
 test "a wrong board is caught, whichever squad's it is and whenever it comes" {
@@ -161,8 +175,8 @@ test "deleting, labeling and filtering are each compared, and take no turn and n
   before = run.outcome
   run.play(script.steps[40], 8)
   expect run.outcome.mismatches == [] and run.outcome.boards_compared == before.boards_compared + 2
-  expect run.outcome.key_cost == before.key_cost
-  expect run.outcome.position_cost == before.position_cost
+  expect run.outcome.tally.key_cost == before.tally.key_cost
+  expect run.outcome.tally.position_cost == before.tally.position_cost
 }
 
 test "a squad that's declared late is compared by that filter until it's replaced" {
@@ -174,9 +188,9 @@ test "a squad that's declared late is compared by that filter until it's replace
 test "a create is followed by a turn, and the boards are compared again if that wrote" {
   lines = List.filled_by(40, at => "create front n{at} after a").join("\n")
   outcome = replay_lines(lines, 1)
-  expect outcome.mismatches == [] and outcome.key_cost.by_renumbering > 0
-  expect outcome.key_cost.by_new_cards == 40 and outcome.key_cost.most_at_once == 1
-  expect outcome.boards_compared == 2 * (1 + 40 + outcome.key_cost.by_renumbering)
+  expect outcome.mismatches == [] and outcome.tally.key_cost.by_renumbering > 0
+  expect outcome.tally.key_cost.by_new_cards == 40 and outcome.tally.key_cost.most_at_once == 1
+  expect outcome.boards_compared == 2 * (1 + 40 + outcome.tally.key_cost.by_renumbering)
 }
 
 test "a restore is followed by a turn, and the boards are compared again if that wrote" {
@@ -187,7 +201,7 @@ test "a restore is followed by a turn, and the boards are compared again if that
   compared = run.outcome.boards_compared
   run.play(script.steps[41], 1)
   expect run.outcome.mismatches == [] and run.outcome.boards_compared == compared + 2 * 2
-  expect run.outcome.key_cost
+  expect run.outcome.tally.key_cost
     == Cost { by_drags: 40, by_new_cards: 1, by_renumbering: 1, most_at_once: 1 }
 }
 
@@ -339,5 +353,6 @@ test "a restored card is where it would be had it only been hidden" (pace: Few, 
 
   outcome = play_beside_model(text, pace - 1)
   added = text.count("create ") + text.count("restore ")
-  expect outcome.key_cost.by_new_cards == added and outcome.position_cost.by_new_cards == added
+  expect outcome.tally.key_cost.by_new_cards == added
+    and outcome.tally.position_cost.by_new_cards == added
 }

@@ -1,7 +1,8 @@
 // Puts the outcome of a replay into words.
 import unicode
-import ./comparison { Cost, Outcome }
+import ./comparison { Outcome }
 import ./scripts { Change, Script }
+import ./tally { Cost }
 
 // Each squad's final board, with the cards' keys.
 pub fn boards(script: Script, outcome: Outcome) -> Text {
@@ -28,6 +29,7 @@ pub fn summary(script: Script, outcome: Outcome) -> Text {
   changes =
     script.steps.filter_map(step => if step.action is :change(change) { change } else { none })
   has_changes = not changes.is_empty()
+  tally = outcome.tally
   var heading = "{cards}, {squads}, {drags}"
   if has_changes { heading.add("\n{change_counts(changes)}") }
 
@@ -36,9 +38,9 @@ pub fn summary(script: Script, outcome: Outcome) -> Text {
     Boards compared: {outcome.boards_compared.with_commas()}
     Mismatches: {outcome.mismatches.size.with_commas()}
 
-    {cost_table(outcome.position_cost, outcome.key_cost, script.cards.size, has_changes)}
-    Whole-list renumberings in Go: {outcome.full_renumberings.with_commas()}
-    Letters in the longest key: {outcome.longest_key_ever} at most, {outcome.backlog.longest_key().size} at the end
+    {cost_table(tally.position_cost, tally.key_cost, script.cards.size, has_changes)}
+    Whole-list renumberings in Go: {tally.full_renumberings.with_commas()}
+    Letters in the longest key: {tally.longest_key_ever} at most, {outcome.backlog.longest_key().size} at the end
 
     """
 }

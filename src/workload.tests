@@ -30,14 +30,14 @@ test "Go and the keys agree on any made-up script" (
 
   outcome = comparison.replay(script, pace)
   expect outcome.mismatches == []
-  expect outcome.key_cost.by_drags == outcome.position_cost.by_drags
-  expect outcome.key_cost.most_at_once <= max(pace, 1)
+  expect outcome.tally.key_cost.by_drags == outcome.tally.position_cost.by_drags
+  expect outcome.tally.key_cost.most_at_once <= max(pace, 1)
 
   // The costs that were added up drag by drag are Go's own totals.
   expect Legacy.writes.calls.last()?.result == Writes {
-    dragged: outcome.position_cost.by_drags,
-    renumbered: outcome.position_cost.by_renumbering,
-    renumberings: outcome.full_renumberings,
+    dragged: outcome.tally.position_cost.by_drags,
+    renumbered: outcome.tally.position_cost.by_renumbering,
+    renumberings: outcome.tally.full_renumberings,
   }
 }
 
@@ -45,7 +45,9 @@ test "they agree while both renumber often, and the keys cost fewer writes" {
   script = scripts.parse(Workload { cards: 150, drags: 1500, crowding: 90 }.script())
   outcome = comparison.replay(script, each(1, 8))
   expect outcome.mismatches == []
-  expect 500 < outcome.key_cost.by_renumbering < outcome.position_cost.by_renumbering / 2
+  expect 500
+    < outcome.tally.key_cost.by_renumbering
+    < outcome.tally.position_cost.by_renumbering / 2
 }
 
 test "crowding is the share of a squad's drags that land on one spot" {
@@ -79,9 +81,9 @@ test "a made-up script has the changes asked for, and both backlogs play it alik
   expect outcome.mismatches == []
   expect outcome.backlog.rows.size == cards + counts[0] - counts[1]
   expect outcome.catalog.shown[0].size == outcome.backlog.rows.size
-  expect outcome.key_cost.by_new_cards == counts[0]
-  expect outcome.position_cost.by_new_cards == counts[0]
-  expect outcome.key_cost.by_drags == outcome.position_cost.by_drags
+  expect outcome.tally.key_cost.by_new_cards == counts[0]
+  expect outcome.tally.position_cost.by_new_cards == counts[0]
+  expect outcome.tally.key_cost.by_drags == outcome.tally.position_cost.by_drags
 }
 
 test "changes are spread among the drags" {
