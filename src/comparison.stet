@@ -5,7 +5,7 @@ import ./catalog { Catalog, matches }
 import ./keyed { KeyedBacklog }
 import ./legacy { Legacy, OldBacklog }
 import ./mismatches { Difference, Finding, Mismatch, Operation }
-import ./scripts { Change, Script, Step }
+import ./scripts { Script, Step, Update }
 import ./spreading { Spreader }
 import ./tally { Cost, Tally }
 
@@ -26,9 +26,10 @@ pub fn replay(script: Script, pace: Size) -> Outcome {
   }
 
   claim if succeeds { Run.play.calls.size == script.steps.size }
-  claim never uses Run.drag except [Run.play]
-  claim never uses Run.change except [Run.play]
+  claim never uses Run.update except [Run.play]
   claim never uses Run.spread except [Run.play]
+  claim never uses Legacy.drag except [Run.update]
+  claim never uses KeyedBacklog.drag except [Run.update]
 
   // No answer from Go can cut the replay short.
   claim if fails { io.write_stdout failed }
@@ -46,8 +47,7 @@ pub fn replay(script: Script, pace: Size) -> Outcome {
   claim if succeeds { has_printed(script, result.mismatches) }
 
   // The boards are compared after each operation, before the next one and before the end.
-  claim before Run.drag { is_compared() }
-  claim before Run.change { is_compared() }
+  claim before Run.update { is_compared() }
   claim before Run.spread { is_compared() }
   claim if succeeds { is_compared() }
 
@@ -114,9 +114,7 @@ proof fn boards_are_exact(outcome: Outcome) {
 // Whether the boards have been compared since either backlog last changed.
 spec fn is_compared() -> Bool {
   Run.compare called
-    and (after Legacy.drag returned _ { Run.compare called })
-    and (after KeyedBacklog.drag returned _ { Run.compare called })
-    and (after Run.change returned _ { Run.compare called })
+    and (after Run.update returned _ { Run.compare called })
     and (after KeyedBacklog.rekey returned _ { Run.compare called })
 }
 
@@ -130,13 +128,18 @@ spec fn has_printed(script: Script, found: [Mismatch]) -> Bool {
   }
 }
 
+// Whether a line has been printed for each mismatch after the earlier ones, and nothing else has.
+spec fn Run.has_reported_since(self, earlier: [Mismatch]) -> Bool {
+  @outcome.mismatches.size == earlier.size + io.write_stdout.calls.size
+    and has_printed(@script, @outcome.mismatches[earlier.size..])
+}
+
 spec fn differences_found() -> Int {
   first_difference.calls.count(call => call.result is some(some(_)))
 }
 
 spec fn refusals() -> Int {
-  Legacy.drag.calls.count(call => call.result is none)
-    + Run.change_positions.calls.count(call => call.result is none)
+  Run.update_positions.calls.count(call => call.result is none)
 }
 
 spec fn cards_moved() -> Int {
@@ -200,49 +203,35 @@ fn Run.start(script: Script) -> Run {
 }
 
 fn Run.play(edit self, step: Step, pace: Size) {
-  // Both backlogs get a drag just as it's written, on the board of its squad.
-  spec drags = if step.action is :drag(_, _, _) { 1 } else { 0 }
+  // A drag or a change is played once, and only a change alters a label or a filter.
   claim if succeeds {
-    Legacy.drag.calls.size == drags and KeyedBacklog.drag.calls.size == drags
+    Run.update.calls.size == if step.action is :update(_) { 1 } else { 0 }
   }
 
-  claim before Legacy.drag(_, filter, card, place) {
-    step.action is :drag(squad, _, _)
-      and step.action == :drag(squad, card, place)
-      and (old @outcome.catalog.filters).get(squad) == filter
+  claim before Run.update(current, line_number, update) {
+    step == Step { line_number, action: :update(update) }
+      and identical(current.outcome.catalog, old @outcome.catalog)
   }
 
-  claim before KeyedBacklog.drag(_, shown, card, place) {
-    step.action is :drag(squad, _, _)
-      and step.action == :drag(squad, card, place)
-      and (old @outcome.catalog.shown).get(squad) == shown
+  claim if step.action is :update(:drag(_, _, _)) | :spread(_) {
+    identical(@outcome.catalog, old @outcome.catalog)
   }
 
-  // A change is played once, and nothing else alters a label or a filter.
-  claim if succeeds {
-    Run.change.calls.size == if step.action is :change(_) { 1 } else { 0 }
-  }
-
-  claim before Run.change(_, line_number, change) {
-    step == Step { line_number, action: :change(change) }
-  }
-
-  claim step.action is :change(_) or identical(@outcome.catalog, old @outcome.catalog)
   claim if succeeds and have_same_cards(old @outcome.backlog, old @outcome.catalog) {
     have_same_cards(@outcome.backlog, @outcome.catalog)
   }
 
   // A deleted card comes back only by `restore`, and until then its key is remembered.
   claim every card, key in old @outcome.backlog.deleted {
-    step.action == :change(:restore(card)) or @outcome.backlog.deleted.get(card) == key
+    step.action == :update(:restore(card)) or @outcome.backlog.deleted.get(card) == key
   }
 
   // Only a card that's dragged or created gets a new place among the others, deleted or not.
   spec lineup = old @outcome.backlog.lineup
   claim if succeeds {
     match step.action {
-      :drag(_, card, _) => @outcome.backlog.lineup.keeps_others(lineup, card)
-      :change(:create(_, _, _)) =>
+      :update(:drag(_, card, _)) => @outcome.backlog.lineup.keeps_others(lineup, card)
+      :update(:create(_, _, _)) =>
         @outcome.backlog.lineup.keeps_others(lineup, old @outcome.catalog.labels.size)
       else => identical(@outcome.backlog.lineup, lineup)
     }
@@ -250,7 +239,7 @@ fn Run.play(edit self, step: Step, pace: Size) {
 
   // A drag, a create, a restore or a spread has one turn, with the allowance that was asked for.
   spec has_turn =
-    step.action is :drag(_, _, _) | :change(:create(_, _, _) | :restore(_)) | :spread(_)
+    step.action is :update(:drag(_, _, _) | :create(_, _, _) | :restore(_)) | :spread(_)
   claim if succeeds {
     Spreader.spread.calls.size == if has_turn { 1 } else { 0 }
   }
@@ -260,15 +249,8 @@ fn Run.play(edit self, step: Step, pace: Size) {
   }
 
   // Each difference or refusal is kept and printed.
-  claim if succeeds {
-    @outcome.mismatches.size == old @outcome.mismatches.size + io.write_stdout.calls.size
-  }
-
   claim @script == old @script and (old @outcome.mismatches).is_prefix_of(@outcome.mismatches)
-  claim if succeeds {
-    has_printed(@script, @outcome.mismatches[old @outcome.mismatches.size..])
-  }
-
+  claim if succeeds { @has_reported_since(old @outcome.mismatches) }
   claim before Legacy.view { is_all_printed() }
   claim before Legacy.drag { is_all_printed() }
   claim if succeeds { is_all_printed() }
@@ -284,115 +266,103 @@ fn Run.play(edit self, step: Step, pace: Size) {
   }
 
   match step.action {
-    :drag(squad, card, place) => {
-      @drag(step.line_number, squad, card, place)
-      prove is_all_printed()
-      @compare(:drag(step.line_number))
-      prove is_all_printed()
-      prove is_compared()
-      if @spread(pace) > 0 { @compare(:spread(step.line_number)) }
-      prove is_all_printed()
-      prove is_compared()
-    }
-    :change(change) => {
-      @change(step.line_number, change)
-      prove is_all_printed()
-      @compare(:change(step.line_number))
-      prove is_all_printed()
-      prove is_compared()
-      if change is :create(_, _, _) | :restore(_) and @spread(pace) > 0 {
-        prove is_all_printed()
-        @compare(:spread(step.line_number))
-        prove is_all_printed()
-      }
-
-      prove is_compared()
+    :update(update) => {
+      @update(step.line_number, update)
+      @compare(operation_of(step.line_number, update))
+      if is_followed_by_turn(update) and @spread(pace) > 0 { @compare(:spread(step.line_number)) }
     }
     :spread(allowance) => {
       _ = @spread(allowance)
       @compare(:spread(step.line_number))
-      prove is_compared()
     }
   }
 }
 
-fn Run.drag(edit self, line_number: Size, squad: Size, card: CardId, place: Place) {
+// These are the updates that give a card a key, which may be long.
+fn is_followed_by_turn(update: Update) -> Bool {
+  update is :drag(_, _, _) | :create(_, _, _) | :restore(_)
+}
+
+fn operation_of(line_number: Size, update: Update) -> Operation {
+  if update is :drag(_, _, _) { :drag(line_number) } else { :change(line_number) }
+}
+
+// The squad on whose board a card is dropped, if one is.
+fn squad_of(update: Update) -> Size? {
+  if update is :drag(squad, _, _) | :create(squad, _, _) { squad } else { none }
+}
+
+fn Run.update(edit self, line_number: Size, update: Update) {
+  // Both backlogs get the update, even if Go refuses it.
+  claim if succeeds {
+    Run.update_positions.calls.size == 1 and Run.update_keys.calls.size == 1
+  }
+
+  claim before Run.update_positions(_, given) { given == update and Run.update_keys never called }
+  claim before Run.update_keys(_, given) { given == update }
+
+  // Both backlogs get a drag just as it's written, on the board of its squad.
+  spec drags = if update is :drag(_, _, _) { 1 } else { 0 }
+  claim if succeeds {
+    Legacy.drag.calls.size == drags and KeyedBacklog.drag.calls.size == drags
+  }
+
+  claim before Legacy.drag(_, filter, card, place) {
+    update is :drag(squad, _, _)
+      and update == :drag(squad, card, place)
+      and (old @outcome.catalog.filters).get(squad) == filter
+  }
+
+  claim before KeyedBacklog.drag(_, shown, card, place) {
+    update is :drag(squad, _, _)
+      and update == :drag(squad, card, place)
+      and (old @outcome.catalog.shown).get(squad) == shown
+  }
+
+  // A refusal is kept and printed.
   claim @outcome.mismatches.size == old @outcome.mismatches.size + refusals()
   claim io.write_stdout.calls.size == refusals()
   claim (old @outcome.mismatches).is_prefix_of(@outcome.mismatches)
-  claim if succeeds {
-    has_printed(@script, @outcome.mismatches[old @outcome.mismatches.size..])
-  }
+  claim if succeeds { @has_reported_since(old @outcome.mismatches) }
+  claim if fails { io.write_stdout failed }
 
   claim counts_writes(old @outcome.tally.key_cost, @outcome.tally.key_cost)
 
   before = @old_backlog.writes()
-  @old_backlog.drag(@outcome.catalog.filters[squad], card, place) catch refusal {
-    @report(Mismatch { after: :drag(line_number), squad, finding: :refused(refusal.message) })
+  @update_positions(update) catch refusal {
+    after = operation_of(line_number, update)
+    @report(Mismatch { after, squad: squad_of(update), finding: :refused(refusal.message) })
   }
 
   @outcome.tally.count_positions(before, @old_backlog.writes())
-
-  // The parser isn't proved, so the drag checks that the backlog has the cards that it names.
-  // allow(slow-guard): that's far less work than comparing the boards afterward.
-  if @outcome.backlog.drag(@outcome.catalog.shown[squad], card, place) is some(key) {
-    @outcome.tally.count_drag(key)
-  }
+  @update_keys(update)
 }
 
-fn Run.change(edit self, line_number: Size, change: Change) {
-  // Both backlogs get the change, even if Go refuses it.
-  claim if succeeds {
-    Run.change_positions.calls.size == 1 and Run.change_keys.calls.size == 1
-  }
-
-  claim before Run.change_positions(_, given) { given == change and Run.change_keys never called }
-  claim before Run.change_keys(_, given) { given == change }
-
-  claim @outcome.mismatches.size == old @outcome.mismatches.size + refusals()
-  claim io.write_stdout.calls.size == refusals()
-  claim (old @outcome.mismatches).is_prefix_of(@outcome.mismatches)
-  claim if succeeds {
-    has_printed(@script, @outcome.mismatches[old @outcome.mismatches.size..])
-  }
-
-  claim if fails { io.write_stdout failed }
-  claim if succeeds {
-    counts_writes(old @outcome.tally.key_cost, @outcome.tally.key_cost)
-  }
-
-  before = @old_backlog.writes()
-  @change_positions(change) catch refusal {
-    squad: Size? = if change is :create(creator, _, _) { creator } else { none }
-    @report(Mismatch { after: :change(line_number), squad, finding: :refused(refusal.message) })
-  }
-
-  @outcome.tally.count_positions(before, @old_backlog.writes())
-  @change_keys(change)
-}
-
-fn Run.change_positions(edit self, change: Change) {
-  claim Legacy.create.calls.size
+fn Run.update_positions(edit self, update: Update) {
+  claim Legacy.drag.calls.size
+      + Legacy.create.calls.size
       + Legacy.delete.calls.size
       + Legacy.restore.calls.size
       + Legacy.relabel.calls.size
-    == if change is :filter(_, _) { 0 } else { 1 }
+    == if update is :filter(_, _) { 0 } else { 1 }
   claim fails
-    == (Legacy.create failed
+    == (Legacy.drag failed
+      or Legacy.create failed
       or Legacy.delete failed
       or Legacy.restore failed
       or Legacy.relabel failed)
-  claim before Legacy.delete(_, card) { change == :delete(card) }
-  claim before Legacy.restore(_, card) { change == :restore(card) }
-  claim before Legacy.relabel(_, card, edits) { change == :label(card, edits) }
+  claim before Legacy.delete(_, card) { update == :delete(card) }
+  claim before Legacy.restore(_, card) { update == :restore(card) }
+  claim before Legacy.relabel(_, card, edits) { update == :label(card, edits) }
   claim before Legacy.create(_, filter, card, place, listed) {
-    change is :create(squad, _, _)
-      and change == :create(squad, place, listed)
+    update is :create(squad, _, _)
+      and update == :create(squad, place, listed)
       and (old @outcome.catalog.filters).get(squad) == filter
       and card == old @outcome.catalog.labels.size
   }
 
-  match change {
+  match update {
+    :drag(squad, card, place) => @old_backlog.drag(@outcome.catalog.filters[squad], card, place)
     :create(squad, place, listed) => {
       card = @outcome.catalog.labels.size
       @old_backlog.create(@outcome.catalog.filters[squad], card, place, listed)
@@ -404,33 +374,37 @@ fn Run.change_positions(edit self, change: Change) {
   }
 }
 
-fn Run.change_keys(edit self, change: Change) {
+fn Run.update_keys(edit self, update: Update) {
   // All other cards keep their order and their keys, and so does one that's relabeled.
   spec rows = old @outcome.backlog.rows
   spec earlier = old @outcome.catalog
-  claim match change {
+  claim match update {
+    :drag(_, card, _) =>
+      @outcome.backlog.rows.filter(row => row.card != card) == rows.filter(row => row.card != card)
     :create(_, _, _) => @outcome.backlog.rows.filter(row => row.card != earlier.labels.size) == rows
     :delete(card) => @outcome.backlog.rows == rows.filter(row => row.card != card)
     :restore(card) => @outcome.backlog.rows.filter(row => row.card != card) == rows
     :label(_, _) | :filter(_, _) => @outcome.backlog.rows == rows
   }
 
-  // No card's place changes, even while it's deleted, so a restored card is back where it was.
-  claim if change is :create(_, _, _) {
-    @outcome.backlog.lineup.keeps_others(old @outcome.backlog.lineup, earlier.labels.size)
-  } else {
-    identical(@outcome.backlog.lineup, old @outcome.backlog.lineup)
+  // No other card's place changes, even while it's deleted, so a restore puts it back where it was.
+  spec lineup = old @outcome.backlog.lineup
+  claim match update {
+    :drag(_, card, _) => @outcome.backlog.lineup.keeps_others(lineup, card)
+    :create(_, _, _) => @outcome.backlog.lineup.keeps_others(lineup, earlier.labels.size)
+    else => identical(@outcome.backlog.lineup, lineup)
   }
 
   // The cards, labels and filters change just as the line says.
   claim @outcome.catalog.filters
-    == if change is :filter(squad, filter) {
+    == if update is :filter(squad, filter) {
       earlier.filters.with_item_at(squad, filter)
     } else {
       earlier.filters
     }
 
-  claim match change {
+  claim match update {
+    :drag(_, _, _) => identical(@outcome.catalog, earlier)
     :create(squad, _, listed) =>
       @outcome.catalog.is_added_to(earlier, earlier.filters[squad].required + listed)
     :delete(card) => @outcome.catalog.labels == earlier.labels.with_item_at(card, none)
@@ -439,14 +413,14 @@ fn Run.change_keys(edit self, change: Change) {
     :filter(_, _) => @outcome.catalog.labels == earlier.labels
   }
 
-  claim if change is :delete(card) { @outcome.catalog.remembers(earlier, card) }
+  claim if update is :delete(card) { @outcome.catalog.remembers(earlier, card) }
   claim every card, key in old @outcome.backlog.deleted {
-    change == :restore(card) or @outcome.backlog.deleted.get(card) == key
+    update == :restore(card) or @outcome.backlog.deleted.get(card) == key
   }
 
   // A new card is dropped as it's written, on the board of its squad.
   claim before KeyedBacklog.create(_, shown, card, place) {
-    change is :create(squad, written, _)
+    update is :create(squad, written, _)
       and place == written
       and (old @outcome.catalog.shown).get(squad) is some(board)
       and every other in 0..card { shown.has(other) == board.has(other) }
@@ -458,7 +432,13 @@ fn Run.change_keys(edit self, change: Change) {
 
   claim counts_writes(old @outcome.tally.key_cost, @outcome.tally.key_cost)
 
-  match change {
+  match update {
+    :drag(squad, card, place) => {
+      // The parser isn't proved, so the drag checks that the backlog has the cards that it names.
+      // allow(slow-guard): that's far less work than comparing the boards afterward.
+      key = @outcome.backlog.drag(@outcome.catalog.shown[squad], card, place) else return
+      @outcome.tally.count_drag(key)
+    }
     :create(squad, place, listed) => {
       card = @outcome.catalog.create(squad, listed)
 
@@ -513,10 +493,7 @@ fn Run.compare(edit self, after: Operation) {
   claim @outcome.boards_compared == old @outcome.boards_compared + Legacy.view.calls.size
 
   // Each one is printed.
-  claim if succeeds {
-    has_printed(@script, @outcome.mismatches[old @outcome.mismatches.size..])
-  }
-
+  claim if succeeds { @has_reported_since(old @outcome.mismatches) }
   claim if fails { io.write_stdout failed }
   claim io.write_stdout.calls.size == differences_found()
   claim before Legacy.view { io.write_stdout.calls.size == differences_found() }

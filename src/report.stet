@@ -1,7 +1,7 @@
 // Puts the outcome of a replay into words.
 import unicode
 import ./comparison { Outcome }
-import ./scripts { Change, Script }
+import ./scripts { Script, Update }
 import ./tally { Cost }
 
 // Each squad's final board, with the cards' keys.
@@ -25,13 +25,13 @@ pub fn boards(script: Script, outcome: Outcome) -> Text {
 pub fn summary(script: Script, outcome: Outcome) -> Text {
   cards = script.cards.size.with_noun("card", "cards")
   squads = script.squads.size.with_noun("squad", "squads")
-  drags = script.steps.count(step => step.action is :drag(_, _, _)).with_noun("drag", "drags")
-  changes =
-    script.steps.filter_map(step => if step.action is :change(change) { change } else { none })
-  has_changes = not changes.is_empty()
+  updates =
+    script.steps.filter_map(step => if step.action is :update(update) { update } else { none })
+  drags = updates.count(update => update is :drag(_, _, _)).with_noun("drag", "drags")
+  has_changes = script.steps.any(step => step.action.is_change())
   tally = outcome.tally
   var heading = "{cards}, {squads}, {drags}"
-  if has_changes { heading.add("\n{change_counts(changes)}") }
+  if has_changes { heading.add("\n{change_counts(updates)}") }
 
   """
     {heading}
@@ -45,12 +45,12 @@ pub fn summary(script: Script, outcome: Outcome) -> Text {
     """
 }
 
-fn change_counts(changes: [Change]) -> Text {
-  created = changes.count(change => change is :create(_, _, _)).with_commas()
-  deleted = changes.count(change => change is :delete(_)).with_commas()
-  relabeled = changes.count(change => change is :label(_, _)).with_commas()
-  filters = changes.count(change => change is :filter(_, _)).with_commas()
-  restored = changes.count(change => change is :restore(_))
+fn change_counts(updates: [Update]) -> Text {
+  created = updates.count(update => update is :create(_, _, _)).with_commas()
+  deleted = updates.count(update => update is :delete(_)).with_commas()
+  relabeled = updates.count(update => update is :label(_, _)).with_commas()
+  filters = updates.count(update => update is :filter(_, _)).with_commas()
+  restored = updates.count(update => update is :restore(_))
   ending = if restored > 0 { ", restored: {restored.with_commas()}" } else { "" }
   "Created: {created}, deleted: {deleted}, relabeled: {relabeled}, filters changed: {filters}{ending}"
 }

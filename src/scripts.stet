@@ -6,18 +6,18 @@ import ./catalog { Catalog }
 pub data Card { labels: List<Text> }
 pub data Squad { name: Text, filter: Filter }
 
-// A squad is given by its index in `Script.squads`.
-pub type Action =
-  | drag(squad: Size, card: CardId, place: Place)
-  | spread(allowance: Size)
-  | change(Change)
+pub type Action = update(Update) | spread(allowance: Size)
 
-pub type Change =
+// What both backlogs get: a drag or a change. A squad is given by its index in `Script.squads`.
+pub type Update =
+  | drag(squad: Size, card: CardId, place: Place)
   | create(squad: Size, place: Place, listed: List<Text>)  // The card gets the next number.
   | delete(card: CardId)
   | restore(card: CardId)
   | label(card: CardId, edits: List<LabelEdit>)
   | filter(squad: Size, filter: Filter)
+
+pub fn Action.is_change(self) -> Bool { self is :update(update) and update is not :drag(_, _, _) }
 
 pub data Step { line_number: Size, action: Action }
 
@@ -48,10 +48,10 @@ spec fn are_labels(words: [Text]) -> Bool {
 
 spec fn Action.has_only_labels(self) -> Bool {
   match self {
-    :drag(_, _, _) | :spread(_) | :change(:delete(_) | :restore(_)) => true
-    :change(:create(_, _, listed)) => are_labels(listed)
-    :change(:label(_, edits)) => every change in edits { is_label(change.label) }
-    :change(:filter(_, filter)) => are_labels(filter.required) and are_labels(filter.excluded)
+    :spread(_) | :update(:drag(_, _, _) | :delete(_) | :restore(_)) => true
+    :update(:create(_, _, listed)) => are_labels(listed)
+    :update(:label(_, edits)) => every change in edits { is_label(change.label) }
+    :update(:filter(_, filter)) => are_labels(filter.required) and are_labels(filter.excluded)
   }
 }
 
@@ -116,7 +116,7 @@ fn Parser.read_card(edit self, words: [Text]) {
 
   // The message names the first step, since that's the line that the card has to move above.
   if @script.steps.first() is some(first) {
-    earlier = if first.action is :change(_) { "change" } else { "drag or spread" }
+    earlier = if first.action.is_change() { "change" } else { "drag or spread" }
     fail @error("cards have to come before any {earlier}")
   }
 
@@ -141,7 +141,7 @@ fn Parser.read_drag(edit self, words: [Text]) {
   squad = @squad_named(squad_name)
   card = @card_seen_by(squad, name)
   place = @place_of(squad, words[2..])
-  @add_step(:drag(squad, card, place))
+  @add_step(:update(:drag(squad, card, place)))
 }
 
 fn Parser.read_spread(edit self, words: [Text]) {
@@ -164,14 +164,14 @@ fn Parser.read_create(edit self, words: [Text]) {
   card = @catalog.create(squad, listed)
   if not @catalog.shown[squad].has(card) { fail @error("squad {squad_name} couldn't see {name}") }
   @name_card(card, name)
-  @add_step(:change(:create(squad, place, listed)))
+  @add_step(:update(:create(squad, place, listed)))
 }
 
 fn Parser.read_delete(edit self, words: [Text]) {
   [name] = words else fail @error("expected delete CARD")
   card = @card_named(name)
   @catalog.delete(card)
-  @add_step(:change(:delete(card)))
+  @add_step(:update(:delete(card)))
 }
 
 fn Parser.read_restore(edit self, words: [Text]) {
@@ -179,7 +179,7 @@ fn Parser.read_restore(edit self, words: [Text]) {
   card = @card_or_deleted(name)
   if @catalog.has(card) { fail @error("{name} isn't deleted") }
   @catalog.restore(card)
-  @add_step(:change(:restore(card)))
+  @add_step(:update(:restore(card)))
 }
 
 fn Parser.read_label(edit self, words: [Text]) {
@@ -187,14 +187,14 @@ fn Parser.read_label(edit self, words: [Text]) {
   card = @card_named(name)
   edits = words[1..].map(word => @signed_label(word))
   @catalog.relabel(card, edits)
-  @add_step(:change(:label(card, edits)))
+  @add_step(:update(:label(card, edits)))
 }
 
 fn Parser.read_filter(edit self, words: [Text]) {
   [name, ..] = words else fail @error("expected filter SQUAD")
   (squad, filter) = (@squad_named(name), @filter_of(words[1..]))
   @catalog.set_filter(squad, filter)
-  @add_step(:change(:filter(squad, filter)))
+  @add_step(:update(:filter(squad, filter)))
 }
 
 fn Parser.add_step(edit self, action: Action) {

@@ -23,11 +23,11 @@ test "every kind of line is read" {
     Squad { name: "everyone", filter: Filter {} },
   ]
   expect script.steps == [
-    Step { line_number: 6, action: :drag(0, 0, :after(1)) },
-    Step { line_number: 7, action: :drag(0, 0, :before(1)) },
+    Step { line_number: 6, action: :update(:drag(0, 0, :after(1))) },
+    Step { line_number: 7, action: :update(:drag(0, 0, :before(1))) },
     Step { line_number: 8, action: :spread(3) },
-    Step { line_number: 10, action: :drag(1, 1, :top) },
-    Step { line_number: 11, action: :drag(1, 1, :bottom) },
+    Step { line_number: 10, action: :update(:drag(1, 1, :top)) },
+    Step { line_number: 11, action: :update(:drag(1, 1, :bottom)) },
   ]
 }
 
@@ -94,9 +94,9 @@ test "changes are read, and leave the declared cards and squads as they were" {
   expect script.named_cards() == [("a", ["web"])]
   expect script.squads == [Squad { name: "front", filter: Filter { required: ["web"] } }]
   expect script.steps.map(step => step.action) == [
-    :change(:label(0, [LabelEdit { label: "done" }, LabelEdit { label: "web", is_removal: true }])),
-    :change(:filter(0, Filter { excluded: ["done"] })),
-    :change(:delete(0)),
+    :update(:label(0, [LabelEdit { label: "done" }, LabelEdit { label: "web", is_removal: true }])),
+    :update(:filter(0, Filter { excluded: ["done"] })),
+    :update(:delete(0)),
   ]
 }
 
@@ -156,14 +156,18 @@ test "a line is judged by the cards, labels and filters as they then stand" {
 test "created cards are numbered after the others, and their labels follow the place" {
   script = parse("card a\nsquad all\ncreate all b top after a\ncreate all c after b top")
   expect script.steps.map(step => step.action)
-    == [:change(:create(0, :top, ["after", "a"])), :change(:create(0, :after(1), ["top"]))]
+    == [:update(:create(0, :top, ["after", "a"])), :update(:create(0, :after(1), ["top"]))]
   expect script.cards.size == 1 and script.card_name(2) == "c"
 }
 
 test "a restored card is one like any other" {
   steps = parse("{changed}\nrestore gone\ndrag front a after gone\ndelete gone\nrestore gone").steps
-  expect steps[4..].map(step => step.action)
-    == [:change(:restore(3)), :drag(0, 0, :after(3)), :change(:delete(3)), :change(:restore(3))]
+  expect steps[4..].map(step => step.action) == [
+    :update(:restore(3)),
+    :update(:drag(0, 0, :after(3))),
+    :update(:delete(3)),
+    :update(:restore(3)),
+  ]
   expect parse("{changed}\nrestore gone\nrestore gone") fails BadLine { line_number: 11, .. }
 }
 

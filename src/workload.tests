@@ -89,7 +89,7 @@ test "a made-up script has the changes asked for, and both backlogs play it alik
 test "changes are spread among the drags" {
   steps = scripts.parse(Workload { cards: 1, drags: 900, changes: 900 }.script()).steps
   for third in steps.chunks(600) {
-    expect 250 < third.count(step => step.action is :change(_)) < 350
+    expect 250 < third.count(step => step.action.is_change()) < 350
   }
 }
 
