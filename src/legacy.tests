@@ -158,7 +158,7 @@ test "a restore that finds no gap renumbers the cards already there" {
   expect backlog.writes() == Writes { dragged: 0, created: 12, renumbered: 16, renumberings: 1 }
 }
 
-// The rules in NOTES.md, on a table that's indexed by card and sorted whenever it's read.
+// The documented rules, on a table that's indexed by card and sorted whenever it's read.
 type Table {
   labels: List<List<Text>> = [],
   positions: Map<CardId, Int> = Map(),  // A deleted card has none.
