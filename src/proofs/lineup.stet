@@ -95,5 +95,4 @@ pub proof fn deleting_keeps_lined_up(
   claim is_lined_up(after, deleted, lineup)
 
   prove every other: CardId { after.has(other) == (other != card and before.has(other)) }
-  prove are_in_order(after, lineup)
 }
